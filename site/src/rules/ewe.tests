@@ -1,0 +1,58 @@
+import ./space { Bounds }
+
+fn corners(bounds: Bounds) -> List<Point> {
+  var found = List<Point>()
+  for x in [bounds.low.x, bounds.high.x] {
+    for y in [bounds.low.y, bounds.high.y] {
+      for z in [bounds.low.z, bounds.high.z] { found.push(point(x, y, z)) }
+    }
+  }
+
+  found
+}
+
+// The middle of a shape, and its six tips.
+fn landmarks(shape: Shape) -> List<Point> {
+  var found: List<Point> = [shape.center]
+  for way in [point(1.0, 0.0, 0.0), point(0.0, 1.0, 0.0), point(0.0, 0.0, 1.0)] {
+    reach = shape.axes.apply(way * shape.radii * 0.999)
+    found.extend([shape.center + reach, shape.center - reach])
+  }
+
+  found
+}
+
+test "a plan always gives the same ewe, with just the lambs that it asks for" (plan: Plan) {
+  ewe = Ewe(plan)
+  expect ewe == Ewe(plan)
+  lambs = Set.of(ewe.anatomy.parts.filter_map(part => part.matter.lamb))
+  expect ewe.anatomy.lamb_count == plan.lamb_count and lambs.size == plan.lamb_count
+  expect lambs.all(lamb => lamb < plan.lamb_count)
+}
+
+test "every lamb fills a whole cell, so a full sweep can't miss it" (plan: Plan) {
+  ewe = Ewe(plan)
+  for lamb, fetus in ewe.fetuses {
+    middle = (region.cell_at(fetus.center) else panic("a lamb is outside the region")).center()
+    cell = Bounds { low: middle - region.cell_size / 2.0, high: middle + region.cell_size / 2.0 }
+
+    // A trunk is convex, so if it holds the corners it holds the cell.
+    for corner in corners(cell) {
+      expect fetus.trunk().contains(corner) and ewe.anatomy.matter_at(corner).lamb == lamb
+    }
+  }
+}
+
+test "each lamb is inside the region, and nothing else is in its place" (plan: Plan) {
+  ewe = Ewe(plan)
+  for lamb, fetus in ewe.fetuses {
+    for at in fetus.body().flat_map(landmarks) {
+      expect region.bounds.contains(at) and ewe.anatomy.matter_at(at).lamb == lamb
+      expect fetus.room().any(ball => ball.contains(at))
+    }
+  }
+}
+
+test "three big lambs always find room" (seed: u32) {
+  expect Ewe(Plan { seed, level: :easy, lamb_count: 3 }).fetuses.size == 3
+}

@@ -1,0 +1,40 @@
+// The region that has to be swept. It's a box in front of the udder, cut into cubes called cells,
+// and every lamb lies inside it.
+import ./space { Bounds, Point, point }
+
+pub const cell_size = 15.0
+pub const columns = 12
+pub const rows = 14
+pub const layers = 8
+pub const cell_count = columns * rows * layers
+
+pub const bounds = Bounds { low: point(-90.0, 0.0, 30.0), high: point(90.0, 210.0, 150.0) }
+
+pub type Column = Int where 0 <= it < columns
+pub type Row = Int where 0 <= it < rows
+pub type Layer = Int where 0 <= it < layers
+
+// Columns go across the ewe, rows go toward her head, and layers go deeper.
+pub data Cell { column: Column, row: Row, layer: Layer }
+
+pub fn Cell.of(column: Int, row: Int, layer: Int) -> Cell? {
+  Cell { column: try Column.of(column), row: try Row.of(row), layer: try Layer.of(layer) }
+}
+
+// The cell that a point is in, or none if it's outside the region.
+pub fn cell_at(at: Point) -> Cell? {
+  steps = ((at - bounds.low) / cell_size).map(along => along.floor())
+  Cell.of(try steps.x.to_int(), try steps.y.to_int(), try steps.z.to_int())
+}
+
+pub fn Cell.center(self) -> Point {
+  bounds.low + (point(F64(@column), F64(@row), F64(@layer)) + 0.5) * cell_size
+}
+
+expect cell_at(point(-90.0, 0.0, 30.0)) == Cell.of(0, 0, 0)
+expect cell_at(point(89.9, 209.9, 149.9)) == Cell.of(11, 13, 7)
+expect cell_at(point(-1.0, 31.0, 46.0)) == Cell.of(5, 2, 1)
+expect cell_at(point(90.0, 100.0, 100.0)) is none
+expect cell_at(point(0.0, 100.0, 29.9)) is none
+
+test "a cell's center is in that cell" (cell: Cell) { expect cell_at(cell.center()) == cell }
