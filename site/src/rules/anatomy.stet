@@ -28,3 +28,12 @@ pub fn Anatomy.matter_at(self, at: Point) -> Matter {
 
   filler
 }
+
+// Leaves out the parts that don't reach into the box, which changes nothing inside it.
+pub fn Anatomy.cropped_to(self, box: Bounds) -> Anatomy {
+  claim every at: Point {
+    if box.contains(at) { result.matter_at(at) == @matter_at(at) }
+  }
+
+  Anatomy { lamb_count: @lamb_count, parts: @parts.filter(part => part.shape.bounds.meets(box)) }
+}

@@ -1,0 +1,26 @@
+const far_middle = Spot { beam: beams / 2, step: steps - 1 }
+const far_right = Spot { beam: beams - 1, step: steps - 1 }
+
+fn is_near(a: Point, b: Point) -> Bool { (a - b).length() < 2.0 }
+
+test "sliding, tilting, turning and the depth each move the slice as they should" {
+  probe = Probe { x: 20, y: 100, depth: 200 }
+  expect is_near(probe.point_at(far_middle), point(20.0, 100.0, 200.0))
+  expect is_near(probe.point_at(far_right), point(173.2, 100.0, 128.6))
+  expect is_near(probe.nudged(depth: -100).point_at(far_middle), point(20.0, 100.0, 100.0))
+  expect is_near(probe.nudged(tilt: 30).point_at(far_middle), point(20.0, 200.0, 173.2))
+  expect is_near(probe.nudged(turn: 90).point_at(far_right), point(20.0, 253.2, 128.6))
+  expect is_near(probe.nudged(tilt: 30, turn: 90).point_at(far_middle), point(-80.0, 100.0, 173.2))
+}
+
+test "a fan is flat, and isn't stretched" (probe: Probe, spot: Spot) {
+  fan = probe.fan()
+  offset = probe.point_at(spot) - fan.apex
+  expect offset.dot(fan.right.cross(fan.down)).abs() < 1e-9
+  expect (offset.length() - range_of(spot.step) * F64(probe.depth)).abs() < 1e-9
+}
+
+test "a nudge stops at the end of each control" {
+  expect Probe {}.nudged(x: 999, y: -1, tilt: -99, turn: 999, depth: 999)
+    == Probe { x: 105, y: 0, tilt: -30, turn: 90, depth: 240 }
+}
