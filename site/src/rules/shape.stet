@@ -5,13 +5,7 @@ import ./space { Axes, Bounds, Point, point }
 // you would look through by looking ahead.
 pub type Form = egg | cup | ring
 
-pub type Shape {
-  pub readonly form: Form,
-  pub readonly center: Point,
-  pub readonly radii: Point,
-  pub readonly axes: Axes,
-  pub readonly bounds: Bounds,
-}
+pub data Shape { form: Form, center: Point, radii: Point, axes: Axes, bounds: Bounds }
 
 // The radii are measured along the side, ahead and up axes, in that order.
 pub fn Shape.new(

@@ -1,0 +1,69 @@
+// Lays a slice out on the scanner's screen as a fan, and finds the spot that a pixel shows.
+import ../rules/probe { Beam, Spot, Step, angle_of, beams, half_angle, range_of, steps }
+
+pub const width = 640
+pub const height = 420
+pub const radius = 396.0
+
+pub data Pixel { x: F64, y: F64 }
+
+pub const apex = Pixel { x: 320.0, y: 12.0 }
+
+// The pixel that's at this angle from straight down, and this share of the way to the far edge.
+pub fn polar(angle: F64, range: F64) -> Pixel {
+  Pixel { x: apex.x + angle.sin() * range * radius, y: apex.y + angle.cos() * range * radius }
+}
+
+pub fn pixel_of(spot: Spot) -> Pixel { polar(angle_of(spot.beam), range_of(spot.step)) }
+
+// Where a pixel is in the fan, in beams and in steps, with their fractions.
+fn place_of(pixel: Pixel) -> (F64, F64) {
+  (right, down) = (pixel.x - apex.x, pixel.y - apex.y)
+  beam = (right.atan2(down) / half_angle + 1.0) / 2.0 * F64(beams)
+  (beam, (right * right + down * down).sqrt() / radius * F64(steps))
+}
+
+// Returns none for a pixel that's outside the fan.
+pub fn spot_at(pixel: Pixel) -> Spot? {
+  (beam, step) = place_of(pixel)
+  Spot {
+    beam: try Beam.of(try beam.floor().to_int()),
+    step: try Step.of(try step.floor().to_int()),
+  }
+}
+
+// Returns red, green, blue and alpha for each pixel. Those outside the fan are clear.
+pub fn paint(brightness: [F64]) -> List<u8> {
+  var pixels = List.filled(width * height * 4, u8(0))
+  for y in 0..height {
+    // The fan is symmetrical, so finding one pixel's place in it serves for two.
+    for x in reverse 0..width / 2 {
+      (beam, step) = place_of(Pixel { x: F64(x) + 0.5, y: F64(y) + 0.5 })
+      if beam < 0.0 or step >= F64(steps) { break }
+      for (column, place) in [(x, beam), (width - 1 - x, F64(beams) - beam)] {
+        gray = blend(brightness, place, step)
+        at = (y * width + column) * 4
+        pixels[at] = channel(gray * 0.96)
+        pixels[at + 1] = channel(gray)
+        pixels[at + 2] = channel(gray)
+        pixels[at + 3] = 255
+      }
+    }
+  }
+
+  pixels
+}
+
+// Mixes the four spots that are nearest to a place in the fan.
+fn blend(brightness: [F64], beam: F64, step: F64) -> F64 {
+  left = (beam - 0.5).to_int_clamped(0, beams - 2)
+  top = (step - 0.5).to_int_clamped(0, steps - 2)
+  (first, across) = (left * steps + top, beam - 0.5 - F64(left))
+  near = mix(brightness[first], brightness[first + steps], across)
+  far = mix(brightness[first + 1], brightness[first + steps + 1], across)
+  mix(near, far, step - 0.5 - F64(top))
+}
+
+fn mix(from: F64, to: F64, share: F64) -> F64 { from + (to - from) * share }
+
+fn channel(level: F64) -> u8 { u8((level * 255.0).to_int_clamped(0, 255)) }

@@ -1,0 +1,24 @@
+test "a click on a spot's pixel finds that spot" (spot: Spot) {
+  expect spot_at(pixel_of(spot)) == spot
+}
+
+expect spot_at(Pixel { x: 320.1, y: 407.0 }) == Spot { beam: 96, step: 207 }
+expect spot_at(Pixel { x: 320.0, y: 409.0 }) is none
+expect spot_at(Pixel { x: 20.0, y: 100.0 }) is none
+
+test "a bright spot is painted at the pixel where a click finds it, and nowhere else" {
+  spot = Spot { beam: 40, step: 150 }
+  var brightness = List.filled(beams * steps, 0.0)
+  brightness[spot.beam * steps + spot.step] = 1.0
+  pixels = paint(brightness)
+
+  var lit = 0
+  for i in 0..width * height {
+    if pixels[i * 4 + 1] > 128 {
+      lit += 1
+      expect spot_at(Pixel { x: F64(i % width) + 0.5, y: F64(i / width) + 0.5 }) == spot
+    }
+  }
+
+  expect lit > 0
+}
