@@ -31,6 +31,16 @@ pub fn Cell.center(self) -> Point {
   bounds.low + (point(F64(@column), F64(@row), F64(@layer)) + 0.5) * cell_size
 }
 
+// Each cell's place in a list of them all.
+pub fn Cell.index(self) -> Int { (@layer * rows + @row) * columns + @column }
+
+pub fn Cell.from_index(index: Int) -> Cell {
+  require 0 <= index < cell_count
+  claim result.index() == index
+
+  Cell { column: index % columns, row: index / columns % rows, layer: index / (columns * rows) }
+}
+
 expect cell_at(point(-90.0, 0.0, 30.0)) == Cell.of(0, 0, 0)
 expect cell_at(point(89.9, 209.9, 149.9)) == Cell.of(11, 13, 7)
 expect cell_at(point(-1.0, 31.0, 46.0)) == Cell.of(5, 2, 1)

@@ -1,0 +1,77 @@
+// Which cells of the region have been on the screen.
+import ./probe { Probe, Spot, angle_of, beams, steps }
+import ./region { Cell, cell_at, cell_count }
+
+pub type Sweep { is_swept: List<Bool> }
+  claim @is_swept.size == cell_count
+
+pub fn Sweep.new() -> Sweep {
+  claim every cell: Cell { not result.has(cell) }
+
+  Sweep { is_swept: List.filled(cell_count, false) }
+}
+
+pub fn Sweep.has(self, cell: Cell) -> Bool { @is_swept[cell.index()] }
+
+// Some spot of this probe's image is inside the cell.
+pub spec fn shows(probe: Probe, cell: Cell) -> Bool {
+  any spot: Spot { cell_at(probe.point_at(spot)) == cell }
+}
+
+pub fn Sweep.add(edit self, probe: Probe) {
+  claim every cell: Cell {
+    if old @has(cell) { @has(cell) }
+  }
+
+  claim every cell: Cell {
+    if @has(cell) { old @has(cell) or shows(probe, cell) }
+  }
+
+  for cell in cells_shown_by(probe) { @is_swept[cell.index()] = true }
+}
+
+// Spots are far smaller than cells, so it's enough to try one in twelve.
+fn cells_shown_by(probe: Probe) -> List<Cell> {
+  claim every cell in result { shows(probe, cell) }
+
+  fan = probe.fan()
+  var cells = List<Cell>()
+  for beam in 1..beams by 3 {
+    ray = fan.ray(angle_of(beam))
+    for step in 3..steps by 4 {
+      cell = cell_at(ray.at(step)) else continue
+      prove cell_at(probe.point_at(Spot { beam, step })) == cell
+      cells.push(cell)
+    }
+  }
+
+  cells
+}
+
+pub fn Sweep.is_complete(self) -> Bool {
+  claim result == every cell: Cell { @has(cell) }
+
+  for index in 0..cell_count {
+    if not @has(Cell.from_index(index)) { return false }
+  }
+
+  true
+}
+
+pub type Percent = Int where 0 <= it <= 100
+
+// This rounds down, so that it never says 100 while a cell is left.
+pub fn Sweep.percent(self) -> Percent {
+  claim (result == 100) == @is_complete()
+
+  if @is_swept.find(false) is some(index) {
+    prove not @has(Cell.from_index(index))
+  }
+
+  prove @is_complete() == @is_swept.all(it => it)
+  @is_swept.count(it => it) * 100 / cell_count
+}
+
+pub fn Sweep.missed(self) -> List<Cell> {
+  List.filled_by(cell_count, index => Cell.from_index(index)).filter(cell => not @has(cell))
+}

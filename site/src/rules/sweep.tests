@@ -1,0 +1,42 @@
+fn cell(column: Int, row: Int, layer: Int) -> Cell {
+  Cell.of(column, row, layer) else panic("there's no such cell")
+}
+
+// Slides from the udder toward the head, once at each of these distances from the midline.
+pub fn swept_along(lines: [Int], depth: Int, up_to: Int = 210) -> Sweep {
+  var sweep = Sweep()
+  for x in lines {
+    for y in 0..=up_to by 4 { sweep.add(Probe {}.nudged(x: x, y: y, depth: depth - 120)) }
+  }
+
+  sweep
+}
+
+test "one slice sweeps its own row, as far as its fan reaches" {
+  var sweep = Sweep()
+  expect sweep.percent() == 0 and sweep.missed().size == 1344
+  sweep.add(Probe { y: 50, depth: 100 })
+  expect sweep.has(cell(6, 3, 0)) and sweep.has(cell(6, 3, 4))
+  expect not sweep.has(cell(6, 2, 0)) and not sweep.has(cell(6, 4, 0))
+
+  // One is too deep, and the other is beside the narrow top of the fan.
+  expect not sweep.has(cell(6, 3, 5)) and not sweep.has(cell(0, 3, 0))
+}
+
+test "a tilted slice sweeps rows that are farther ahead the deeper they are" {
+  var sweep = Sweep()
+  sweep.add(Probe { y: 50, tilt: 30, depth: 200 })
+  expect sweep.has(cell(6, 4, 0)) and sweep.has(cell(6, 8, 7)) and not sweep.has(cell(6, 3, 7))
+}
+
+test "two deep passes sweep the region, but not one, nor two shallow ones" {
+  expect swept_along([-45, 45], 160).is_complete()
+  expect not swept_along([0], 240).is_complete()
+  expect swept_along([-45, 45], 120).missed().any(it => it.layer == 7)
+}
+
+test "the percentage is of the cells that are swept" {
+  half = swept_along([-45, 45], 160, up_to: 104)
+  expect half.percent() == 50 and half.missed().size == 672
+  expect half.missed().all(it => it.row >= 7)
+}
