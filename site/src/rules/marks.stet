@@ -1,0 +1,79 @@
+// Marks one ewe out of 100. Half is for the call, and half is for the evidence behind it.
+import ./anatomy { LambCount }
+import ./sweep { Sweep }
+import ./tags { Finding }
+
+pub table Call | lambs: LambCount | label: Str {
+  empty        | 0                | "Empty"
+  single       | 1                | "Single"
+  twins        | 2                | "Twins"
+  triplets     | 3                | "Triplets"
+}
+
+pub table right_call(lambs: LambCount) -> Call {
+  0 => :empty
+  1 => :single
+  2 => :twins
+  3 => :triplets
+}
+
+claim every lambs: LambCount { right_call(lambs).lambs == lambs }
+
+pub const full_marks = 100
+pub const half_marks = 50
+pub const slip_cost = 10
+
+pub type Score = Int where 0 <= it <= full_marks
+pub type Half = Int where 0 <= it <= half_marks
+
+// A slip is a tag that repeats a lamb, or that isn't on one.
+pub data Marks { for_call: Half, for_evidence: Half, slips: Size }
+
+pub fn Marks.total(self) -> Score { max(0, @for_call + @for_evidence - slip_cost * @slips) }
+
+pub fn mark(call: Call, lambs: LambCount, findings: [Finding], sweep: Sweep) -> Marks {
+  spec is_backed_up = if lambs == 0 {
+    sweep.is_complete()
+  } else {
+    every lamb in 0..lambs { findings.has(:first(lamb)) }
+  }
+
+  spec is_clean = every finding in findings { finding is :first(_) }
+  claim (result.total() == 100) == (call.lambs == lambs and is_backed_up and is_clean)
+
+  // Nobody is taught that a glance is enough to send a ewe away as empty, or that she can go with a
+  // lamb inside her.
+  claim if call == :empty and not sweep.is_complete() { result.total() < 75 }
+  claim if call == :empty and lambs > 0 { result.total() == 0 }
+  claim if call.lambs != lambs { result.total() <= 50 }
+
+  Marks {
+    for_call: if call.lambs == lambs { half_marks } else { 0 },
+    for_evidence: evidence(call, lambs, findings, sweep),
+    slips: findings.count(finding => finding is not :first(_)),
+  }
+}
+
+fn evidence(call: Call, lambs: LambCount, findings: [Finding], sweep: Sweep) -> Half {
+  if lambs == 0 {
+    return if sweep.is_complete() { half_marks } else { sweep.percent() / 4 }
+  }
+
+  if call == :empty { return 0 }
+  half_marks * lambs_tagged(lambs, findings) / lambs
+}
+
+pub fn lambs_tagged(lambs: LambCount, findings: [Finding]) -> LambCount {
+  claim result <= lambs
+  claim (result == lambs) == every lamb in 0..lambs { findings.has(:first(lamb)) }
+
+  var tagged = 0
+  for lamb in 0..lambs {
+    invariant 0 <= tagged <= lamb
+    invariant (tagged == lamb) == every earlier in 0..lamb { findings.has(:first(earlier)) }
+
+    if findings.has(:first(lamb)) { tagged += 1 }
+  }
+
+  tagged
+}
