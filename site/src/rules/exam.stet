@@ -1,0 +1,91 @@
+// One ewe's scan, from the first slice to the call.
+import ./ewe { Ewe }
+import ./marks { Call, Marks, mark }
+import ./probe { Probe, Spot }
+import ./region { Cell }
+import ./sweep { Sweep, shows }
+import ./tags { Finding, Tag, judge }
+
+pub const most_tags = 6
+
+// Other files can only change an exam through `apply`, so its claims hold for the whole page.
+pub type Exam {
+  pub readonly ewe: Ewe,
+  pub readonly probe: Probe,
+  pub readonly is_frozen: Bool,
+  pub readonly sweep: Sweep,
+  pub readonly tags: List<Tag>,
+  pub readonly call: Call?,
+}
+  claim @tags.size <= most_tags
+
+pub fn Exam.new(take ewe: Ewe) -> Exam {
+  claim result.tags.is_empty() and result.call is none
+  claim every cell: Cell {
+    if result.sweep.has(cell) { shows(result.probe, cell) }
+  }
+
+  var sweep = Sweep()
+  sweep.add(Probe {})
+  Exam { ewe, probe: Probe {}, is_frozen: false, sweep, tags: [], call: none }
+}
+
+pub type Move = place(Probe) | freeze | unfreeze | tag(Spot) | untag(Tag) | call(Call)
+
+// A move that isn't allowed at the moment does nothing.
+pub fn Exam.apply(edit self, move: Move) {
+  claim identical(@ewe, old @ewe)
+
+  // A cell only becomes swept by being in the image that's now on the screen, and it stays swept.
+  claim every cell: Cell {
+    if old @sweep.has(cell) { @sweep.has(cell) } else if @sweep.has(cell) { shows(@probe, cell) }
+  }
+
+  // A new tag is on the image that was frozen.
+  claim every tag in @tags {
+    (old @tags).has(tag) or (old @is_frozen and tag.probe == old @probe)
+  }
+
+  // The debrief gives the answer away, so nothing that's marked can change after the call.
+  claim if old @call is not none {
+    @call == old @call and @tags == old @tags and identical(@sweep, old @sweep)
+  }
+
+  match move {
+    :place(probe) => {
+      @probe = probe
+      @is_frozen = false
+      if @call is none { @sweep.add(probe) }
+    }
+    :freeze => @is_frozen = true
+    :unfreeze => @is_frozen = false
+    :tag(spot) => if @can_tag() and not @is_tagged(spot) { @tags.push(Tag { probe: @probe, spot }) }
+    :untag(tag) => if @call is none { @tags.retain(other => other != tag) }
+    :call(call) => if @call is none { @call = call }
+  }
+}
+
+pub fn Exam.can_tag(self) -> Bool { @is_frozen and @call is none and @tags.size < most_tags }
+
+// A second click on a tag is a slip of the finger, and not another lamb.
+fn Exam.is_tagged(self, spot: Spot) -> Bool {
+  @tags.any(tag => {
+    tag.probe == @probe
+      and (tag.spot.beam - spot.beam).abs() <= 2
+      and (tag.spot.step - spot.step).abs() <= 2
+  })
+}
+
+pub data Debrief { call: Call, findings: List<Finding>, marks: Marks }
+
+// There's no debrief until the ewe has been called.
+pub fn Exam.debrief(self) -> Debrief? {
+  claim (result is none) == (@call is none)
+  claim if result is some(debrief) and @call == :empty and debrief.marks.total() == 100 {
+    @ewe.anatomy.lamb_count == 0 and every cell: Cell { @sweep.has(cell) }
+  }
+
+  call = try @call
+  findings = judge(@ewe.anatomy, @tags)
+  Debrief { call, marks: mark(call, @ewe.anatomy.lamb_count, findings, @sweep), findings }
+}
