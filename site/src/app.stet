@@ -1,19 +1,26 @@
 import site
-import ./rules/ewe { Ewe, Plan }
-import ./rules/probe { Along, Probe }
-import ./views/image { Image }
+import ./session
+import ./views/controls { Controls }
+import ./views/maps { BellyMap, SideMap }
+import ./views/screen { Screen }
 
 const config = site.Config { base: "./", wasm: ["site/src/pictures/scanner"] }
 
-var twins = Ewe(Plan { seed: 7, level: :easy, lamb_count: 2 })
-var along: Along = 100
-
 view Page() {
-  <main class="flow">
-    <h1>"Scanning Ewes for Lambs"</h1>
-    <div style.background="black">
-      <Image anatomy={@twins.anatomy} probe={Probe { y: @along, depth: 170 }} is_live/>
-    </div>
-    <label>"Slide" <input type="range" min="0" max="210" value={edit @along}/></label>
-  </main>
+  <div class="shed">
+    <header><h1>"Scanning Ewes for Lambs"</h1></header>
+    <main>
+      <section class="cradle" aria-label="The ewe">
+        <BellyMap/>
+        <div class="coverage">
+          <p>"Region swept" <b>"{session.sweep.percent()}%"</b></p>
+          <SideMap/>
+        </div>
+      </section>
+      <section class="scanner dark" aria-label="The scanner">
+        <Screen/>
+        <div class="panel"><Controls/></div>
+      </section>
+    </main>
+  </div>
 }

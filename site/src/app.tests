@@ -1,7 +1,51 @@
-import test_tabs { css, open_tab }
+import test_tabs { css, open_tab, wait }
+import ./student { percent_swept, point_at_belly, probe_place, slide_to, sweep_the_region }
 
-test "the page draws a slice as a fan" with test_tabs {
+with test_tabs
+
+test "the probe follows a drag, stays on the belly, and stays put once it's let go" {
   tab = open_tab("/")
-  expect tab.color_at(css("canvas"), 320.0, 100.0).a == 255
-  expect tab.color_at(css("canvas"), 20.0, 20.0).a == 0
+  point_at_belly(tab, 0.0, 0.0)
+  tab.pointer_down()
+  point_at_belly(tab, 40.0, 60.0)
+  wait(500ms)
+  expect probe_place(tab) == "translate(40 60) rotate(0)"
+  point_at_belly(tab, 170.0, -60.0)
+  tab.pointer_up()
+  point_at_belly(tab, 0.0, 100.0)
+  wait(500ms)
+  expect probe_place(tab) == "translate(105 0) rotate(0)"
+}
+
+test "the sliders set the depth, the tilt and the turn" {
+  tab = open_tab("/")
+  expect tab.texts(css(".ruler text")) == ["5", "10"]
+  tab.type("Depth", "200")
+  tab.type("Tilt", "30")
+  wait(500ms)
+  expect tab.texts(css(".sliders b")) == ["20 cm", "30°", "0°"]
+  expect tab.texts(css(".ruler text")) == ["5", "10", "15", "20"]
+
+  // The middle of the fan's far edge is 200 mm away, at 30 degrees toward the head.
+  expect (tab.attribute(css(".side .fan"), "points") else "").contains(" 100.0,173.2 ")
+  tab.type("Turn", "-20")
+  wait(500ms)
+  expect probe_place(tab) == "translate(0 0) rotate(-20)"
+}
+
+test "the maps and the percentage show what has been swept" {
+  set_time_limit(2m)
+  tab = open_tab("/")
+  tab.type("Depth", "160")
+  slide_to(tab, 0.0, 100.0)
+
+  // Seven rows have been passed. At the top of the region, the fan is eight columns wide.
+  expect tab.count(css(".belly .swept")) == 7 * 8 and tab.count(css(".belly .part-swept")) == 7 * 4
+
+  // The top two layers are wider than the fan, which leaves six cells in each row.
+  expect tab.count(css(".side .swept")) == 7 * 6 and tab.count(css(".side .part-swept")) == 7 * 2
+  expect percent_swept(tab) == "46%"
+
+  sweep_the_region(tab)
+  expect percent_swept(tab) == "100%" and tab.count(css(".part-swept")) == 0
 }

@@ -100,3 +100,8 @@ pub fn Ray.at(self, step: Step) -> Point { @from + @span * range_of(step) }
 
 // The place in the ewe that a spot of the image shows.
 pub fn Probe.point_at(self, spot: Spot) -> Point { @fan().ray(angle_of(spot.beam)).at(spot.step) }
+
+// The corners of a polygon that follows the fan's edge.
+pub fn Fan.outline(self) -> List<Point> {
+  [@apex] + List.filled_by(13, i => @apex + @ray((F64(i) / 6.0 - 1.0) * half_angle).span)
+}

@@ -1,6 +1,6 @@
 // Which cells of the region have been on the screen.
 import ./probe { Probe, Spot, angle_of, beams, steps }
-import ./region { Cell, cell_at, cell_count }
+import ./region { Cell, Column, Layer, Row, cell_at, cell_count }
 
 pub type Sweep { is_swept: List<Bool> }
   claim @is_swept.size == cell_count
@@ -74,4 +74,24 @@ pub fn Sweep.percent(self) -> Percent {
 
 pub fn Sweep.missed(self) -> List<Cell> {
   List.filled_by(cell_count, index => Cell.from_index(index)).filter(cell => not @has(cell))
+}
+
+// How much is swept of the stack of cells under one square of the belly, from 0 to 1.
+pub fn Sweep.share_under(self, column: Column, row: Row) -> F64 {
+  var swept = 0
+  for layer in 0..region.layers {
+    if @has(Cell { column, row, layer }) { swept += 1 }
+  }
+
+  F64(swept) / F64(region.layers)
+}
+
+// The same, for a line of cells that runs from one flank to the other.
+pub fn Sweep.share_across(self, row: Row, layer: Layer) -> F64 {
+  var swept = 0
+  for column in 0..region.columns {
+    if @has(Cell { column, row, layer }) { swept += 1 }
+  }
+
+  F64(swept) / F64(region.columns)
 }

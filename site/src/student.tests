@@ -1,0 +1,24 @@
+// What a student does with the page, for the page tests to share.
+import test_tabs { BrowserTab, css, wait }
+
+// Puts the pointer over a place on the belly, given in millimetres.
+pub fn point_at_belly(tab: BrowserTab, x: F64, y: F64) { tab.point_at(css(".belly"), x, -y) }
+
+// Drags the probe to a place, and gives it time to arrive.
+pub fn slide_to(tab: BrowserTab, x: F64, y: F64) {
+  point_at_belly(tab, x, y)
+  tab.pointer_down()
+  tab.pointer_up()
+  wait(1s)
+}
+
+pub fn probe_place(tab: BrowserTab) -> Text {
+  tab.attribute(css(".belly .handle"), "transform") else panic("the probe isn't drawn")
+}
+
+pub fn percent_swept(tab: BrowserTab) -> Text { tab.texts(css(".coverage b")).join("") }
+
+pub fn sweep_the_region(tab: BrowserTab) {
+  tab.type("Depth", "160")
+  for (x, y) in [(-45.0, 0.0), (-45.0, 205.0), (45.0, 205.0), (45.0, 0.0)] { slide_to(tab, x, y) }
+}

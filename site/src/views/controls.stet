@@ -1,0 +1,49 @@
+// The scanner's sliders.
+import ../rules/probe { Probe, least_depth, most_depth, most_tilt, most_turn }
+import ../session
+
+pub view Controls() {
+  goal = session.goal
+
+  <div class="sliders">
+    <Slider
+      label="Depth"
+      reading="{goal.depth / 10} cm"
+      min={least_depth}
+      max={most_depth}
+      step="10"
+      setting={goal.depth}
+      on.set={session.aim(session.goal.nudged(depth: value - session.goal.depth))}
+    />
+    <Slider
+      label="Tilt"
+      reading="{goal.tilt}°"
+      min={-most_tilt}
+      max={most_tilt}
+      setting={goal.tilt}
+      on.set={session.aim(session.goal.nudged(tilt: value - session.goal.tilt))}
+    />
+    <Slider
+      label="Turn"
+      reading="{goal.turn}°"
+      min={-most_turn}
+      max={most_turn}
+      setting={goal.turn}
+      on.set={session.aim(session.goal.nudged(turn: value - session.goal.turn))}
+    />
+  </div>
+}
+
+view Slider(label: Str, reading: Str, setting: Int, on.set: Int, ...input) {
+  <label>
+    <span>{label} <b aria-hidden="true">{reading}</b></span>
+    <input
+      type="range"
+      aria-label={label}
+      aria-valuetext={reading}
+      ...
+      value={setting}
+      on.input={on.set(value)}
+    />
+  </label>
+}

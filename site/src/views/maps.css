@@ -1,0 +1,24 @@
+svg { display: block; width: 100%; user-select: none; border-radius: var(--radius) }
+
+.belly { background: light-dark(#e6d5a3, #6f6443); touch-action: none; cursor: grab }
+.belly:active { cursor: grabbing }
+
+.side { background: var(--muted) }
+.side text { font-size: 17px; fill: light-dark(#7a5a50, #d9c3ba) }
+.flank { fill: light-dark(#f3d3c6, #5b443d) }
+.udder { fill: light-dark(#ebb5a7, #7d5a50) }
+
+.region { fill: none; stroke: #9b6a5d; stroke-width: 1.5; stroke-dasharray: 6 4 }
+.swept { fill: var(--swept) }
+.part-swept { fill: var(--part-swept) }
+
+.fan {
+  fill: rgb(255 255 255 / 0.3);
+  stroke: #17424a;
+  stroke-width: 2.5;
+  stroke-linejoin: round;
+}
+
+.handle rect { fill: #f7fafa; stroke: #17262b; stroke-width: 3 }
+.handle .dot { fill: #16a673 }
+.handle .halo { fill: rgb(23 38 43 / 0.14) }

@@ -1,0 +1,120 @@
+// Two maps of where the probe is and what it has swept, one from above and one from the side.
+import ../rules/probe { Probe }
+import ../rules/region { bounds, cell_size, columns, layers, rows }
+import ../rules/space { Point }
+import ../session
+import ./ewe_drawing { EweDrawing }
+
+// The belly map's edges, in millimetres. Its y is the ewe's turned over, to put her head at the
+// top.
+const left = -190.0
+const top = -390.0
+const width = 380.0
+const height = 505.0
+
+pub view BellyMap() {
+  var held_by: Int? = none
+
+  fn slide_to(event: PointerEvent) {
+    x = (left + event.x * width / event.width).round().to_int_clamped(-999, 999)
+    y = (-top - event.y * height / event.height).round().to_int_clamped(-999, 999)
+    session.aim(Probe { ..session.goal, x: 0, y: 0 }.nudged(x: x, y: y))
+  }
+
+  fn take_hold(event: PointerEvent) {
+    if event.button != 0 { return }
+    @held_by = event.id
+    slide_to(event)
+  }
+
+  <svg
+    class="belly"
+    viewBox="{left} {top} {width} {height}"
+    role="application"
+    aria-label="The ewe's belly"
+    tabindex="0"
+    on.pointerdown={take_hold(event)}
+    on.pointermove={if @held_by == event.id { slide_to(event) }}
+    on.pointerup={if @held_by == event.id { @held_by = none }}
+    on.pointercancel={if @held_by == event.id { @held_by = none }}
+  >
+    <EweDrawing/>
+    <g transform="scale(1 -1)">
+      for row in 0..rows {
+        for column in 0..columns {
+          <Square
+            x={bounds.low.x + F64(column) * cell_size}
+            y={bounds.low.y + F64(row) * cell_size}
+            share={session.sweep.share_under(column, row)}
+          />
+        }
+      }
+      <Region x={bounds.low.x} y={bounds.low.y} across={columns} down={rows}/>
+      <polygon class="fan" points={outline(session.probe, at => (at.x, at.y))}/>
+      <Handle probe={session.probe}/>
+    </g>
+  </svg>
+}
+
+// The dot marks the side of the probe that's on the right of the screen.
+view Handle(probe: Probe) {
+  <g class="handle" transform="translate({probe.x} {probe.y}) rotate({probe.turn})">
+    <circle class="halo" r="30"/>
+    <rect x="-23" y="-11" width="46" height="22" rx="10"/>
+    <circle class="dot" cx="13" r="4.5"/>
+  </g>
+}
+
+pub view SideMap() {
+  <svg class="side" viewBox="-115 -42 440 288" role="img" aria-label="The sweep, from the side">
+    <rect class="flank" x="-115" y="0" width="440" height="246"/>
+    <path class="udder" d="M -85 1 C -85 -34 -18 -34 -18 1"/>
+    <text x="315" y="-12" text-anchor="end">"head →"</text>
+    for centimetres in [5, 10, 15, 20] {
+      <text x="315" y={centimetres * 10 + 6} text-anchor="end">"{centimetres} cm"</text>
+    }
+    for layer in 0..layers {
+      for row in 0..rows {
+        <Square
+          x={bounds.low.y + F64(row) * cell_size}
+          y={bounds.low.z + F64(layer) * cell_size}
+          share={session.sweep.share_across(row, layer)}
+        />
+      }
+    }
+    <Region x={bounds.low.y} y={bounds.low.z} across={rows} down={layers}/>
+    <polygon class="fan" points={outline(session.probe, at => (at.y, at.z))}/>
+    <g class="handle" transform="translate({session.probe.y} 0) rotate({lean(session.probe)})">
+      <rect x="-10" y="-36" width="20" height="38" rx="8"/>
+    </g>
+  </svg>
+}
+
+// How far the probe's handle leans when it's seen from the side, in degrees.
+fn lean(probe: Probe) -> F64 {
+  down = probe.fan().down
+  -down.y.atan2(down.z).to_degrees()
+}
+
+fn outline(probe: Probe, flatten: fn(Point) -> (F64, F64)) -> Text {
+  corners = probe.fan().outline().map(at => flatten(at))
+  corners.map(((x, y)) => "{x.to_fixed(1)},{y.to_fixed(1)}").join(" ")
+}
+
+view Region(x: F64, y: F64, across: Int, down: Int) {
+  <rect class="region" x={x} y={y} width={F64(across) * cell_size} height={F64(down) * cell_size}/>
+}
+
+// One square of a map stands for all the cells behind it, of which `share` are swept.
+view Square(x: F64, y: F64, share: F64) {
+  if share > 0.0 {
+    <rect
+      class={if share == 1.0 { "swept" } else { "part-swept" }}
+      x={x + 0.5}
+      y={y + 0.5}
+      width={cell_size - 1.0}
+      height={cell_size - 1.0}
+      opacity={0.25 + 0.6 * share}
+    />
+  }
+}

@@ -1,0 +1,7 @@
+.screen { position: relative; background: #030607; border-radius: 8px; user-select: none }
+.screen :global(canvas) { display: block; width: 100% }
+svg { position: absolute; inset: 0; width: 100%; height: 100%; border-radius: 8px }
+
+text { font: 14px ui-monospace, monospace; fill: #9db3b5 }
+.ruler { fill: #9db3b5; text-anchor: middle }
+.side-mark { fill: #2fd39a }
