@@ -20,7 +20,7 @@ main {
   align-items: start;
 }
 
-.cradle { display: grid; gap: 12px }
+.cradle, .bench { display: grid; gap: 12px }
 
 .coverage p { display: flex; justify-content: space-between; margin: 0 2px 6px }
 .coverage b { font-variant-numeric: tabular-nums }

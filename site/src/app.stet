@@ -3,6 +3,7 @@ import ./session
 import ./views/controls { Controls }
 import ./views/maps { BellyMap, SideMap }
 import ./views/screen { Screen }
+import ./views/stills { Stills }
 
 const config = site.Config { base: "./", wasm: ["site/src/pictures/scanner"] }
 
@@ -17,10 +18,13 @@ view Page() {
           <SideMap/>
         </div>
       </section>
-      <section class="scanner dark" aria-label="The scanner">
-        <Screen/>
-        <div class="panel"><Controls/></div>
-      </section>
+      <div class="bench">
+        <section class="scanner dark" aria-label="The scanner">
+          <Screen/>
+          <div class="panel"><Controls/></div>
+        </section>
+        <Stills/>
+      </div>
     </main>
   </div>
 }

@@ -1,7 +1,8 @@
 // The page's state: the ewe in the cradle, and the hand that holds the probe.
 import ./rules/ewe { Ewe, Plan }
 import ./rules/exam { Exam }
-import ./rules/probe { Probe }
+import ./rules/probe { Probe, Spot }
+import ./rules/tags { Tag }
 
 pub var exam = Exam(Ewe(Plan { seed: 7, level: :easy, lamb_count: 2 }))
 
@@ -12,6 +13,8 @@ pub var goal = Probe {}
 pub live anatomy = @exam.ewe.anatomy
 pub live probe = @exam.probe
 pub live sweep = @exam.sweep
+pub live tags = @exam.tags
+pub live is_frozen = @exam.is_frozen
 
 task glide {
   run while @goal != @probe
@@ -22,4 +25,28 @@ task glide {
   }
 }
 
-pub fn aim(probe: Probe) { @goal = probe }
+pub fn aim(probe: Probe) {
+  @goal = probe
+  @exam.apply(:unfreeze)
+}
+
+// Freezing stops a probe that's still on its way, so the image that's kept is the one that was
+// seen.
+pub fn freeze() {
+  @goal = @exam.probe
+  @exam.apply(:freeze)
+}
+
+pub fn toggle_freeze() {
+  if @exam.is_frozen { @exam.apply(:unfreeze) } else { freeze() }
+}
+
+pub fn add_tag(spot: Spot) { @exam.apply(:tag(spot)) }
+
+pub fn remove_tag(tag: Tag) { @exam.apply(:untag(tag)) }
+
+// Brings back the frozen image that a tag was made on.
+pub fn revisit(tag: Tag) {
+  @exam.apply(:place(tag.probe))
+  freeze()
+}

@@ -22,3 +22,16 @@ pub fn sweep_the_region(tab: BrowserTab) {
   tab.type("Depth", "160")
   for (x, y) in [(-45.0, 0.0), (-45.0, 205.0), (45.0, 205.0), (45.0, 0.0)] { slide_to(tab, x, y) }
 }
+
+pub fn click_image(tab: BrowserTab, x: F64, y: F64) {
+  tab.point_at(css(".screen svg"), x, y)
+  tab.pointer_down()
+  tab.pointer_up()
+}
+
+// Freezes the image, and tags what's straight below the probe at this many millimetres.
+pub fn tag_below(tab: BrowserTab, range: F64) {
+  depth = tab.value("Depth").to_float() else panic("the depth isn't a number")
+  if tab.is_visible("Freeze") { tab.click("Freeze") }
+  click_image(tab, 320.0, 12.0 + 396.0 * range / depth)
+}

@@ -1,5 +1,6 @@
 // Lays a slice out on the scanner's screen as a fan, and finds the spot that a pixel shows.
-import ../rules/probe { Beam, Spot, Step, angle_of, beams, half_angle, range_of, steps }
+import ../rules/probe { Beam, Fan, Spot, Step, angle_of, beams, half_angle, range_of, steps }
+import ../rules/space { Point }
 
 pub const width = 640
 pub const height = 420
@@ -30,6 +31,19 @@ pub fn spot_at(pixel: Pixel) -> Spot? {
     beam: try Beam.of(try beam.floor().to_int()),
     step: try Step.of(try step.floor().to_int()),
   }
+}
+
+// Where a point in the ewe is on the screen, if the slice passes within 3 mm of it.
+pub fn locate(at: Point, fan: Fan) -> Pixel? {
+  offset = at - fan.apex
+  if offset.dot(fan.right.cross(fan.down)).abs() > 3.0 { return none }
+  scale = radius / fan.depth
+  pixel = Pixel {
+    x: apex.x + offset.dot(fan.right) * scale,
+    y: apex.y + offset.dot(fan.down) * scale,
+  }
+
+  spot_at(pixel).map(_ => pixel)
 }
 
 // Returns red, green, blue and alpha for each pixel. Those outside the fan are clear.

@@ -1,3 +1,5 @@
+import ../rules/probe { Probe }
+
 test "a click on a spot's pixel finds that spot" (spot: Spot) {
   expect spot_at(pixel_of(spot)) == spot
 }
@@ -21,4 +23,16 @@ test "a bright spot is painted at the pixel where a click finds it, and nowhere 
   }
 
   expect lit > 0
+}
+
+test "the point that a spot shows is located at that spot" (probe: Probe, spot: Spot) {
+  pixel = locate(probe.point_at(spot), probe.fan()) else panic("it wasn't located")
+  expect spot_at(pixel) == spot
+}
+
+test "a point that's beside the slice or below it isn't on the screen" {
+  fan = Probe { y: 50 }.fan()
+  expect locate(Point { x: 0.0, y: 52.0, z: 60.0 }, fan) == Pixel { x: 320.0, y: 210.0 }
+  expect locate(Point { x: 0.0, y: 54.0, z: 60.0 }, fan) is none
+  expect locate(Point { x: 0.0, y: 50.0, z: 121.0 }, fan) is none
 }

@@ -1,4 +1,5 @@
-// The scanner's sliders.
+// The scanner's sliders, and its button.
+import icons { Icon }
 import ../rules/probe { Probe, least_depth, most_depth, most_tilt, most_turn }
 import ../session
 
@@ -32,6 +33,15 @@ pub view Controls() {
       on.set={session.aim(session.goal.nudged(turn: value - session.goal.turn))}
     />
   </div>
+  <button class="freeze" class.frozen={session.is_frozen} on.click={session.toggle_freeze()}>
+    if session.is_frozen {
+      <Icon name={icons.play}/>
+      "Go live"
+    } else {
+      <Icon name={icons.snowflake}/>
+      "Freeze"
+    }
+  </button>
 }
 
 view Slider(label: Str, reading: Str, setting: Int, on.set: Int, ...input) {

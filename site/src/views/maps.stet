@@ -4,6 +4,7 @@ import ../rules/region { bounds, cell_size, columns, layers, rows }
 import ../rules/space { Point }
 import ../session
 import ./ewe_drawing { EweDrawing }
+import ./pins { Pin }
 
 // The belly map's edges, in millimetres. Its y is the ewe's turned over, to put her head at the
 // top.
@@ -14,6 +15,13 @@ const height = 505.0
 
 pub view BellyMap() {
   var held_by: Int? = none
+
+  // A hand that's still on the mouse would otherwise unfreeze the image with its least tremor.
+  task let_go {
+    run while session.is_frozen
+
+    @held_by = none
+  }
 
   fn slide_to(event: PointerEvent) {
     x = (left + event.x * width / event.width).round().to_int_clamped(-999, 999)
@@ -53,6 +61,9 @@ pub view BellyMap() {
       <polygon class="fan" points={outline(session.probe, at => (at.x, at.y))}/>
       <Handle probe={session.probe}/>
     </g>
+    for i, tag in session.tags key i {
+      <Pin position={i} x={tag.point().x} y={-tag.point().y}/>
+    }
   </svg>
 }
 
@@ -87,6 +98,9 @@ pub view SideMap() {
     <g class="handle" transform="translate({session.probe.y} 0) rotate({lean(session.probe)})">
       <rect x="-10" y="-36" width="20" height="38" rx="8"/>
     </g>
+    for i, tag in session.tags key i {
+      <Pin position={i} x={tag.point().y} y={tag.point().z} scale={1.15}/>
+    }
   </svg>
 }
 

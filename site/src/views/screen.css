@@ -5,3 +5,9 @@ svg { position: absolute; inset: 0; width: 100%; height: 100%; border-radius: 8p
 text { font: 14px ui-monospace, monospace; fill: #9db3b5 }
 .ruler { fill: #9db3b5; text-anchor: middle }
 .side-mark { fill: #2fd39a }
+
+.mode { text-anchor: end; font-weight: bold; letter-spacing: 0.08em; fill: #2fd39a }
+.frozen .mode { fill: #8fd4ff }
+.frozen { box-shadow: 0 0 0 2px #8fd4ff }
+svg { cursor: pointer }
+.frozen svg { cursor: crosshair }

@@ -1,15 +1,39 @@
 // The scanner's screen: the image, and what's drawn over it.
-import ../pictures/sector { polar }
+import ../pictures/sector { Pixel, locate, polar, spot_at }
 import ../rules/probe { Depth, half_angle }
 import ../session
 import ./image { Image }
+import ./pins { Pin }
+
+// The first click freezes a live image, and a click on a frozen one tags it.
+fn press(at: Pixel) {
+  if not session.is_frozen { return session.freeze() }
+  if spot_at(at) is some(spot) { session.add_tag(spot) }
+}
+
+fn pixel_under(event: PointerEvent) -> Pixel {
+  scale = F64(sector.width) / event.width
+  Pixel { x: event.x * scale, y: event.y * scale }
+}
 
 pub view Screen() {
-  <div class="screen">
-    <Image anatomy={session.anatomy} probe={session.probe} is_live/>
-    <svg viewBox="0 0 {sector.width} {sector.height}" role="img" aria-label="The ultrasound image">
+  <div class="screen" class.frozen={session.is_frozen}>
+    <Image anatomy={session.anatomy} probe={session.probe} is_live={not session.is_frozen}/>
+    <svg
+      viewBox="0 0 {sector.width} {sector.height}"
+      role="application"
+      aria-label="The ultrasound image"
+      on.click={press(pixel_under(event))}
+    >
       <Ruler depth={session.probe.depth}/>
       <circle class="side-mark" cx={sector.apex.x + 30.0} cy={sector.apex.y + 4.0} r="5"/>
+      <text class="mode" x="626" y="26">
+        if session.is_frozen { "FROZEN" } else { "LIVE" }
+      </text>
+      for i, tag in session.tags key i {
+        at = locate(tag.point(), session.probe.fan()) else continue
+        <Pin position={i} x={at.x} y={at.y}/>
+      }
     </svg>
   </div>
 }

@@ -1,0 +1,46 @@
+// The strip of tags under the scanner, each on the image that it was made on.
+import icons { Icon }
+import ../pictures/sector { pixel_of }
+import ../rules/exam { most_tags }
+import ../rules/tags { Tag }
+import ../session
+import ./image { Image }
+import ./pins { Pin }
+
+pub view Stills() {
+  <section class="stills" aria-label="Your tags" tabindex="-1">
+    if session.tags.is_empty() {
+      <p class="none">"No tags yet. Freeze the image, and tag each lamb once."</p>
+    } else {
+      <ol>
+        for i, tag in session.tags key i {
+          <li>
+            <Still position={i} tag={tag}/>
+            <span>"Tag {i + 1}"</span>
+            <button
+              class="ghost icon small"
+              aria-label="Remove tag {i + 1}"
+              on.click={session.remove_tag(tag)}
+            >
+              <Icon name={icons.x}/>
+            </button>
+          </li>
+        }
+      </ol>
+    }
+    if session.tags.size == most_tags {
+      <p role="status">"That's all {most_tags} tags. Remove one to make another."</p>
+    }
+  </section>
+}
+
+pub view Still(position: Int, tag: Tag) {
+  at = pixel_of(tag.spot)
+
+  <button class="plain still" aria-label="Show tag {position + 1}" on.click={session.revisit(tag)}>
+    <Image anatomy={session.anatomy} probe={tag.probe}/>
+    <svg viewBox="0 0 {sector.width} {sector.height}" aria-hidden="true">
+      <Pin position={position} x={at.x} y={at.y} scale={4.5}/>
+    </svg>
+  </button>
+}
