@@ -20,7 +20,7 @@ main {
   align-items: start;
 }
 
-.cradle, .bench { display: grid; gap: 12px }
+.cradle, .bench, .notes { display: grid; gap: 12px }
 
 .coverage p { display: flex; justify-content: space-between; margin: 0 2px 6px }
 .coverage b { font-variant-numeric: tabular-nums }
@@ -36,3 +36,20 @@ main {
 }
 
 .panel { display: flex; align-items: center; gap: 20px; padding: 0 6px 2px }
+
+.sheet {
+  display: grid;
+  gap: 12px;
+  padding: 16px;
+  background: var(--card);
+  border: 1px solid var(--border);
+  border-radius: var(--radius);
+}
+
+.sheet h2 { margin: 0; font-size: 1.35rem }
+
+/* A lamb has the same color wherever it appears. */
+.lamb-0 { --lamb: rgb(255 176 72) }
+.lamb-1 { --lamb: rgb(104 200 255) }
+.lamb-2 { --lamb: rgb(255 140 196) }
+.stray { --lamb: #c9c9c4 }

@@ -1,7 +1,10 @@
 import site
+import widgets/dialog
 import ./session
+import ./views/calls { Calls }
 import ./views/controls { Controls }
 import ./views/maps { BellyMap, SideMap }
+import ./views/report { Report }
 import ./views/screen { Screen }
 import ./views/stills { Stills }
 
@@ -23,8 +26,12 @@ view Page() {
           <Screen/>
           <div class="panel"><Controls/></div>
         </section>
-        <Stills/>
+        if session.debrief is none { <Stills/> }
+      </div>
+      <div class="notes">
+        if session.debrief is some(debrief) { <Report debrief={debrief}/> } else { <Calls/> }
       </div>
     </main>
+    <dialog.ConfirmDialog/>
   </div>
 }

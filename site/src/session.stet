@@ -1,10 +1,11 @@
 // The page's state: the ewe in the cradle, and the hand that holds the probe.
 import ./rules/ewe { Ewe, Plan }
 import ./rules/exam { Exam }
+import ./rules/marks { Call }
 import ./rules/probe { Probe, Spot }
 import ./rules/tags { Tag }
 
-pub var exam = Exam(Ewe(Plan { seed: 7, level: :easy, lamb_count: 2 }))
+pub var exam = Exam(Ewe(Plan { seed: 24, level: :easy, lamb_count: 2 }))
 
 // Where the student has asked the probe to go. It gets there a frame at a time, so that every slice
 // that counts as swept has been drawn.
@@ -15,6 +16,7 @@ pub live probe = @exam.probe
 pub live sweep = @exam.sweep
 pub live tags = @exam.tags
 pub live is_frozen = @exam.is_frozen
+pub live debrief = @exam.debrief()
 
 task glide {
   run while @goal != @probe
@@ -50,3 +52,5 @@ pub fn revisit(tag: Tag) {
   @exam.apply(:place(tag.probe))
   freeze()
 }
+
+pub fn make_call(call: Call) { @exam.apply(:call(call)) }

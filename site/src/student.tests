@@ -35,3 +35,14 @@ pub fn tag_below(tab: BrowserTab, range: F64) {
   if tab.is_visible("Freeze") { tab.click("Freeze") }
   click_image(tab, 320.0, 12.0 + 396.0 * range / depth)
 }
+
+// The first ewe's lambs lie across her, just left of the midline.
+pub fn tag_lamb_a(tab: BrowserTab, x: F64 = -8.0) {
+  slide_to(tab, x, 68.0)
+  tag_below(tab, 67.0)
+}
+
+pub fn tag_lamb_b(tab: BrowserTab) {
+  slide_to(tab, -8.0, 158.0)
+  tag_below(tab, 82.0)
+}

@@ -60,3 +60,15 @@ fn finding_for(matters: [Matter], position: Int) -> Finding {
     none => :first(lamb)
   }
 }
+
+// The positions of all the tags that were on this lamb.
+pub fn tags_on(lamb: Lamb, findings: [Finding]) -> List<Int> {
+  claim every i, finding in findings { result.has(i) == (finding.lamb() == lamb) }
+
+  var positions = List<Int>()
+  for i, finding in findings {
+    if finding.lamb() == lamb { positions.push(i) }
+  }
+
+  positions
+}

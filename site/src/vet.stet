@@ -1,0 +1,55 @@
+// What Morag, the vet, says to her student.
+import ./rules/anatomy { LambCount }
+import ./rules/exam { Debrief }
+import ./rules/marks { Call, full_marks, lambs_tagged }
+import ./rules/sweep { Percent }
+
+// Why she'd ask before taking this call, if she would. It depends only on what the student can see,
+// so it gives nothing away.
+pub fn doubt(call: Call, tag_count: Size, swept: Percent) -> Text? {
+  if call == :empty and swept < 100 {
+    return "You've swept {swept}% of the region. An empty call needs all of it for full marks."
+  }
+
+  if call.lambs == tag_count { return none }
+  "You have {tag_count.with_noun("tag", "tags")}, and that call means {call.lambs.with_noun("lamb", "lambs")}."
+}
+
+pub fn verdict(debrief: Debrief, lambs: LambCount) -> Str {
+  if debrief.call.lambs != lambs { return on_wrong_call(debrief, lambs) }
+  if debrief.marks.total() == full_marks {
+    return if lambs == 0 {
+      "Empty, and you looked everywhere before you said so. That's a call a crofter can trust."
+    } else {
+      "Nothing missed, and nothing counted twice. I couldn't have done it better."
+    }
+  }
+
+  if has_repeat(debrief) {
+    "The call is right, but you tagged one lamb more than once. Slide from tag to tag, and see if they join up."
+  } else if debrief.marks.slips > 0 {
+    "The call is right, but not every tag was on a lamb. Look for bright bone before you tag."
+  } else if lambs == 0 {
+    "She is empty, but you said so too soon. Sweep the whole region first."
+  } else if lambs_tagged(lambs, debrief.findings) == 0 {
+    "The call is right, but without a tag I can't tell it from a guess."
+  } else {
+    "The call is right, but you didn't show me every lamb."
+  }
+}
+
+fn on_wrong_call(debrief: Debrief, lambs: LambCount) -> Str {
+  if debrief.call == :empty {
+    "She's in lamb, and you'd have sent her to the mart. That's the one mistake we can't make."
+  } else if lambs == 0 {
+    "There's no lamb in her. She'd have been fed all winter for nothing."
+  } else if debrief.call.lambs < lambs {
+    "She has more than you called, so she'd go hungry before lambing. Finding one is no reason to stop."
+  } else if has_repeat(debrief) {
+    "You met the same lamb twice. Slide from tag to tag, and see if they join up."
+  } else {
+    "She has fewer than you called. Overfed, she'd have a hard lambing."
+  }
+}
+
+fn has_repeat(debrief: Debrief) -> Bool { debrief.findings.any(it => it is :repeat(_, _)) }

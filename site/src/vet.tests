@@ -1,0 +1,25 @@
+import ./rules/marks { mark }
+import ./rules/sweep { Sweep }
+import ./rules/tags { Finding }
+
+expect doubt(:twins, 2, 30) is none
+expect doubt(:empty, 0, 100) is none
+expect doubt(:empty, 0, 99)?.starts_with("You've swept 99%") == true
+expect doubt(:empty, 1, 100) == "You have 1 tag, and that call means 0 lambs."
+expect doubt(:single, 2, 100) == "You have 2 tags, and that call means 1 lamb."
+
+fn said(call: Call, lambs: LambCount, findings: List<Finding>) -> Text {
+  verdict(Debrief { call, marks: mark(call, lambs, findings, Sweep()), findings }, lambs)
+}
+
+expect said(:single, 1, [:first(0)]).starts_with("Nothing missed")
+expect said(:twins, 2, [:first(0), :repeat(0, 0)]).contains("one lamb more than once")
+expect said(:single, 1, [:first(0), :stray(:placentome)]).contains("not every tag")
+expect said(:empty, 0, []).contains("too soon")
+expect said(:twins, 2, []).contains("a guess")
+expect said(:twins, 2, [:first(1)]).contains("didn't show me every lamb")
+expect said(:empty, 1, []).contains("the mart")
+expect said(:single, 0, [:stray(:bladder)]).contains("no lamb in her")
+expect said(:twins, 3, [:first(0), :first(1)]).contains("more than you called")
+expect said(:twins, 1, [:first(0), :repeat(0, 0)]).contains("same lamb twice")
+expect said(:twins, 1, [:first(0)]).contains("fewer than you called")

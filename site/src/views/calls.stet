@@ -1,0 +1,35 @@
+// The four calls that end a ewe's scan.
+import widgets/dialog
+import ../rules/marks { Call }
+import ../session
+import ../vet
+
+action call_her(call: Call) {
+  skip if running
+
+  if vet.doubt(call, session.tags.size, session.sweep.percent()) is some(doubt) {
+    is_sure = await dialog.confirm(
+      "Call her {call.name}?",
+      detail: doubt,
+      accept: "Call it",
+      decline: "Keep scanning",
+    )
+    if not is_sure { return }
+  }
+
+  session.make_call(call)
+}
+
+pub view Calls() {
+  <section class="sheet" aria-labelledby="calls">
+    <h2 id="calls">"Make your call"</h2>
+    <div class="calls">
+      for call in Call.all {
+        <button aria-label={call.label} on.click={call_her(call)}>
+          <b>"{call.lambs}"</b>
+          {call.label}
+        </button>
+      }
+    </div>
+  </section>
+}
