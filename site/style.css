@@ -53,3 +53,9 @@ main {
 .lamb-1 { --lamb: rgb(104 200 255) }
 .lamb-2 { --lamb: rgb(255 140 196) }
 .stray { --lamb: #c9c9c4 }
+
+/* In the debrief the scanner shrinks, so that it and the model are in view together. */
+@media (min-width: 701px) {
+  .debriefing .scanner { grid-template-columns: 2.3fr 1fr; align-items: center }
+  .debriefing .panel { flex-direction: column; align-items: stretch; gap: 8px; --slider-columns: 1; --slider-gap: 4px }
+}

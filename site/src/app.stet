@@ -4,6 +4,7 @@ import ./session
 import ./views/calls { Calls }
 import ./views/controls { Controls }
 import ./views/maps { BellyMap, SideMap }
+import ./views/model { Model }
 import ./views/report { Report }
 import ./views/screen { Screen }
 import ./views/stills { Stills }
@@ -21,7 +22,8 @@ view Page() {
           <SideMap/>
         </div>
       </section>
-      <div class="bench">
+      <div class="bench" class.debriefing={session.debrief is not none}>
+        if session.debrief is some(debrief) { <Model findings={debrief.findings}/> }
         <section class="scanner dark" aria-label="The scanner">
           <Screen/>
           <div class="panel"><Controls/></div>

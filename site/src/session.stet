@@ -12,6 +12,7 @@ pub var exam = Exam(Ewe(Plan { seed: 24, level: :easy, lamb_count: 2 }))
 pub var goal = Probe {}
 
 pub live anatomy = @exam.ewe.anatomy
+pub live fetuses = @exam.ewe.fetuses
 pub live probe = @exam.probe
 pub live sweep = @exam.sweep
 pub live tags = @exam.tags

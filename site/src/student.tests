@@ -33,7 +33,9 @@ pub fn click_image(tab: BrowserTab, x: F64, y: F64) {
 pub fn tag_below(tab: BrowserTab, range: F64) {
   depth = tab.value("Depth").to_float() else panic("the depth isn't a number")
   if tab.is_visible("Freeze") { tab.click("Freeze") }
-  click_image(tab, 320.0, 12.0 + 396.0 * range / depth)
+
+  // The very middle is the line between two beams, so this keeps to the one on its right.
+  click_image(tab, 321.0, 12.0 + 396.0 * range / depth)
 }
 
 // The first ewe's lambs lie across her, just left of the midline.

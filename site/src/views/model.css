@@ -1,0 +1,42 @@
+.model {
+  position: relative;
+  margin: 0;
+  color: var(--foreground);
+  background: radial-gradient(circle at 50% 40%, #1b3138, #0c171b);
+  border-radius: 18px;
+}
+
+svg { display: block; width: 100%; cursor: grab; touch-action: pan-y; user-select: none }
+svg:active { cursor: grabbing }
+text { font-size: 11px; text-anchor: middle; fill: #e8c4b8 }
+
+.far-wall, .near-wall { fill: #4fd1c0; stroke: #4fd1c0; stroke-width: 0.4; stroke-opacity: 0.3 }
+.near-wall { opacity: 0.6 }
+.missed { stroke: var(--part-swept); stroke-width: 1.6; stroke-linecap: round; opacity: 0.6 }
+.missed.few { stroke-width: 4; opacity: 0.9 }
+
+.flesh { fill: var(--lamb) }
+.shading { fill: url(#roundness) }
+.letter { font-size: 14px; font-weight: bold; fill: var(--lamb); stroke: #0c171b; stroke-width: 3; paint-order: stroke }
+.link { fill: none; stroke: white; stroke-width: 2.5; stroke-linecap: round }
+
+.skin { fill: rgb(243 211 198 / 0.07); stroke: rgb(243 211 198 / 0.45); stroke-width: 0.8 }
+.fan { fill: rgb(255 255 255 / 0.1); stroke: rgb(255 255 255 / 0.6); stroke-width: 0.8 }
+.probe { fill: white }
+
+figcaption {
+  position: absolute;
+  inset: auto 8px 4px 14px;
+  display: flex;
+  align-items: center;
+  gap: 14px;
+  margin: 0;
+  font-size: 0.85rem;
+  pointer-events: none;
+}
+
+figcaption button { pointer-events: auto }
+.hint { margin: 0 -10px 0 auto }
+.key-swept::before, .key-missed::before { content: ""; display: inline-block; width: 10px; height: 10px; margin-right: 6px }
+.key-swept::before { background: var(--swept) }
+.key-missed::before { background: var(--part-swept); border-radius: 50% }

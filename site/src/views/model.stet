@@ -1,0 +1,142 @@
+// The drawn half of the debrief: the lambs, the tags and the swept volume, in a model that turns.
+import icons { Icon }
+import extra/gestures
+import ../pictures/camera { Camera, Ellipse, Lens }
+import ../pictures/volume { Facing, surface }
+import ../rules/fetus { Fetus }
+import ../rules/space { Point, point }
+import ../rules/tags { Finding }
+import ../session
+import ./pins { Pin, letter_of }
+
+const degrees_a_pixel = 0.45
+
+pub view Model(findings: List<Finding>) {
+  var viewpoint = Camera {}
+  var pointers = gestures.Pointers.new()
+  live lens = @viewpoint.lens()
+  live facings = surface(session.sweep)
+
+  fn drag(event: PointerEvent) {
+    motion = @pointers.move(event) else return
+    @viewpoint = @viewpoint.turned(motion.dx * degrees_a_pixel, pitch: motion.dy * degrees_a_pixel)
+  }
+
+  <figure class="model dark">
+    <svg
+      viewBox="-245 -140 490 290"
+      role="img"
+      aria-label="A model of her lambs, your tags and the volume that you swept"
+      on.pointerdown={@pointers.press(event)}
+      on.pointermove={drag(event)}
+      on.pointerup={@pointers.lift(event)}
+      on.pointercancel={@pointers.cancel(event)}
+    >
+      <Walls facings={@facings} lens={@lens} are_near={false}/>
+      <Missed lens={@lens}/>
+      <Lambs fetuses={session.fetuses} lens={@lens}/>
+      <Walls facings={@facings} lens={@lens} are_near/>
+      <Skin lens={@lens}/>
+      <polygon class="fan" points={@lens.trace(session.probe.fan().outline())}/>
+      <Tags findings={findings} lens={@lens}/>
+    </svg>
+    <figcaption>
+      <span class="key-swept">"Swept"</span>
+      <span class="key-missed">"Not swept"</span>
+      <span class="hint">"Drag to turn"</span>
+      <button
+        class="ghost icon small"
+        aria-label="Turn the model"
+        on.click={@viewpoint = @viewpoint.turned(30.0)}
+      >
+        <Icon name={icons.rotate_3d}/>
+      </button>
+    </figcaption>
+  </figure>
+}
+
+// The far walls are drawn before the lambs and the near ones after, so that the lambs are inside.
+view Walls(facings: List<Facing>, lens: Lens, are_near: Bool) {
+  for i, facing in facings key i {
+    if (facing.outward.dot(lens.away) < 0.0) != are_near { continue }
+    <path
+      class={if are_near { "near-wall" } else { "far-wall" }}
+      fill-opacity={0.09 + 0.09 * facing.outward.z.abs() + 0.04 * facing.outward.x.abs()}
+      d={facing.squares.map(square => "M{lens.trace(square)}Z").join("")}
+    />
+  }
+}
+
+// A dot in each cell that was never on the screen.
+view Missed(lens: Lens) {
+  live centers = session.sweep.missed().map(cell => cell.center())
+
+  <path
+    class="missed"
+    class.few={@centers.size < 150}
+    d={@centers.map(center => "M{lens.trace([center])}h0").join("")}
+  />
+}
+
+// Every piece of every lamb, with the farthest first.
+fn pieces(fetuses: [Fetus], lens: Lens) -> List<(Int, Ellipse)> {
+  var found = List<(Int, Ellipse)>()
+  for lamb, fetus in fetuses {
+    found.append(fetus.body().map(egg => (lamb, lens.outline(egg))))
+  }
+
+  found.sorted_by(((_, piece)) => -piece.center.z)
+}
+
+view Lambs(fetuses: List<Fetus>, lens: Lens) {
+  <radialGradient id="roundness" cx="0.5" cy="0.5" r="0.5">
+    <stop offset="0" stop-color="white" stop-opacity="0.3"/>
+    <stop offset="0.55" stop-color="white" stop-opacity="0"/>
+    <stop offset="1" stop-color="black" stop-opacity="0.3"/>
+  </radialGradient>
+  for i, (lamb, piece) in pieces(fetuses, lens) key i {
+    <g
+      class="piece lamb-{lamb}"
+      transform="translate({piece.center.x} {piece.center.y}) rotate({piece.degrees})"
+    >
+      <ellipse class="flesh" rx={piece.long} ry={piece.short}/>
+      <ellipse class="shading" rx={piece.long} ry={piece.short}/>
+    </g>
+  }
+  for lamb in 0..session.anatomy.lamb_count {
+    fetus = fetuses.get(lamb) else continue
+    at = lens.project(fetus.center)
+    <text class="letter lamb-{lamb}" x={at.x} y={at.y + 34.0}>{letter_of(lamb)}</text>
+  }
+}
+
+const skin_corners: List<Point> = [
+  point(-105.0, 0.0, 0.0),
+  point(105.0, 0.0, 0.0),
+  point(105.0, 210.0, 0.0),
+  point(-105.0, 210.0, 0.0),
+]
+
+view Skin(lens: Lens) {
+  udder = lens.project(point(0.0, -32.0, 0.0))
+  head = lens.project(point(0.0, 240.0, 0.0))
+  probe = lens.project(session.probe.fan().apex)
+
+  <polygon class="skin" points={lens.trace(skin_corners)}/>
+  <text x={udder.x} y={udder.y}>"udder"</text>
+  <text x={head.x} y={head.y}>"head"</text>
+  <circle class="probe" cx={probe.x} cy={probe.y} r="4"/>
+}
+
+// A line joins each repeat to the first tag on the same lamb.
+view Tags(findings: List<Finding>, lens: Lens) {
+  points = session.tags.map(tag => tag.point())
+
+  for i, finding in findings key i {
+    :repeat(_, original) = finding else continue
+    <polyline class="link" points={lens.trace([points[original], points[i]])}/>
+  }
+  for i, at in points key i {
+    <Pin position={i} x={lens.project(at).x} y={lens.project(at).y} scale={0.8}/>
+  }
+}
