@@ -13,7 +13,7 @@ html, body { background: light-dark(#f5f1e8, #171a1a) }
 
 .shed { max-width: 1480px; margin-inline: auto; padding: 0 20px 20px }
 
-main {
+.workspace {
   display: grid;
   grid-template-columns: minmax(0, 31fr) minmax(0, 64fr) minmax(0, 33fr);
   gap: 18px;
@@ -58,4 +58,13 @@ main {
 @media (min-width: 701px) {
   .debriefing .scanner { grid-template-columns: 2.3fr 1fr; align-items: center }
   .debriefing .panel { flex-direction: column; align-items: stretch; gap: 8px; --slider-columns: 1; --slider-gap: 4px }
+}
+
+/* These are the vet's words. */
+blockquote {
+  margin: 0;
+  padding: 0;
+  font: italic 1.1rem/1.35 var(--font-heading);
+  color: var(--foreground);
+  border: 0;
 }

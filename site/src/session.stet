@@ -1,11 +1,27 @@
-// The page's state: the ewe in the cradle, and the hand that holds the probe.
-import ./rules/ewe { Ewe, Plan }
+// The page's state: the lesson, the ewe in the cradle, and the hand that holds the probe.
+import storage
+import ./rules/ewe { Ewe }
 import ./rules/exam { Exam }
+import ./rules/flock { Member, first_flock, flock_size, members }
+import ./rules/lesson { Lesson, Outcome, Turn }
 import ./rules/marks { Call }
 import ./rules/probe { Probe, Spot }
 import ./rules/tags { Tag }
 
-pub var exam = Exam(Ewe(Plan { seed: 24, level: :easy, lamb_count: 2 }))
+live saved = storage.slot("lesson", Lesson {}, on.outside_change: catch_up())
+pub live lesson = @saved.value
+
+// The ewe in the cradle. During her debrief, the lesson has already moved on to the next.
+pub var turn = @lesson.turn()
+pub var exam = exam_for(@turn)
+
+pub live member = member_for(@turn)
+pub live is_lesson_over = @turn.position == flock_size
+
+// Once the lesson is over, the last ewe stays in the cradle, though she isn't shown.
+fn member_for(turn: Turn) -> Member { members(turn.flock)[min(turn.position, flock_size - 1)] }
+
+fn exam_for(turn: Turn) -> Exam { Exam(Ewe(member_for(turn).plan)) }
 
 // Where the student has asked the probe to go. It gets there a frame at a time, so that every slice
 // that counts as swept has been drawn.
@@ -54,4 +70,27 @@ pub fn revisit(tag: Tag) {
   freeze()
 }
 
-pub fn make_call(call: Call) { @exam.apply(:call(call)) }
+pub fn make_call(call: Call) {
+  @exam.apply(:call(call))
+  result = @debrief else return
+  (called, outcome) = (@turn, Outcome { call: result.call, score: result.marks.total() })
+  @saved.change(it => it.record(called, outcome))
+}
+
+pub fn bring_next_ewe() {
+  if @turn == @lesson.turn() { return }
+  @turn = @lesson.turn()
+  @exam = exam_for(@turn)
+  @goal = @exam.probe
+}
+
+pub fn bring_new_flock() {
+  seed = first_flock + 1 + u32(Random.below(1_000_000_000))
+  @saved.change(it => it.begin_again(seed))
+  bring_next_ewe()
+}
+
+// Another tab has moved the lesson on. This one follows, though it lets a debrief be finished.
+fn catch_up() {
+  if @debrief is none { bring_next_ewe() }
+}

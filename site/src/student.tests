@@ -48,3 +48,9 @@ pub fn tag_lamb_b(tab: BrowserTab) {
   slide_to(tab, -8.0, 158.0)
   tag_below(tab, 82.0)
 }
+
+// Makes a call without the evidence for it, so the vet asks first.
+pub fn guess(tab: BrowserTab, call: Str) {
+  tab.click(call)
+  tab.click("Call it")
+}

@@ -53,3 +53,9 @@ fn on_wrong_call(debrief: Debrief, lambs: LambCount) -> Str {
 }
 
 fn has_repeat(debrief: Debrief) -> Bool { debrief.findings.any(it => it is :repeat(_, _)) }
+
+pub table farewell(total: Int) -> Str {
+  560..=600 => "That's my boat. Keep the scanner till I'm back: the island's ewes are in good hands."
+  420..=559 => "That's my boat. You've a good eye. Slow down on the crowded ones, and you'll do."
+  else      => "That's my boat. Set the depth first, sweep in straight lines, and tag only what has bone in it."
+}

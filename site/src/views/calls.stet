@@ -8,13 +8,16 @@ action call_her(call: Call) {
   skip if running
 
   if vet.doubt(call, session.tags.size, session.sweep.percent()) is some(doubt) {
+    asked_about = session.turn
     is_sure = await dialog.confirm(
       "Call her {call.name}?",
       detail: doubt,
       accept: "Call it",
       decline: "Keep scanning",
     )
-    if not is_sure { return }
+
+    // Another tab may have brought in the next ewe while the question was open.
+    if not is_sure or session.turn != asked_about { return }
   }
 
   session.make_call(call)

@@ -41,6 +41,7 @@ pub view BellyMap() {
     role="application"
     aria-label="The ewe's belly"
     tabindex="0"
+    autofocus
     on.pointerdown={take_hold(event)}
     on.pointermove={if @held_by == event.id { slide_to(event) }}
     on.pointerup={if @held_by == event.id { @held_by = none }}

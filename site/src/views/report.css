@@ -1,14 +1,6 @@
 .report { outline: none }
 header { display: flex; flex-wrap: wrap; align-items: center; justify-content: space-between; gap: 4px 8px }
 
-blockquote {
-  margin: 0;
-  padding: 0;
-  border: 0;
-  font: italic 1.1rem/1.35 var(--font-heading);
-  color: var(--foreground);
-}
-
 .findings { display: grid; gap: 6px; margin: 0; padding: 0 }
 .findings:empty { display: none }
 

@@ -40,6 +40,9 @@ pub view Report(debrief: Debrief) {
       }
     </ul>
     <MarkList marks={debrief.marks}/>
+    <button class="primary" on.click={session.bring_next_ewe()}>
+      if session.lesson.is_over() { "Finish the lesson" } else { "Next ewe" }
+    </button>
   </section>
 }
 

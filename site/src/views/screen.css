@@ -11,3 +11,4 @@ text { font: 14px ui-monospace, monospace; fill: #9db3b5 }
 .frozen { box-shadow: 0 0 0 2px #8fd4ff }
 svg { cursor: pointer }
 .frozen svg { cursor: crosshair }
+.patient { font-weight: bold; fill: #e4eeee }

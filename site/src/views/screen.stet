@@ -17,16 +17,22 @@ fn pixel_under(event: PointerEvent) -> Pixel {
 }
 
 pub view Screen() {
+  // A click's own position is rounded to whole pixels, which is enough to miss a thin leg.
+  var pointer = sector.apex
+
   <div class="screen" class.frozen={session.is_frozen}>
     <Image anatomy={session.anatomy} probe={session.probe} is_live={not session.is_frozen}/>
     <svg
       viewBox="0 0 {sector.width} {sector.height}"
       role="application"
       aria-label="The ultrasound image"
-      on.click={press(pixel_under(event))}
+      on.pointerdown={@pointer = pixel_under(event)}
+      on.click={press(@pointer)}
     >
       <Ruler depth={session.probe.depth}/>
       <circle class="side-mark" cx={sector.apex.x + 30.0} cy={sector.apex.y + 4.0} r="5"/>
+      <text class="patient" x="14" y="26">{session.member.name}</text>
+      <text x="14" y="45">"{session.member.plan.level.days} days from the tup"</text>
       <text class="mode" x="626" y="26">
         if session.is_frozen { "FROZEN" } else { "LIVE" }
       </text>

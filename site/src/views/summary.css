@@ -1,0 +1,5 @@
+.summary { max-width: 38rem; margin: 28px auto; padding: 24px; gap: 18px; outline: none }
+header { display: flex; align-items: center; gap: 18px }
+svg { flex: none; width: 110px; padding: 8px; background: #e6d5a3; border-radius: var(--radius) }
+.summary h2 { font-size: 2rem; line-height: 1.2 }
+p { margin: 0 }

@@ -1,0 +1,96 @@
+import test_tabs { BrowserTab, css, open_tab }
+import ../student { guess, percent_swept, probe_place, slide_to, sweep_the_region, tag_lamb_a }
+
+with test_tabs
+
+fn scores(tab: BrowserTab) -> Text { tab.texts(css("header li b")).join(" ") }
+fn patient(tab: BrowserTab) -> Text { tab.texts(css(".patient")).join("") }
+
+test "the next ewe starts afresh, and a full sweep earns her empty call full marks" {
+  set_time_limit(2m)
+  tab = open_tab("/")
+  expect patient(tab) == "Peigi" and tab.is_visible("6 ewes to scan before the vet's ferry comes.")
+  tag_lamb_a(tab)
+  tab.click("Single")
+  tab.click("Next ewe")
+  expect patient(tab) == "Kirsty" and percent_swept(tab) == "4%" and tab.is_visible("LIVE")
+  expect probe_place(tab) == "translate(0 0) rotate(0)" and tab.count(css(".pin")) == 0
+
+  sweep_the_region(tab)
+  tab.click("Empty")
+  expect tab.is_visible("She is empty") and tab.is_visible("The sweep")
+  expect scores(tab) == "25 100 – – – –"
+}
+
+test "an empty call that's right but early falls short" {
+  tab = open_tab("/")
+  guess(tab, "Twins")
+  tab.click("Next ewe")
+  tab.type("Depth", "160")
+  slide_to(tab, 0.0, 100.0)
+  guess(tab, "Empty")
+
+  // The sweep is 46% done, and earns a quarter of that.
+  expect tab.texts(css(".marks dd")) == ["50 / 50", "11 / 50", "61 / 100"]
+}
+
+test "a lesson ends with a list of its calls, and the next remembers its total" {
+  tab = open_tab("/")
+  for call in ["Twins", "Empty", "Twins", "Empty", "Twins"] {
+    guess(tab, call)
+    tab.click("Next ewe")
+  }
+
+  expect tab.is_visible("1 ewe to scan before the vet's ferry comes.")
+  guess(tab, "Single")
+  tab.click("Finish the lesson")
+  expect tab.is_visible("201 out of 600") and tab.is_visible("You called 4 of 6 correctly.")
+  expect tab.texts(css("tbody td")).chunks(4).map(row => row.join(" ")) == [
+    "Peigi Twins Twins 50", "Kirsty Empty Empty 51", "Bella Single Twins 0",
+    "Effie Triplets Empty 0", "Oighrig Twins Twins 50", "Una Single Single 50",
+  ]
+
+  tab.click("Scan another flock")
+  expect scores(tab) == "– – – – – –"
+  for _ in 0..6 {
+    guess(tab, "Single")
+    tab.click(css(".report .primary"))
+  }
+
+  expect tab.has_text(css(".summary p"), "Your best before this was 201.")
+}
+
+test "reloading after the debrief doesn't give a second go at the same ewe" {
+  tab = open_tab("/")
+  guess(tab, "Twins")
+  tab.reload()
+  expect patient(tab) == "Kirsty" and scores(tab) == "50 – – – – –"
+}
+
+test "two tabs that call the same ewe at once record one call" {
+  (first, second) = (open_tab("/"), open_tab("/"))
+  first.click("Twins")
+  second.click("Triplets")
+  first.click("Call it")
+  second.click("Call it")
+  expect scores(first) == "50 – – – – –" and scores(second) == "50 – – – – –"
+  expect first.is_visible("She has twins")
+  expect patient(second) == "Kirsty" and second.is_visible("Make your call")
+}
+
+test "the lesson goes on when it can't be saved" {
+  tab = open_tab("/")
+  tab.set_storage_full(true)
+  guess(tab, "Twins")
+  tab.click("Next ewe")
+  guess(tab, "Empty")
+  tab.click("Next ewe")
+  expect patient(tab) == "Bella" and scores(tab) == "50 51 – – – –"
+}
+
+test "a saved lesson that's damaged is started again" {
+  tab = open_tab("/")
+  tab.store(:local, "lesson", `{"flock":7,"outcomes":[{"call":"twins","score":900}]}`)
+  tab.reload()
+  expect patient(tab) == "Peigi" and scores(tab) == "– – – – – –"
+}

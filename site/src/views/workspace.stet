@@ -1,0 +1,32 @@
+// Everything for one ewe. After the call, the debrief takes the place of the tags and the calls.
+import ../session
+import ./calls { Calls }
+import ./controls { Controls }
+import ./maps { BellyMap, SideMap }
+import ./model { Model }
+import ./report { Report }
+import ./screen { Screen }
+import ./stills { Stills }
+
+pub view Workspace() {
+  <main class="workspace" class.debriefing={session.debrief is not none}>
+    <section class="cradle" aria-label="The ewe">
+      <BellyMap/>
+      <div class="coverage">
+        <p>"Region swept" <b>"{session.sweep.percent()}%"</b></p>
+        <SideMap/>
+      </div>
+    </section>
+    <div class="bench">
+      if session.debrief is some(debrief) { <Model findings={debrief.findings}/> }
+      <section class="scanner dark" aria-label="The scanner">
+        <Screen/>
+        <div class="panel"><Controls/></div>
+      </section>
+      if session.debrief is none { <Stills/> }
+    </div>
+    <div class="notes">
+      if session.debrief is some(debrief) { <Report debrief={debrief}/> } else { <Calls/> }
+    </div>
+  </main>
+}
