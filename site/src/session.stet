@@ -2,7 +2,7 @@
 import storage
 import ./rules/ewe { Ewe }
 import ./rules/exam { Exam }
-import ./rules/flock { Member, first_flock, flock_size, members }
+import ./rules/flock { Member, demonstration, first_flock, flock_size, members }
 import ./rules/lesson { Lesson, Outcome, Turn }
 import ./rules/marks { Call }
 import ./rules/probe { Probe, Spot }
@@ -34,6 +34,10 @@ pub live sweep = @exam.sweep
 pub live tags = @exam.tags
 pub live is_frozen = @exam.is_frozen
 pub live debrief = @exam.debrief()
+
+// The lambs are colored in, and things are named, only where that can't give an answer away.
+pub live is_demonstration = @member.plan == demonstration
+pub live is_revealed = @is_demonstration or @debrief is not none
 
 task glide {
   run while @goal != @probe

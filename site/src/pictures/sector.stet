@@ -46,8 +46,13 @@ pub fn locate(at: Point, fan: Fan) -> Pixel? {
   spot_at(pixel).map(_ => pixel)
 }
 
+// How much of a spot's brightness goes to red, green and blue.
+pub data Tint { red: F64, green: F64, blue: F64 }
+
+pub const gray = Tint { red: 0.96, green: 1.0, blue: 1.0 }
+
 // Returns red, green, blue and alpha for each pixel. Those outside the fan are clear.
-pub fn paint(brightness: [F64]) -> List<u8> {
+pub fn paint(brightness: [F64], tint_at: fn(Spot) -> Tint) -> List<u8> {
   var pixels = List.filled(width * height * 4, u8(0))
   for y in 0..height {
     // The fan is symmetrical, so finding one pixel's place in it serves for two.
@@ -55,11 +60,16 @@ pub fn paint(brightness: [F64]) -> List<u8> {
       (beam, step) = place_of(Pixel { x: F64(x) + 0.5, y: F64(y) + 0.5 })
       if beam < 0.0 or step >= F64(steps) { break }
       for (column, place) in [(x, beam), (width - 1 - x, F64(beams) - beam)] {
-        gray = blend(brightness, place, step)
+        level = blend(brightness, place, step)
+        tint = tint_at(Spot {
+          beam: place.to_int_clamped(0, beams - 1),
+          step: step.to_int_clamped(0, steps - 1),
+        })
+
         at = (y * width + column) * 4
-        pixels[at] = channel(gray * 0.96)
-        pixels[at + 1] = channel(gray)
-        pixels[at + 2] = channel(gray)
+        pixels[at] = channel(level * tint.red)
+        pixels[at + 1] = channel(level * tint.green)
+        pixels[at + 2] = channel(level * tint.blue)
         pixels[at + 3] = 255
       }
     }

@@ -12,7 +12,7 @@ test "a bright spot is painted at the pixel where a click finds it, and nowhere 
   spot = Spot { beam: 40, step: 150 }
   var brightness = List.filled(beams * steps, 0.0)
   brightness[spot.beam * steps + spot.step] = 1.0
-  pixels = paint(brightness)
+  pixels = paint(brightness, _ => gray)
 
   var lit = 0
   for i in 0..width * height {

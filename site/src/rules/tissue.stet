@@ -16,7 +16,7 @@ pub table Tissue | label: Str             | echo: F64 | loss: F64 {
   fluid          | "fluid in the womb"    | 0.012     | -0.004
   placentome     | "a placentome"         | 0.5       | 0.0
   flesh          | "flesh"                | 0.42      | 0.002
-  bone           | "bone"                 | 1.9       | 0.15
+  bone           | "bone"                 | 1.9       | 0.22
   brain          | "brain"                | 0.14      | 0.0
   heart          | "heart"                | 0.05      | 0.0
   stomach        | "stomach"              | 0.03      | 0.0

@@ -8,19 +8,19 @@ import ../rules/probe { Probe }
 const half_a_heartbeat = 160ms
 
 // In a live image the lambs' hearts flicker.
-pub view Image(anatomy: Anatomy, probe: Probe, is_live: Bool = false) {
+pub view Image(anatomy: Anatomy, probe: Probe, is_live: Bool = false, is_colored: Bool = false) {
   var pen: CanvasRenderingContext2D? = none
 
   task draw {
-    restart on @pen, anatomy, probe, is_live
+    restart on @pen, anatomy, probe, is_live, is_colored
 
     context = @pen else return
-    at_rest = scan(anatomy, probe, false)
+    at_rest = scan(anatomy, probe, false, is_colored)
     show(context, at_rest)
     if not is_live or not at_rest.shows_heart { return }
 
     await sleep(half_a_heartbeat)
-    beating = scan(anatomy, probe, true)
+    beating = scan(anatomy, probe, true, is_colored)
     loop {
       show(context, beating)
       await sleep(half_a_heartbeat)

@@ -52,6 +52,13 @@ view LambRow(lamb: Lamb, findings: List<Finding>) {
   <li class="lamb-{lamb}">
     <div><b>"Lamb {letter_of(lamb)}"</b><small>{describe(positions)}</small></div>
     for position in positions { <TagButton position={position}/> }
+    <button
+      class="small"
+      aria-label="Look at lamb {letter_of(lamb)}"
+      on.click={session.aim(session.fetuses[lamb].best_view())}
+    >
+      "Look"
+    </button>
   </li>
 }
 

@@ -12,3 +12,4 @@ text { font: 14px ui-monospace, monospace; fill: #9db3b5 }
 svg { cursor: pointer }
 .frozen svg { cursor: crosshair }
 .patient { font-weight: bold; fill: #e4eeee }
+.name { font-size: 16px; fill: #fff3a8 }

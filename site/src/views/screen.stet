@@ -1,9 +1,9 @@
 // The scanner's screen: the image, and what's drawn over it.
 import ../pictures/sector { Pixel, locate, polar, spot_at }
-import ../rules/probe { Depth, half_angle }
+import ../rules/probe { Depth, Spot, half_angle }
 import ../session
 import ./image { Image }
-import ./pins { Pin }
+import ./pins { Pin, letter_of }
 
 // The first click freezes a live image, and a click on a frozen one tags it.
 fn press(at: Pixel) {
@@ -16,18 +16,31 @@ fn pixel_under(event: PointerEvent) -> Pixel {
   Pixel { x: event.x * scale, y: event.y * scale }
 }
 
+fn name_at(spot: Spot) -> Text {
+  matter = session.anatomy.matter_at(session.probe.point_at(spot))
+  lamb = matter.lamb else return matter.tissue.label
+  "lamb {letter_of(lamb)}'s {matter.tissue.label}"
+}
+
 pub view Screen() {
   // A click's own position is rounded to whole pixels, which is enough to miss a thin leg.
-  var pointer = sector.apex
+  var pointer: Pixel? = none
 
   <div class="screen" class.frozen={session.is_frozen}>
-    <Image anatomy={session.anatomy} probe={session.probe} is_live={not session.is_frozen}/>
+    <Image
+      anatomy={session.anatomy}
+      probe={session.probe}
+      is_live={not session.is_frozen}
+      is_colored={session.is_revealed}
+    />
     <svg
       viewBox="0 0 {sector.width} {sector.height}"
       role="application"
       aria-label="The ultrasound image"
       on.pointerdown={@pointer = pixel_under(event)}
-      on.click={press(@pointer)}
+      on.pointermove={@pointer = pixel_under(event)}
+      on.pointerleave={if not event.touch { @pointer = none }}
+      on.click={if @pointer is some(at) { press(at) }}
     >
       <Ruler depth={session.probe.depth}/>
       <circle class="side-mark" cx={sector.apex.x + 30.0} cy={sector.apex.y + 4.0} r="5"/>
@@ -36,6 +49,9 @@ pub view Screen() {
       <text class="mode" x="626" y="26">
         if session.is_frozen { "FROZEN" } else { "LIVE" }
       </text>
+      if session.is_revealed and @pointer is some(at) and spot_at(at) is some(spot) {
+        <text class="name" x="14" y="406">{name_at(spot)}</text>
+      }
       for i, tag in session.tags key i {
         at = locate(tag.point(), session.probe.fan()) else continue
         <Pin position={i} x={at.x} y={at.y}/>

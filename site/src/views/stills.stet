@@ -34,11 +34,11 @@ pub view Stills() {
   </section>
 }
 
-pub view Still(position: Int, tag: Tag) {
+view Still(position: Int, tag: Tag) {
   at = pixel_of(tag.spot)
 
   <button class="plain still" aria-label="Show tag {position + 1}" on.click={session.revisit(tag)}>
-    <Image anatomy={session.anatomy} probe={tag.probe}/>
+    <Image anatomy={session.anatomy} probe={tag.probe} is_colored={session.is_revealed}/>
     <svg viewBox="0 0 {sector.width} {sector.height}" aria-hidden="true">
       <Pin position={position} x={at.x} y={at.y} scale={4.5}/>
     </svg>
