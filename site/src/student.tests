@@ -32,7 +32,7 @@ pub fn click_image(tab: BrowserTab, x: F64, y: F64) {
 // Freezes the image, and tags what's straight below the probe at this many millimetres.
 pub fn tag_below(tab: BrowserTab, range: F64) {
   depth = tab.value("Depth").to_float() else panic("the depth isn't a number")
-  if tab.is_visible("Freeze") { tab.click("Freeze") }
+  if tab.is_visible("LIVE") { tab.click("Freeze") }
 
   // The very middle is the line between two beams, so this keeps to the one on its right.
   click_image(tab, 321.0, 12.0 + 396.0 * range / depth)

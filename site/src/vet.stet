@@ -1,4 +1,4 @@
-// What Morag, the vet, says to her student.
+// What Morag, the vet, says about her student's calls.
 import ./rules/anatomy { LambCount }
 import ./rules/exam { Debrief }
 import ./rules/marks { Call, full_marks, lambs_tagged }

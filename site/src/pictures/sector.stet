@@ -36,7 +36,7 @@ pub fn spot_at(pixel: Pixel) -> Spot? {
 // Where a point in the ewe is on the screen, if the slice passes within 3 mm of it.
 pub fn locate(at: Point, fan: Fan) -> Pixel? {
   offset = at - fan.apex
-  if offset.dot(fan.right.cross(fan.down)).abs() > 3.0 { return none }
+  if (at - fan.nearest(at)).length() > 3.0 { return none }
   scale = radius / fan.depth
   pixel = Pixel {
     x: apex.x + offset.dot(fan.right) * scale,

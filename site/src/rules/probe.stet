@@ -105,3 +105,8 @@ pub fn Probe.point_at(self, spot: Spot) -> Point { @fan().ray(angle_of(spot.beam
 pub fn Fan.outline(self) -> List<Point> {
   [@apex] + List.filled_by(13, i => @apex + @ray((F64(i) / 6.0 - 1.0) * half_angle).span)
 }
+
+// The point of the slice's plane that's nearest to this one.
+pub fn Fan.nearest(self, at: Point) -> Point {
+  @apex + @right * (at - @apex).dot(@right) + @down * (at - @apex).dot(@down)
+}

@@ -1,6 +1,7 @@
 // Everything for one ewe. After the call, the debrief takes the place of the tags and the calls.
 import ../session
 import ./calls { Calls }
+import ./coach { Coach }
 import ./controls { Controls }
 import ./maps { BellyMap, SideMap }
 import ./model { Model }
@@ -18,7 +19,7 @@ pub view Workspace() {
       </div>
     </section>
     <div class="bench">
-      if session.debrief is some(debrief) { <Model findings={debrief.findings}/> }
+      if session.debrief is some(debrief) { <Model findings={debrief.findings}/> } else { <Coach/> }
       <section class="scanner dark" aria-label="The scanner">
         <Screen/>
         <div class="panel"><Controls/></div>

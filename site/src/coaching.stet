@@ -1,0 +1,66 @@
+// What Morag, the vet, says while a ewe is being scanned.
+import ./pictures/sector { locate }
+import ./rules/exam { Exam }
+import ./rules/tags { Finding, judge, tags_on }
+
+// At any less, the fan doesn't reach the bottom of the region from two straight passes.
+const sweeping_depth = 160
+
+// This never looks at the anatomy, so it can't give the answer away.
+pub fn advice(exam: Exam) -> Str {
+  if exam.can_tag() {
+    "Click a lamb to tag it, if it hasn't a tag already. Move the probe to carry on."
+  } else if exam.sweep.is_complete() {
+    "That's the whole region. Be sure that each lamb has just one tag, and make your call."
+  } else if exam.probe.depth < sweeping_depth {
+    "A lamb can lie 15 cm down. Set the depth to 16 cm or more, or you'll sweep over the top of it."
+  } else {
+    "Slide up one side and down the other, until every square is green. If two shapes join up as you slide, they're one lamb."
+  }
+}
+
+// With the first ewe she looks over his shoulder, and talks him through each step.
+pub fn demonstration(exam: Exam) -> Text {
+  findings = judge(exam.ewe.anatomy, exam.tags)
+  if correction(findings) is some(words) { return words }
+
+  if shows_untagged_lamb(exam, findings) {
+    if exam.is_frozen { return "Now click the lamb to tag it." }
+    return "There's a lamb. I've coloured it in, just for this ewe. Click the image to freeze it."
+  }
+
+  if findings.is_empty() {
+    "Drag the probe slowly up her belly, and watch the screen. The black pool by her udder is only her bladder."
+  } else if findings.size < exam.ewe.anatomy.lamb_count {
+    "That's one. Keep sliding, for there may be another."
+  } else if exam.sweep.is_complete() {
+    "There's nowhere left for a third to hide. Make your call."
+  } else {
+    "That's two, but is there a third? Set the depth to 16 cm, and slide up one side and down the other until every square is green."
+  }
+}
+
+fn correction(findings: [Finding]) -> Text? {
+  for i, finding in findings {
+    match finding {
+      :first(_) => continue
+      :repeat(_, original) =>
+        return "Tag {i + 1} is the same lamb as tag {original + 1}. Take it off, or you'll count that one twice."
+      :stray(tissue) => return "Tag {i + 1} is on {tissue.label}, and not on a lamb. Take it off."
+    }
+  }
+
+  none
+}
+
+fn shows_untagged_lamb(exam: Exam, findings: [Finding]) -> Bool {
+  fan = exam.probe.fan()
+  for lamb in 0..exam.ewe.anatomy.lamb_count {
+    fetus = exam.ewe.fetuses[lamb]
+    at = fan.nearest(fetus.center)
+    is_shown = fetus.trunk().contains(at) and locate(at, fan) is not none
+    if is_shown and tags_on(lamb, findings).is_empty() { return true }
+  }
+
+  false
+}

@@ -1,0 +1,13 @@
+/* There's room for her longest speech, so that nothing moves under the pointer as she talks. */
+.coach { display: flex; align-items: start; gap: 12px; min-height: 4.4rem }
+svg { flex: none; width: 60px; margin-top: 2px; border-radius: 50% }
+small { display: block }
+
+@media (max-width: 1200px) {
+  .coach { min-height: 5.6rem }
+}
+
+@media (max-width: 700px) {
+  svg { width: 44px }
+  .coach blockquote { font-size: 1rem }
+}
