@@ -68,3 +68,18 @@ blockquote {
   color: var(--foreground);
   border: 0;
 }
+
+.legend { display: flex; flex-wrap: wrap; gap: 0 16px; margin: 6px 2px 0; padding: 0; font-size: 0.85rem; list-style: none }
+.legend li { margin: 0 }
+
+.key-swept::before, .key-missed::before {
+  content: "";
+  display: inline-block;
+  width: 10px;
+  height: 10px;
+  margin-right: 6px;
+  border-radius: 2px;
+}
+
+.key-swept::before { background: var(--swept) }
+.key-missed::before { background: var(--part-swept) }

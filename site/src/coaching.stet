@@ -44,8 +44,7 @@ fn correction(findings: [Finding]) -> Text? {
   for i, finding in findings {
     match finding {
       :first(_) => continue
-      :repeat(_, original) =>
-        return "Tag {i + 1} is the same lamb as tag {original + 1}. Take it off, or you'll count that one twice."
+      :repeat(_, original) => return "Tag {i + 1} is the same lamb as tag {original + 1}. Take it off, or you'll count that one twice."
       :stray(tissue) => return "Tag {i + 1} is on {tissue.label}, and not on a lamb. Take it off."
     }
   }

@@ -129,11 +129,11 @@ fn womb(fetuses: [Fetus], edit rng: Rng) -> List<Part> {
 fn placentomes(pools: [Shape], fetuses: [Fetus], edit rng: Rng) -> List<Part> {
   var cups = List<Shape>()
   for pool in pools {
-    for _ in 0..26 {
+    for _ in 0..40 {
       outward = pool.axes.apply(any_direction(edit rng) * pool.radii)
       radius = between(edit rng, 8.0, 11.5)
       radii = point(radius, radius * 0.7, radius)
-      cup = Shape(pool.center + outward * 0.92, radii, axes: Axes.facing(-outward), form: :cup)
+      cup = Shape(pool.center + outward * 0.88, radii, axes: Axes.facing(-outward), form: :cup)
       is_on_wall = not pools.any(other => other.contains(pool.center + outward * 1.05))
       is_alone = cups.all(other => (other.center - cup.center).length() > 23.0)
       if is_on_wall and is_alone and is_clear_of(cup, fetuses) { cups.push(cup) }
@@ -152,7 +152,7 @@ fn empty_womb(edit rng: Rng) -> List<Part> {
 // The rumen and the pelvis lie beyond the region, so that their shadows never fall on it.
 fn other_organs(edit rng: Rng) -> List<Part> {
   bladder = Shape(
-    anywhere_in(edit rng, point(-15.0, -15.0, 60.0), point(15.0, 5.0, 85.0)),
+    anywhere_in(edit rng, point(-15.0, -20.0, 55.0), point(15.0, -5.0, 75.0)),
     point(28.0, 34.0, 22.0) * between(edit rng, 0.8, 1.2),
   )
   var organs = lined(:bladder, [bladder], 2.0) + [

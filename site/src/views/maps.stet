@@ -60,6 +60,9 @@ pub view BellyMap() {
       }
       <Region x={bounds.low.x} y={bounds.low.y} across={columns} down={rows}/>
       <polygon class="fan" points={outline(session.probe, at => (at.x, at.y))}/>
+      if session.is_demonstration and session.probe.y == 0 and session.debrief is none {
+        <path class="nudge" d="M -14 38 L 0 52 L 14 38 M -14 56 L 0 70 L 14 56"/>
+      }
       <Handle probe={session.probe}/>
     </g>
     for i, tag in session.tags key i {

@@ -37,6 +37,3 @@ figcaption {
 
 figcaption button { pointer-events: auto }
 .hint { margin: 0 -10px 0 auto }
-.key-swept::before, .key-missed::before { content: ""; display: inline-block; width: 10px; height: 10px; margin-right: 6px }
-.key-swept::before { background: var(--swept) }
-.key-missed::before { background: var(--part-swept); border-radius: 50% }

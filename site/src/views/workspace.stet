@@ -3,6 +3,7 @@ import ../session
 import ./calls { Calls }
 import ./coach { Coach }
 import ./controls { Controls }
+import ./field_guide { FieldGuide }
 import ./maps { BellyMap, SideMap }
 import ./model { Model }
 import ./report { Report }
@@ -16,6 +17,10 @@ pub view Workspace() {
       <div class="coverage">
         <p>"Region swept" <b>"{session.sweep.percent()}%"</b></p>
         <SideMap/>
+        <ul class="legend">
+          <li class="key-swept">"All seen"</li>
+          <li class="key-missed">"Some still unseen"</li>
+        </ul>
       </div>
     </section>
     <div class="bench">
@@ -27,7 +32,12 @@ pub view Workspace() {
       if session.debrief is none { <Stills/> }
     </div>
     <div class="notes">
-      if session.debrief is some(debrief) { <Report debrief={debrief}/> } else { <Calls/> }
+      if session.debrief is some(debrief) {
+        <Report debrief={debrief}/>
+      } else {
+        <Calls/>
+        <FieldGuide/>
+      }
     </div>
   </main>
 }

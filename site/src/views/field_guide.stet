@@ -1,0 +1,74 @@
+// What things look like on the screen. The pictures are real slices of the first ewe.
+import ../pictures/sector
+import ../rules/ewe { Ewe }
+import ../rules/flock { demonstration }
+import ../rules/probe { Probe }
+import ../rules/space
+import ./image { Image }
+
+// Each specimen is straight below its probe, `range` millimetres down.
+data Specimen { key title: Text, note: Text, probe: Probe, range: F64 }
+
+const specimens: List<Specimen> = [
+  Specimen {
+    title: "A lamb's head",
+    note: "A bright ring of skull, with a shadow behind it.",
+    probe: Probe { x: 49, y: 158, depth: 170 },
+    range: 84.0,
+  },
+  Specimen {
+    title: "A lamb's chest",
+    note: "Beads of rib round a heart that flickers.",
+    probe: Probe { x: 4, y: 158, depth: 140 },
+    range: 82.0,
+  },
+  Specimen {
+    title: "A placentome",
+    note: "A grey C or O with no bone. It's placenta, so don't tag it.",
+    probe: Probe { x: -23, y: 53, depth: 90 },
+    range: 40.0,
+  },
+  Specimen {
+    title: "The bladder",
+    note: "A black pool with nothing in it. Empty ewes have one too.",
+    probe: Probe { x: -12, y: 0, depth: 130 },
+    range: 61.0,
+  },
+]
+
+// A picture is a square of this many pixels, cut from the middle of the image.
+const window = 180.0
+
+pub view FieldGuide() {
+  live anatomy = Ewe(demonstration).anatomy
+
+  <section class="sheet" aria-labelledby="field-guide">
+    <h2 id="field-guide">"What you'll see"</h2>
+    <ul>
+      for specimen in specimens {
+        middle = sector.polar(0.0, specimen.range / F64(specimen.probe.depth))
+        <li>
+          <div class="window">
+            <div
+              style.width="{100.0 * F64(sector.width) / window}%"
+              style.left="{50.0 - 100.0 * middle.x / window}%"
+              style.top="{50.0 - 100.0 * middle.y / window}%"
+            >
+              <Image anatomy={@anatomy} probe={specimen.probe}/>
+            </div>
+          </div>
+          <p><b>{specimen.title}</b><small>{specimen.note}</small></p>
+        </li>
+      }
+    </ul>
+  </section>
+}
+
+test "each picture is of what its title says" {
+  anatomy = Ewe(demonstration).anatomy
+  found = specimens.map(specimen => {
+    anatomy.matter_at(specimen.probe.fan().apex + space.point(0.0, 0.0, specimen.range)).tissue
+  })
+
+  expect found == [:brain, :heart, :placentome, :bladder]
+}
