@@ -3,13 +3,14 @@ import site
 import widgets/dialog
 import ./session
 import ./views/banner { Banner }
+import ./views/keyboard
 import ./views/summary { Summary }
 import ./views/workspace { Workspace }
 
 const config = site.Config { base: "./", wasm: ["site/src/pictures/scanner"] }
 
 view Page() {
-  <div class="shed">
+  <div class="shed" on.keydown={keyboard.handle(event)}>
     <Banner/>
     if session.is_lesson_over {
       <Summary lesson={session.lesson}/>

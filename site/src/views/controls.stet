@@ -44,6 +44,7 @@ pub view Controls() {
   </button>
 }
 
+// A slider that has the focus keeps the arrow keys, which would otherwise slide the probe.
 view Slider(label: Str, reading: Str, setting: Int, on.set: Int, ...input) {
   <label>
     <span>{label} <b aria-hidden="true">{reading}</b></span>
@@ -54,6 +55,7 @@ view Slider(label: Str, reading: Str, setting: Int, on.set: Int, ...input) {
       ...
       value={setting}
       on.input={on.set(value)}
+      on.keydown={if event.key.starts_with("Arrow") { event.stop_propagation() }}
     />
   </label>
 }

@@ -5,12 +5,24 @@ import ../session
 import ./image { Image }
 import ./pins { Pin, letter_of }
 
-// The first click freezes a live image, and a click on a frozen one tags it.
-fn press(at: Pixel) {
-  if not session.is_frozen { return session.freeze() }
-  if spot_at(at) is some(spot) { session.add_tag(spot) }
+// Where the pointer or the arrow keys last were on the image.
+var pointer: Pixel? = none
+live crosshair = @pointer else polar(0.0, 0.5)
+
+pub fn move_crosshair(right: F64, down: F64) {
+  @pointer = Pixel {
+    x: (@crosshair.x + right).clamp(0.0, F64(sector.width)),
+    y: (@crosshair.y + down).clamp(0.0, F64(sector.height)),
+  }
 }
 
+// The first press freezes a live image, and a press on a frozen one tags it.
+pub fn press() {
+  if not session.is_frozen { return session.freeze() }
+  if spot_at(@crosshair) is some(spot) { session.add_tag(spot) }
+}
+
+// A click's own position is rounded to whole pixels, so this is given the pointer's other events.
 fn pixel_under(event: PointerEvent) -> Pixel {
   scale = F64(sector.width) / event.width
   Pixel { x: event.x * scale, y: event.y * scale }
@@ -23,9 +35,6 @@ fn name_at(spot: Spot) -> Text {
 }
 
 pub view Screen() {
-  // A click's own position is rounded to whole pixels, which is enough to miss a thin leg.
-  var pointer: Pixel? = none
-
   <div class="screen" class.frozen={session.is_frozen}>
     <Image
       anatomy={session.anatomy}
@@ -35,12 +44,14 @@ pub view Screen() {
     />
     <svg
       viewBox="0 0 {sector.width} {sector.height}"
-      role="application"
+      role="button"
+      tabindex="0"
       aria-label="The ultrasound image"
       on.pointerdown={@pointer = pixel_under(event)}
       on.pointermove={@pointer = pixel_under(event)}
-      on.pointerleave={if not event.touch { @pointer = none }}
-      on.click={if @pointer is some(at) { press(at) }}
+      on.pointerleave={if not event.touch and not event.pen { @pointer = none }}
+      on.click={if @pointer is not none { press() }}
+      on.keydown.enter={press()}
     >
       <Ruler depth={session.probe.depth}/>
       <circle class="side-mark" cx={sector.apex.x + 30.0} cy={sector.apex.y + 4.0} r="5"/>
@@ -51,6 +62,13 @@ pub view Screen() {
       </text>
       if session.is_revealed and @pointer is some(at) and spot_at(at) is some(spot) {
         <text class="name" x="14" y="406">{name_at(spot)}</text>
+      }
+      if session.exam.can_tag() {
+        <path
+          class="crosshair"
+          transform="translate({@crosshair.x} {@crosshair.y})"
+          d="M -14 0 H -4 M 4 0 H 14 M 0 -14 V -4 M 0 4 V 14"
+        />
       }
       for i, tag in session.tags key i {
         at = locate(tag.point(), session.probe.fan()) else continue

@@ -4,6 +4,7 @@ import ./calls { Calls }
 import ./coach { Coach }
 import ./controls { Controls }
 import ./field_guide { FieldGuide }
+import ./keyboard { KeyHelp }
 import ./maps { BellyMap, SideMap }
 import ./model { Model }
 import ./report { Report }
@@ -38,6 +39,7 @@ pub view Workspace() {
         <Calls/>
         <FieldGuide/>
       }
+      <KeyHelp/>
     </div>
   </main>
 }

@@ -1,0 +1,49 @@
+import test_tabs { BrowserTab, css, open_tab, wait }
+import ../student { point_at_belly, probe_place }
+
+with test_tabs
+
+fn press_each(tab: BrowserTab, keys: Str) {
+  for key in keys.split(' ') { tab.press(key) }
+  wait(500ms)
+}
+
+test "each key moves the probe the way that the sheet says" {
+  tab = open_tab("/")
+  press_each(tab, "up up up down right right left w w s a a d e e q")
+  expect probe_place(tab) == "translate(3 6) rotate(5)"
+  expect tab.texts(css(".sliders b")) == ["13 cm", "2°", "5°"]
+  tab.press("?")
+  expect tab.is_visible("Tag at the crosshair")
+  press_each(tab, "up escape")
+  expect probe_place(tab) == "translate(3 6) rotate(5)" and tab.count(css("dialog")) == 0
+}
+
+test "a lamb can be tagged without a pointer" {
+  tab = open_tab("/")
+  for _ in 0..23 { tab.press("up") }
+  wait(500ms)
+  press_each(tab, "f down down down down left left t")
+  expect probe_place(tab) == "translate(0 69) rotate(0)"
+  expect tab.attribute(css(".crosshair"), "transform") == "translate(308 234)"
+  tab.click("Single")
+  expect tab.is_visible("Tag 1 found it.")
+}
+
+test "the arrows work a slider that has the focus, and leave the probe where it is" {
+  tab = open_tab("/")
+  tab.press_in("Tilt", "right")
+  wait(200ms)
+  expect tab.value("Tilt") == "1" and probe_place(tab) == "translate(0 0) rotate(0)"
+}
+
+test "freezing in the middle of a drag lets go of the probe" {
+  tab = open_tab("/")
+  point_at_belly(tab, 0.0, 40.0)
+  tab.pointer_down()
+  wait(500ms)
+  tab.press("f")
+  point_at_belly(tab, 3.0, 43.0)
+  wait(200ms)
+  expect tab.is_visible("FROZEN") and probe_place(tab) == "translate(0 40) rotate(0)"
+}
