@@ -11,6 +11,8 @@
 
 html, body { background: light-dark(#f5f1e8, #171a1a) }
 
+svg:focus:not(:focus-visible) { outline: none }
+
 .shed { max-width: 1480px; margin-inline: auto; padding: 0 20px 20px }
 
 .workspace {
@@ -57,7 +59,14 @@ html, body { background: light-dark(#f5f1e8, #171a1a) }
 /* In the debrief the scanner shrinks, so that it and the model are in view together. */
 @media (min-width: 701px) {
   .debriefing .scanner { grid-template-columns: 2.3fr 1fr; align-items: center }
-  .debriefing .panel { flex-direction: column; align-items: stretch; gap: 8px; --slider-columns: 1; --slider-gap: 4px }
+
+  .debriefing .panel {
+    flex-direction: column;
+    align-items: stretch;
+    gap: 8px;
+    --slider-columns: 1;
+    --slider-gap: 4px;
+  }
 }
 
 /* These are the vet's words. */
@@ -69,7 +78,16 @@ blockquote {
   border: 0;
 }
 
-.legend { display: flex; flex-wrap: wrap; gap: 0 16px; margin: 6px 2px 0; padding: 0; font-size: 0.85rem; list-style: none }
+.legend {
+  display: flex;
+  flex-wrap: wrap;
+  gap: 0 16px;
+  margin: 6px 2px 0;
+  padding: 0;
+  font-size: 0.85rem;
+  list-style: none;
+}
+
 .legend li { margin: 0 }
 
 .key-swept::before, .key-missed::before {
@@ -83,3 +101,22 @@ blockquote {
 
 .key-swept::before { background: var(--swept) }
 .key-missed::before { background: var(--part-swept) }
+
+/* On a tablet, the calls and the report go below the ewe and the scanner. */
+@media (max-width: 1000px) {
+  .workspace { grid-template-columns: minmax(0, 1fr) minmax(0, 2.2fr) }
+  .notes { grid-column: 1 / -1 }
+}
+
+/* On a phone, the ewe goes right under the screen, so that a thumb can slide while the eye watches. */
+@media (max-width: 700px) {
+  .shed { padding: 0 10px 16px }
+  .workspace { display: flex; flex-direction: column; align-items: stretch; gap: 10px }
+  .bench { display: contents }
+  .scanner { order: 1; gap: 8px; padding: 8px }
+  .panel { gap: 12px; padding: 0 2px; font-size: 0.8rem; --slider-gap: 10px }
+  .cradle { order: 2; grid-template-columns: 1.25fr 1fr; align-items: center }
+  .stills { order: 3 }
+  .notes { order: 4 }
+  .debriefing .notes { order: 0 }
+}

@@ -1,4 +1,4 @@
-import test_tabs { css, open_tab, wait }
+import test_tabs { css, open_blank_tab, open_tab, wait }
 import ./student { percent_swept, point_at_belly, probe_place, slide_to, sweep_the_region }
 
 with test_tabs
@@ -48,4 +48,34 @@ test "the maps and the percentage show what has been swept" {
 
   sweep_the_region(tab)
   expect percent_swept(tab) == "100%" and tab.count(css(".part-swept")) == 0
+}
+
+test "on a phone, nothing spills over, and a finger can slide and tag" {
+  tab = open_blank_tab()
+  tab.add_touch_screen()
+  tab.resize(360, 740)
+  tab.visit("/")
+  expect not tab.overflows_horizontally(css("html"))
+  (screen, belly) = (tab.bounding_box(css(".screen")), tab.bounding_box(css(".belly")))
+  expect belly.y + belly.height - screen.y < 640.0
+
+  // A second finger that brushes the belly doesn't take the probe away from the first.
+  tab.finger_down(css(".belly"), 0.0, 0.0)
+  tab.finger_down(css(".belly"), 90.0, -200.0, finger: 2)
+  tab.finger_up(finger: 2)
+  tab.finger_move(css(".belly"), -8.0, -68.0)
+  tab.finger_up()
+  wait(1s)
+  for _ in 0..2 {
+    tab.finger_down(css(".screen svg"), 320.0, 233.0)
+    tab.finger_up()
+  }
+
+  tab.click("Single")
+  expect tab.is_visible("Tag 1 found it.") and not tab.overflows_horizontally(css("html"))
+}
+
+test "random use never breaks the page" {
+  set_time_limit(2m)
+  open_tab("/").run_random_steps(60)
 }

@@ -4,7 +4,7 @@ import ../rules/space { Point, point }
 
 // The camera circles the ewe, looking at the middle of the region. With no yaw it's behind her
 // udder, and with a pitch of 90 degrees it's straight above her.
-pub data Camera { yaw: F64 = -58.0, pitch: F64 = 22.0 }
+pub data Camera { yaw: F64 = -28.0, pitch: F64 = 26.0 }
 
 const focus = point(0.0, 105.0, 72.0)
 

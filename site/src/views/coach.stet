@@ -9,7 +9,7 @@ pub view Coach() {
     Text(coaching.advice(session.exam))
   }
 
-  <section class="coach" aria-label="Morag, the vet">
+  <section class="coach" aria-label="Morag, the vet" tabindex="-1" autofocus>
     <Portrait/>
     <div>
       <small aria-hidden="true">"Morag, the vet"</small>

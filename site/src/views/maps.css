@@ -19,11 +19,19 @@ svg { display: block; width: 100%; user-select: none; border-radius: var(--radiu
   stroke-linejoin: round;
 }
 
+.side .fan { stroke: light-dark(#17424a, #cfe3e6) }
+
 .handle rect { fill: #f7fafa; stroke: #17262b; stroke-width: 3 }
 .handle .dot { fill: #16a673 }
 .handle .halo { fill: rgb(23 38 43 / 0.14) }
 
-.nudge { fill: none; stroke: #17424a; stroke-width: 5; stroke-linecap: round; stroke-linejoin: round }
+.nudge {
+  fill: none;
+  stroke: #17424a;
+  stroke-width: 5;
+  stroke-linecap: round;
+  stroke-linejoin: round;
+}
 
 @media (prefers-reduced-motion: no-preference) {
   .nudge { animation: nudge 1.1s ease-in-out infinite alternate }

@@ -30,7 +30,7 @@ pub view BellyMap() {
   }
 
   fn take_hold(event: PointerEvent) {
-    if event.button != 0 { return }
+    if event.button != 0 or (event.touch and @held_by is not none) { return }
     @held_by = event.id
     slide_to(event)
   }
@@ -41,7 +41,6 @@ pub view BellyMap() {
     role="application"
     aria-label="The ewe's belly"
     tabindex="0"
-    autofocus
     on.pointerdown={take_hold(event)}
     on.pointermove={if @held_by == event.id { slide_to(event) }}
     on.pointerup={if @held_by == event.id { @held_by = none }}

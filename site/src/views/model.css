@@ -17,7 +17,16 @@ text { font-size: 11px; text-anchor: middle; fill: #e8c4b8 }
 
 .flesh { fill: var(--lamb) }
 .shading { fill: url(#roundness) }
-.letter { font-size: 14px; font-weight: bold; fill: var(--lamb); stroke: #0c171b; stroke-width: 3; paint-order: stroke }
+
+.letter {
+  font-size: 14px;
+  font-weight: bold;
+  fill: var(--lamb);
+  stroke: #0c171b;
+  stroke-width: 3;
+  paint-order: stroke;
+}
+
 .link { fill: none; stroke: white; stroke-width: 2.5; stroke-linecap: round }
 
 .skin { fill: rgb(243 211 198 / 0.07); stroke: rgb(243 211 198 / 0.45); stroke-width: 0.8 }

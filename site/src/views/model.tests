@@ -29,8 +29,7 @@ test "a line joins two tags on one lamb, and follows the model as it's turned" {
   tab.click("Triplets")
   expect tab.texts(css(".model .lamb-0 .pin")) == ["2", "3"]
 
-  // Two turns and a long drag down give almost the belly map's view, centered on y = 105.
-  tab.click("Turn the model")
+  // One turn and a long drag down give almost the belly map's view, centered on y = 105.
   tab.click("Turn the model")
   tab.point_at(css(".model > svg"), 0.0, -100.0)
   tab.pointer_down()

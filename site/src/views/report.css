@@ -1,5 +1,12 @@
 .report { outline: none }
-header { display: flex; flex-wrap: wrap; align-items: center; justify-content: space-between; gap: 4px 8px }
+
+header {
+  display: flex;
+  flex-wrap: wrap;
+  align-items: center;
+  justify-content: space-between;
+  gap: 4px 8px;
+}
 
 .findings { display: grid; gap: 6px; margin: 0; padding: 0 }
 .findings:empty { display: none }
@@ -30,7 +37,21 @@ li div { display: grid; flex: 1 1 7rem }
   border-radius: 50%;
 }
 
-.marks { display: grid; grid-template-columns: 1fr auto; gap: 4px 0; margin: 0 }
+.marks {
+  display: grid;
+  align-items: baseline;
+  grid-template-columns: 1fr auto;
+  gap: 4px 0;
+  margin: 0;
+}
+
 dt { font-weight: normal; color: var(--muted-foreground) }
 dd { margin: 0; text-align: right; font-variant-numeric: tabular-nums }
-.total { padding-top: 6px; font-size: 1.15rem; font-weight: bold; color: var(--foreground); border-top: 1px solid var(--border) }
+
+.total {
+  padding-top: 6px;
+  font-size: 1.15rem;
+  font-weight: bold;
+  color: var(--foreground);
+  border-top: 1px solid var(--border);
+}

@@ -12,6 +12,17 @@ text { font: 14px ui-monospace, monospace; fill: #9db3b5 }
 svg { cursor: pointer }
 .frozen svg { cursor: default }
 .frozen svg:has(.crosshair) { cursor: none }
-.crosshair { stroke: #fff3a8; stroke-width: 2; filter: drop-shadow(0 0 1px black); pointer-events: none }
+
+.crosshair {
+  stroke: #fff3a8;
+  stroke-width: 2;
+  filter: drop-shadow(0 0 1px black);
+  pointer-events: none;
+}
+
 .patient { font-weight: bold; fill: #e4eeee }
 .name { font-size: 16px; fill: #fff3a8 }
+
+@media (max-width: 700px) {
+  text, .name { font-size: 18px }
+}

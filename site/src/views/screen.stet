@@ -56,7 +56,7 @@ pub view Screen() {
       <Ruler depth={session.probe.depth}/>
       <circle class="side-mark" cx={sector.apex.x + 30.0} cy={sector.apex.y + 4.0} r="5"/>
       <text class="patient" x="14" y="26">{session.member.name}</text>
-      <text x="14" y="45">"{session.member.plan.level.days} days from the tup"</text>
+      <text x="14" y="47">"day {session.member.plan.level.days}"</text>
       <text class="mode" x="626" y="26">
         if session.is_frozen { "FROZEN" } else { "LIVE" }
       </text>

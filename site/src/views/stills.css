@@ -11,7 +11,15 @@ p { margin: 0; color: var(--muted-foreground) }
   border-radius: var(--radius);
 }
 
-.still { position: relative; display: block; width: 100%; padding: 0; background: #030607; border-radius: 8px }
+.still {
+  position: relative;
+  display: block;
+  width: 100%;
+  padding: 0;
+  background: #030607;
+  border-radius: 8px;
+}
+
 li .still { grid-column: 1 / -1 }
 .still :global(canvas) { display: block; width: 100% }
 .still svg { position: absolute; inset: 0; width: 100%; height: 100%; overflow: visible }

@@ -25,7 +25,7 @@ pub view Summary(lesson: Lesson) {
   live rows = lines(lesson)
   live columns = [
     data_table.column("ewe", "Ewe"),
-    data_table.column("truth", "She was"),
+    data_table.column("truth", "The truth"),
     data_table.column("call", "You called"),
     data_table.column("marks", "Marks", numeric: true),
   ]
