@@ -46,6 +46,9 @@ pub fn Exam.apply(edit self, move: Move) {
     (old @tags).has(tag) or (old @is_frozen and tag.probe == old @probe)
   }
 
+  // A call that's made is taken.
+  claim if move is :call(call) and old @call is none { @call == call }
+
   // The debrief gives the answer away, so nothing that's marked can change after the call.
   claim if old @call is not none {
     @call == old @call and @tags == old @tags and identical(@sweep, old @sweep)
@@ -81,6 +84,7 @@ pub data Debrief { call: Call, findings: List<Finding>, marks: Marks }
 // There's no debrief until the ewe has been called.
 pub fn Exam.debrief(self) -> Debrief? {
   claim (result is none) == (@call is none)
+  claim if result is some(debrief) { debrief.findings == judge(@ewe.anatomy, @tags) }
   claim if result is some(debrief) and @call == :empty and debrief.marks.total() == 100 {
     @ewe.anatomy.lamb_count == 0 and every cell: Cell { @sweep.has(cell) }
   }
