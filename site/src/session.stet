@@ -82,7 +82,6 @@ pub fn make_call(call: Call) {
 }
 
 pub fn bring_next_ewe() {
-  if @turn == @lesson.turn() { return }
   @turn = @lesson.turn()
   @exam = exam_for(@turn)
   @goal = @exam.probe
@@ -96,5 +95,5 @@ pub fn bring_new_flock() {
 
 // Another tab has moved the lesson on. This one follows, though it lets a debrief be finished.
 fn catch_up() {
-  if @debrief is none { bring_next_ewe() }
+  if @debrief is none and @turn != @lesson.turn() { bring_next_ewe() }
 }

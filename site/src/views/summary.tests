@@ -94,3 +94,11 @@ test "a saved lesson that's damaged is started again" {
   tab.reload()
   expect patient(tab) == "Peigi" and scores(tab) == "– – – – – –"
 }
+
+test "clearing the saved lesson during a debrief doesn't leave the student stuck in it" {
+  tab = open_tab("/")
+  guess(tab, "Twins")
+  tab.store(:local, "lesson", none)
+  tab.click("Next ewe")
+  expect patient(tab) == "Peigi" and tab.is_visible("Make your call")
+}
