@@ -1,5 +1,7 @@
 import test_tabs { css, open_blank_tab, open_tab, wait }
-import ./student { percent_swept, point_at_belly, probe_place, slide_to, sweep_the_region }
+import ./student {
+  number_in, percent_swept, point_at_belly, probe_place, slide_to, sweep_the_region,
+}
 
 with test_tabs
 
@@ -26,6 +28,9 @@ test "the sliders set the depth, the tilt and the turn" {
   expect tab.texts(css(".sliders b")) == ["20 cm", "30°", "0°"]
   expect tab.texts(css(".ruler text")) == ["5", "10", "15", "20"]
 
+  // The mark for 10 cm is half way down the left edge, with its label a little above.
+  expect number_in(tab, ".ruler text:nth-of-type(2)", "y").is_near(126.3, 0.1)
+
   // The middle of the fan's far edge is 200 mm away, at 30 degrees toward the head.
   expect (tab.attribute(css(".side .fan"), "points") else "").contains(" 100.0,173.2 ")
   tab.type("Turn", "-20")
@@ -48,6 +53,20 @@ test "the maps and the percentage show what has been swept" {
 
   sweep_the_region(tab)
   expect percent_swept(tab) == "100%" and tab.count(css(".part-swept")) == 0
+}
+
+test "a pass up the left side is mapped on the left, and a shallow one near the top" {
+  tab = open_tab("/")
+  tab.type("Depth", "160")
+  slide_to(tab, -45.0, 0.0)
+  slide_to(tab, -45.0, 40.0)
+  expect tab.count(css(`.belly .swept[x="-89.5"]`)) == 3
+  expect tab.count(css(`.belly .swept[x="75.5"]`)) == 0
+
+  tab.type("Depth", "80")
+  slide_to(tab, -45.0, 100.0)
+  expect tab.count(css(`.side .part-swept[x="90.5"][y="30.5"]`)) == 1
+  expect tab.count(css(`.side rect[x="90.5"][y="135.5"]`)) == 0
 }
 
 test "on a phone, nothing spills over, and a finger can slide and tag" {

@@ -1,5 +1,5 @@
 // What a student does with the page, for the page tests to share.
-import test_tabs { BrowserTab, css, wait }
+import test_tabs { BrowserTab, TestColor, css, wait }
 
 // Puts the pointer over a place on the belly, given in millimetres.
 pub fn point_at_belly(tab: BrowserTab, x: F64, y: F64) { tab.point_at(css(".belly"), x, -y) }
@@ -53,4 +53,20 @@ pub fn tag_lamb_b(tab: BrowserTab) {
 pub fn guess(tab: BrowserTab, call: Str) {
   tab.click(call)
   tab.click("Call it")
+}
+
+// The color of one of the 640 by 420 pixels of the image that's inside `parent`.
+pub fn image_color(tab: BrowserTab, parent: Str, x: F64, y: F64) -> TestColor {
+  canvas = css("{parent} canvas")
+  scale = tab.bounding_box(canvas).width / 640.0
+  tab.color_at(canvas, x * scale, y * scale)
+}
+
+pub fn is_colored(tab: BrowserTab, parent: Str, x: F64, y: F64) -> Bool {
+  color = image_color(tab, parent, x, y)
+  (color.r - color.b).abs() > 20
+}
+
+pub fn number_in(tab: BrowserTab, selector: Str, attribute: Str) -> F64 {
+  tab.attribute(css(selector), attribute)?.to_float() else panic("that attribute isn't a number")
 }

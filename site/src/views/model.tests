@@ -1,10 +1,11 @@
 import test_tabs { BrowserTab, css, open_tab }
-import ../student { slide_to, tag_lamb_a, tag_lamb_b }
+import ../student { number_in, slide_to, tag_lamb_a, tag_lamb_b }
 
 with test_tabs
 
-fn dots(tab: BrowserTab) -> Int {
-  (tab.attribute(css(".missed"), "d") else "").bytes.count(it => it == 'M')
+// How many separate dots or squares there are in one of the model's paths.
+fn shapes_in(tab: BrowserTab, selector: Str) -> Int {
+  (tab.attribute(css(selector), "d") else "").bytes.count(it => it == 'M')
 }
 
 test "the model shows the lambs and the unswept cells, but only after the call" {
@@ -18,7 +19,12 @@ test "the model shows the lambs and the unswept cells, but only after the call" 
   expect tab.count(css(".model .near-wall")) == 3 and tab.count(css(".model .link")) == 0
 
   // One pass up the middle sweeps 90 cells in each of the seven rows that it reaches.
-  expect dots(tab) == 1344 - 7 * 90
+  expect shapes_in(tab, ".missed") == 1344 - 7 * 90
+
+  // That volume has two ends of 90 squares, two sides of 7 by 8, and a top and bottom of 7 by 12.
+  // The fourth path is the dots.
+  walls = [1, 2, 3, 5, 6, 7].map(n => shapes_in(tab, ".model > svg > path:nth-of-type({n})"))
+  expect walls.sorted() == [56, 56, 84, 84, 90, 90]
 }
 
 test "a line joins two tags on one lamb, and follows the model as it's turned" {
@@ -44,4 +50,10 @@ test "a line joins two tags on one lamb, and follows the model as it's turned" {
   for i, number in ends {
     expect (number.to_float() else 0.0).is_near(expected[i], 0.5)
   }
+
+  // Lamb A's trunk is at (-7.5, 67.5), and lamb B's is at (-7.5, 157.5). Letters hang 34 below.
+  expect tab.count(css(`.piece.lamb-0[transform^="translate(-6.18"]`)) == 1
+  expect tab.count(css(`.piece.lamb-1[transform^="translate(-9.32"]`)) == 1
+  expect number_in(tab, ".letter.lamb-0", "y").is_near(71.7, 0.1)
+  expect number_in(tab, ".letter.lamb-1", "y").is_near(-18.2, 0.1)
 }

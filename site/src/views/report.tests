@@ -1,7 +1,7 @@
 import test_tabs { BrowserTab, css, open_tab, wait }
 import ../rules/ewe { Ewe }
 import ../rules/flock { first_flock, members }
-import ../student { guess, percent_swept, slide_to, tag_below, tag_lamb_a, tag_lamb_b }
+import ../student { guess, is_colored, percent_swept, slide_to, tag_below, tag_lamb_a, tag_lamb_b }
 
 with test_tabs
 
@@ -61,12 +61,6 @@ test "the probe still moves in the debrief, but it neither sweeps nor tags" {
   expect tab.texts(css(".screen .lamb-0 .pin")) == ["1"]
 }
 
-fn is_colored(tab: BrowserTab, x: F64, y: F64) -> Bool {
-  scale = tab.bounding_box(css(".screen canvas")).width / 640.0
-  color = tab.color_at(css(".screen canvas"), x * scale, y * scale)
-  (color.r - color.b).abs() > 20
-}
-
 test "the first ewe's lambs are colored in, and what's under the pointer is named" {
   tab = open_tab("/")
   tab.point_at(css(".screen svg"), 320.0, 243.0)
@@ -74,7 +68,7 @@ test "the first ewe's lambs are colored in, and what's under the pointer is name
   slide_to(tab, -8.0, 68.0)
   tab.point_at(css(".screen svg"), 320.0, 233.0)
   expect tab.has_text(css(".screen .name"), "lamb A's")
-  expect is_colored(tab, 320.0, 233.0) and not is_colored(tab, 320.0, 20.0)
+  expect is_colored(tab, ".screen", 320.0, 233.0) and not is_colored(tab, ".screen", 320.0, 20.0)
 }
 
 test "a later ewe's lamb is neither colored nor named until the call" {
@@ -89,10 +83,10 @@ test "a later ewe's lamb is neither colored nor named until the call" {
   slide_to(tab, center.x, center.y)
   y = 12.0 + 396.0 * center.z / 160.0
   tab.point_at(css(".screen svg"), 320.0, y)
-  expect not is_colored(tab, 320.0, y) and tab.count(css(".screen .name")) == 0
+  expect not is_colored(tab, ".screen", 320.0, y) and tab.count(css(".screen .name")) == 0
   guess(tab, "Single")
   tab.point_at(css(".screen svg"), 320.0, y)
-  expect is_colored(tab, 320.0, y) and tab.has_text(css(".screen .name"), "lamb A's")
+  expect is_colored(tab, ".screen", 320.0, y) and tab.has_text(css(".screen .name"), "lamb A's")
 }
 
 test "Look takes the probe to a lamb that was missed" {

@@ -1,5 +1,8 @@
 import test_tabs { BrowserTab, css, open_tab, wait }
-import ../student { click_image, point_at_belly, probe_place, slide_to, tag_below }
+import ../student {
+  click_image, image_color, is_colored, point_at_belly, probe_place, slide_to, tag_below,
+  tag_lamb_a,
+}
 
 with test_tabs
 
@@ -68,4 +71,30 @@ test "there's room for six tags, and removing one renumbers the rest" {
   expect pin_on(tab, ".side") == "translate(0 70) scale(1.15)"
   tab.click("Remove tag 1")
   expect tab.is_visible("No tags yet. Freeze the image, and tag each lamb once.")
+}
+
+test "a still keeps the image that its tag was made on" {
+  tab = open_tab("/")
+  tag_lamb_a(tab)
+  slide_to(tab, 0.0, 0.0)
+  expect is_colored(tab, ".still", 320.0, 233.0) and not is_colored(tab, ".screen", 320.0, 233.0)
+}
+
+// How much the pixel in the middle of lamb B's heart changes in half a second.
+fn flicker(tab: BrowserTab) -> Int {
+  var seen = List<Int>()
+  for _ in 0..5 {
+    seen.push(image_color(tab, ".screen", 326.0, 292.0).b)
+    wait(100ms)
+  }
+
+  (seen.max() else 0) - (seen.min() else 0)
+}
+
+test "a heart flickers in a live image, and is still in a frozen one" {
+  tab = open_tab("/")
+  slide_to(tab, 4.0, 158.0)
+  expect flicker(tab) > 60
+  tab.click("Freeze")
+  expect flicker(tab) == 0
 }

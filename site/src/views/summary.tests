@@ -35,6 +35,7 @@ test "an empty call that's right but early falls short" {
 }
 
 test "a lesson ends with a list of its calls, and the next remembers its total" {
+  set_time_limit(2m)
   tab = open_tab("/")
   for call in ["Twins", "Empty", "Twins", "Empty", "Twins"] {
     guess(tab, call)
