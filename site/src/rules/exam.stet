@@ -84,7 +84,12 @@ pub data Debrief { call: Call, findings: List<Finding>, marks: Marks }
 // There's no debrief until the ewe has been called.
 pub fn Exam.debrief(self) -> Debrief? {
   claim (result is none) == (@call is none)
-  claim if result is some(debrief) { debrief.findings == judge(@ewe.anatomy, @tags) }
+  claim if result is some(debrief) {
+    @call == debrief.call
+      and debrief.findings == judge(@ewe.anatomy, @tags)
+      and debrief.marks == mark(debrief.call, @ewe.anatomy.lamb_count, debrief.findings, @sweep)
+  }
+
   claim if result is some(debrief) and @call == :empty and debrief.marks.total() == 100 {
     @ewe.anatomy.lamb_count == 0 and every cell: Cell { @sweep.has(cell) }
   }
