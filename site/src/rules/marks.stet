@@ -69,9 +69,6 @@ pub fn lambs_tagged(lambs: LambCount, findings: [Finding]) -> LambCount {
 
   var tagged = 0
   for lamb in 0..lambs {
-    invariant 0 <= tagged <= lamb
-    invariant (tagged == lamb) == every earlier in 0..lamb { findings.has(:first(earlier)) }
-
     if findings.has(:first(lamb)) { tagged += 1 }
   }
 

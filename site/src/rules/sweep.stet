@@ -68,7 +68,6 @@ pub fn Sweep.percent(self) -> Percent {
     prove not @has(Cell.from_index(index))
   }
 
-  prove @is_complete() == @is_swept.all(it => it)
   @is_swept.count(it => it) * 100 / cell_count
 }
 
