@@ -46,7 +46,7 @@ li b { font-size: 1rem }
 li.done, li[aria-current="true"] { background: var(--card) }
 li[aria-current="true"] { box-shadow: 0 0 0 2.5px var(--primary) }
 
-@media (max-width: 1000px) {
+@media (max-width: 1099px) {
   header { padding-bottom: 44px }
   svg { height: 48px }
   ol { flex: 1 1 20rem }

@@ -43,7 +43,7 @@ view Seascape() {
     <path class="pier" d="M 735 66 H 785 M 740 66 V 75 M 752 66 V 75"/>
     <path class="white" d="M 812 44 H 840 V 56 H 812 Z"/>
     <path class="red" d="M 809 45 L 815 36 H 837 L 843 45 Z"/>
-    <g class="ferry" style.translate="{430 + 45 * session.lesson.outcomes.size}px 70px">
+    <g class="ferry" style.translate="{520 + 30 * session.lesson.outcomes.size}px 70px">
       <path class="red" d="M -9 -25 H -1 L 0 -14 H -9 Z"/>
       <path class="white" d="M -22 -15 H 12 L 17 -7 H -24 Z"/>
       <path class="hull" d="M -30 -8 H 32 L 24 3 H -27 Z"/>
