@@ -7,7 +7,10 @@ import ./views/keyboard
 import ./views/summary { Summary }
 import ./views/workspace { Workspace }
 
-const config = site.Config { base: "./", wasm: ["site/src/pictures/scanner"] }
+const config = site.Config {
+  base: "./",
+  wasm: ["site/src/pictures/scanner", "site/src/rules/sweep"],
+}
 
 view Page() {
   <div class="shed" on.keydown={keyboard.handle(event)}>

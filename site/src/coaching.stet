@@ -3,7 +3,7 @@ import ./pictures/sector { locate }
 import ./rules/exam { Exam }
 import ./rules/tags { Finding, judge, tags_on }
 
-// At any less, the fan doesn't reach the bottom of the region from two straight passes.
+// At this depth two straight passes cover the region, even if they're not quite in the best place.
 const sweeping_depth = 160
 
 // This never looks at the anatomy, so it can't give the answer away.

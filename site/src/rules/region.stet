@@ -23,8 +23,29 @@ pub fn Cell.of(column: Int, row: Int, layer: Int) -> Cell? {
 
 // The cell that a point is in, or none if it's outside the region.
 pub fn cell_at(at: Point) -> Cell? {
-  steps = ((at - bounds.low) / cell_size).map(along => along.floor())
-  Cell.of(try steps.x.to_int(), try steps.y.to_int(), try steps.z.to_int())
+  claim (result is not none)
+    == (-90.0 <= at.x < 90.0 and 0.0 <= at.y < 210.0 and 30.0 <= at.z < 150.0)
+  claim if result is some(cell) {
+    is_in_band(at.x, -90.0, cell.column)
+      and is_in_band(at.y, 0.0, cell.row)
+      and is_in_band(at.z, 30.0, cell.layer)
+  }
+
+  (low, high) = (bounds.low, bounds.high)
+  if not (low.z <= at.z < high.z and low.x <= at.x < high.x and low.y <= at.y < high.y) {
+    return none
+  }
+
+  Cell {
+    column: ((at.x - low.x) / cell_size).to_int_clamped(0, columns - 1),
+    row: ((at.y - low.y) / cell_size).to_int_clamped(0, rows - 1),
+    layer: ((at.z - low.z) / cell_size).to_int_clamped(0, layers - 1),
+  }
+}
+
+// Bands are 15 mm wide, and are numbered from `start`. The margin is for rounding.
+spec fn is_in_band(millimetres: F64, start: F64, band: Row) -> Bool {
+  -1e-9 <= millimetres - start - 15.0 * F64(band) <= 15.0 + 1e-9
 }
 
 pub fn Cell.center(self) -> Point {

@@ -19,33 +19,42 @@ pub spec fn shows(probe: Probe, cell: Cell) -> Bool {
 }
 
 pub fn Sweep.add(edit self, probe: Probe) {
-  claim every cell: Cell {
-    if old @has(cell) { @has(cell) }
-  }
+  claim every cell: Cell { @has(cell) == (old @has(cell) or shows(probe, cell)) }
 
-  claim every cell: Cell {
-    if @has(cell) { old @has(cell) or shows(probe, cell) }
-  }
-
-  for cell in cells_shown_by(probe) { @is_swept[cell.index()] = true }
+  is_shown = cells_shown_by(probe)
+  @is_swept = List.filled_by(cell_count, index => @is_swept[index] or is_shown[index])
 }
 
-// Spots are far smaller than cells, so it's enough to try one in twelve.
-fn cells_shown_by(probe: Probe) -> List<Cell> {
-  claim every cell in result { shows(probe, cell) }
+// Says of each cell, by its index, whether the image shows it. A slice may clip a cell with just
+// one spot, so this tries them all. It runs for every frame of a slide, so it's built as Wasm.
+export fn cells_shown_by(probe: Probe) -> List<Bool> {
+  claim result.size == cell_count
+  claim every cell: Cell { result[cell.index()] == shows(probe, cell) }
 
   fan = probe.fan()
-  var cells = List<Cell>()
-  for beam in 1..beams by 3 {
+  var is_shown = List.filled(cell_count, false)
+  for beam in 0..beams {
+    invariant every cell: Cell {
+      is_shown[cell.index()]
+        == any spot: Spot { spot.beam < beam and cell_at(probe.point_at(spot)) == cell }
+    }
+
     ray = fan.ray(angle_of(beam))
-    for step in 3..steps by 4 {
+    for step in 0..steps {
+      invariant every cell: Cell {
+        is_shown[cell.index()] == any spot: Spot {
+          (spot.beam < beam or (spot.beam == beam and spot.step < step))
+            and cell_at(probe.point_at(spot)) == cell
+        }
+      }
+
       cell = cell_at(ray.at(step)) else continue
       prove cell_at(probe.point_at(Spot { beam, step })) == cell
-      cells.push(cell)
+      is_shown[cell.index()] = true
     }
   }
 
-  cells
+  is_shown
 }
 
 pub fn Sweep.is_complete(self) -> Bool {

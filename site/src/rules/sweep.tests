@@ -1,3 +1,5 @@
+import ./probe { half_angle }
+
 fn cell(column: Int, row: Int, layer: Int) -> Cell {
   Cell.of(column, row, layer) else panic("there's no such cell")
 }
@@ -39,4 +41,20 @@ test "the percentage is of the cells that are swept" {
   half = swept_along([-45, 45], 160, up_to: 104)
   expect half.percent() == 50 and half.missed().size == 672
   expect half.missed().all(it => it.row >= 7)
+}
+
+test "a cell is swept even if the slices only clip its corner" {
+  for depth in [150, 160] { expect swept_along([-23, 23], depth).percent() == 100 }
+}
+
+// `angle` and `range` pick any point of the fan, whether or not a spot falls on it.
+test "a fan that gets 1.3 mm into a cell sweeps it" (probe: Probe, angle: u8, range: u8) {
+  ray = probe.fan().ray((F64(angle) / 127.5 - 1.0) * half_angle)
+  var sweep = Sweep()
+  sweep.add(probe)
+  for part in 0..40 {
+    at = ray.from + ray.span * ((F64(part) + F64(range) / 255.0) / 40.0)
+    crossed = cell_at(at) else continue
+    if (at - crossed.center()).max_abs_component() <= 7.5 - 1.3 { expect sweep.has(crossed) }
+  }
 }
