@@ -72,6 +72,7 @@ pub type Percent = Int where 0 <= it <= 100
 // This rounds down, so that it never says 100 while a cell is left.
 pub fn Sweep.percent(self) -> Percent {
   claim (result == 100) == @is_complete()
+  claim result == range_list(0, 1344).count(index => @has(Cell.from_index(index))) * 100 / 1344
 
   if @is_swept.find(false) is some(index) {
     prove not @has(Cell.from_index(index))
@@ -81,13 +82,22 @@ pub fn Sweep.percent(self) -> Percent {
 }
 
 pub fn Sweep.missed(self) -> List<Cell> {
+  claim every cell: Cell { result.has(cell) == not @has(cell) }
+
   List.filled_by(cell_count, index => Cell.from_index(index)).filter(cell => not @has(cell))
 }
 
 // How much is swept of the stack of cells under one square of the belly, from 0 to 1.
 pub fn Sweep.share_under(self, column: Column, row: Row) -> F64 {
+  // A map only colors a square as all seen when this is 1.
+  claim (result == 1.0) == every layer: Layer { @has(Cell { column, row, layer }) }
+
   var swept = 0
   for layer in 0..region.layers {
+    invariant 0 <= swept <= layer
+    invariant (swept == layer)
+      == every above in 0..layer { @has(Cell { column, row, layer: above }) }
+
     if @has(Cell { column, row, layer }) { swept += 1 }
   }
 
@@ -96,8 +106,14 @@ pub fn Sweep.share_under(self, column: Column, row: Row) -> F64 {
 
 // The same, for a line of cells that runs from one flank to the other.
 pub fn Sweep.share_across(self, row: Row, layer: Layer) -> F64 {
+  claim (result == 1.0) == every column: Column { @has(Cell { column, row, layer }) }
+
   var swept = 0
   for column in 0..region.columns {
+    invariant 0 <= swept <= column
+    invariant (swept == column)
+      == every left in 0..column { @has(Cell { column: left, row, layer }) }
+
     if @has(Cell { column, row, layer }) { swept += 1 }
   }
 
