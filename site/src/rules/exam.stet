@@ -18,12 +18,20 @@ pub type Exam {
   pub readonly call: Call?,
 }
   claim @tags.size <= most_tags
+  // Until the call, all that's in the current image counts as swept.
+  claim every cell: Cell {
+    if @call is none and shows(@probe, cell) { @sweep.has(cell) }
+  }
+  // So does all that's in a tag's image. Bringing one back jumps the probe, but sweeps nothing new.
+  claim every tag in @tags {
+    every cell: Cell {
+      if shows(tag.probe, cell) { @sweep.has(cell) }
+    }
+  }
 
 pub fn Exam.new(take ewe: Ewe) -> Exam {
-  claim result.tags.is_empty() and result.call is none
-  claim every cell: Cell {
-    if result.sweep.has(cell) { shows(result.probe, cell) }
-  }
+  claim identical(result.ewe, old ewe) and result.tags.is_empty() and result.call is none
+  claim every cell: Cell { result.sweep.has(cell) == shows(result.probe, cell) }
 
   var sweep = Sweep()
   sweep.add(Probe {})
@@ -46,8 +54,28 @@ pub fn Exam.apply(edit self, move: Move) {
     (old @tags).has(tag) or (old @is_frozen and tag.probe == old @probe)
   }
 
-  // A call that's made is taken.
-  claim if move is :call(call) and old @call is none { @call == call }
+  // The probe goes where it's put and nowhere else, and only a move of it sweeps anything.
+  claim if move is :place(probe) {
+    @probe == probe
+  } else {
+    @probe == old @probe and identical(@sweep, old @sweep)
+  }
+
+  claim @is_frozen == match move {
+    :freeze => true
+    :unfreeze | :place(_) => false
+    else => old @is_frozen
+  }
+
+  // A tag is made at just the spot that's asked for, and only leaves when it's the one removed.
+  claim @tags == match move {
+    :tag(spot) if (old self).accepts_tag(spot) => old @tags + [Tag { probe: old @probe, spot }]
+    :untag(tag) if old @call is none => (old @tags).filter(other => other != tag)
+    else => old @tags
+  }
+
+  // A call that's made is taken, and nothing else makes one.
+  claim if move is :call(call) and old @call is none { @call == call } else { @call == old @call }
 
   // The debrief gives the answer away, so nothing that's marked can change after the call.
   claim if old @call is not none {
@@ -65,6 +93,14 @@ pub fn Exam.apply(edit self, move: Move) {
     :tag(spot) => if @can_tag() and not @is_tagged(spot) { @tags.push(Tag { probe: @probe, spot }) }
     :untag(tag) => if @call is none { @tags.retain(other => other != tag) }
     :call(call) => if @call is none { @call = call }
+  }
+}
+
+// There's room for six tags, and each has to be more than two spots from any other on its image.
+spec fn Exam.accepts_tag(self, spot: Spot) -> Bool {
+  @is_frozen and @call is none and @tags.size < 6 and every tag in @tags {
+    tag.probe != @probe
+      or not (-2 <= tag.spot.beam - spot.beam <= 2 and -2 <= tag.spot.step - spot.step <= 2)
   }
 }
 
