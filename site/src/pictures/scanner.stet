@@ -2,8 +2,9 @@
 import ../rules/anatomy { Anatomy, Lamb }
 import ../rules/probe { Probe }
 import ../rules/slice { cut }
+import ../rules/tags { Tag }
 import ./echo
-import ./sector { Tint }
+import ./sector { Dot, Tint }
 
 pub data Picture { pixels: List<u8>, shows_heart: Bool }
 
@@ -16,6 +17,15 @@ table tint_of(lamb: Lamb?) -> Tint {
 }
 
 export fn scan(anatomy: Anatomy, probe: Probe, is_beat: Bool, is_colored: Bool) -> Picture {
+  // Each dot is shaded from this probe's slice of this anatomy. It has a lamb's tint just when a
+  // tag there would be on that lamb, and never unless the lambs are colored in.
+  spec levels = echo.brightness(cut(anatomy, probe), probe, is_beat: is_beat)
+  claim result.pixels.size == sector.width * sector.height * 4
+  claim every dot: Dot {
+    lamb = if is_colored { Tag { probe, spot: dot.spot() }.matter(anatomy).lamb } else { none }
+    dot.is_painted(result.pixels, levels, tint_of(lamb))
+  }
+
   matter = cut(anatomy, probe)
   pixels = sector.paint(echo.brightness(matter, probe, is_beat: is_beat), spot => {
     if is_colored { tint_of(matter[spot.beam][spot.step].lamb) } else { sector.gray }

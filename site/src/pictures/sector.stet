@@ -51,13 +51,51 @@ pub data Tint { red: F64, green: F64, blue: F64 }
 
 pub const gray = Tint { red: 0.96, green: 1.0, blue: 1.0 }
 
+// One of the screen's whole pixels.
+pub data Dot { x: Int, y: Int } where 0 <= x < width and 0 <= y < height
+
+pub fn Dot.middle(self) -> Pixel { Pixel { x: F64(@x) + 0.5, y: F64(@y) + 0.5 } }
+
+// Where a dot is in the fan, whose right half mirrors its left.
+spec fn Dot.place(self) -> (F64, F64) {
+  (beam, step) = place_of(Dot { x: min(@x, width - 1 - @x), y: @y }.middle())
+  (if @x < width / 2 { beam } else { F64(beams) - beam }, step)
+}
+
+pub spec fn Dot.spot(self) -> Spot {
+  (beam, step) = @place()
+  Spot { beam: beam.to_int_clamped(0, beams - 1), step: step.to_int_clamped(0, steps - 1) }
+}
+
+// Whether a dot is clear, or else has the brightness of its own place in the fan, and this tint. A
+// test tries every dot, to see that just the right ones are clear.
+pub spec fn Dot.is_painted(self, pixels: [u8], brightness: [F64], tint: Tint) -> Bool {
+  require pixels.size == width * height * 4
+
+  (beam, step) = @place()
+  level = blend(brightness, beam, step)
+  at = (@y * width + @x) * 4
+  pixels[at + 3] == 0
+    or (pixels[at] == channel(level * tint.red)
+      and pixels[at + 1] == channel(level * tint.green)
+      and pixels[at + 2] == channel(level * tint.blue))
+}
+
 // Returns red, green, blue and alpha for each pixel. Those outside the fan are clear.
 pub fn paint(brightness: [F64], tint_at: fn(Spot) -> Tint) -> List<u8> {
+  require brightness.size == beams * steps
+  claim result.size == width * height * 4
+  claim every dot: Dot { dot.is_painted(result, brightness, tint_at(dot.spot())) }
+
   var pixels = List.filled(width * height * 4, u8(0))
   for y in 0..height {
+    invariant every dot: Dot { dot.is_painted(pixels, brightness, tint_at(dot.spot())) }
+
     // The fan is symmetrical, so finding one pixel's place in it serves for two.
     for x in reverse 0..width / 2 {
-      (beam, step) = place_of(Pixel { x: F64(x) + 0.5, y: F64(y) + 0.5 })
+      invariant every dot: Dot { dot.is_painted(pixels, brightness, tint_at(dot.spot())) }
+
+      (beam, step) = place_of(Dot { x, y }.middle())
       if beam < 0.0 or step >= F64(steps) { break }
       for (column, place) in [(x, beam), (width - 1 - x, F64(beams) - beam)] {
         level = blend(brightness, place, step)

@@ -36,3 +36,27 @@ test "a point that's beside the slice or below it isn't on the screen" {
   expect locate(Point { x: 0.0, y: 54.0, z: 60.0 }, fan) is none
   expect locate(Point { x: 0.0, y: 50.0, z: 121.0 }, fan) is none
 }
+
+test "every pixel is painted from the spot that a click on it finds, or is clear if there's none" {
+  // The tint writes each spot's beam in its red, and its step in its green.
+  pixels = paint(List.filled(beams * steps, 1.0), spot => {
+    Tint { red: (F64(spot.beam) + 0.5) / 255.0, green: (F64(spot.step) + 0.5) / 255.0, blue: 0.0 }
+  })
+
+  for i, color in pixels.chunks(4).list() {
+    painted = if color[3] == 0 { none } else { Spot { beam: color[0], step: color[1] } }
+    expect painted == spot_at(Dot { x: i % width, y: i / width }.middle())
+  }
+}
+
+test "every pixel takes its brightness from its own spot" (by_beam: Bool) {
+  ramp = List.filled_by(beams * steps, i => {
+    (F64(if by_beam { i / steps } else { i % steps }) + 0.5) / 255.0
+  })
+
+  // The ramp gives each pixel the number of its own beam or step.
+  for i, color in paint(ramp, _ => gray).chunks(4).list() {
+    spot = spot_at(Dot { x: i % width, y: i / width }.middle()) else continue
+    expect color[1] == if by_beam { spot.beam } else { spot.step }
+  }
+}
