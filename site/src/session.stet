@@ -42,6 +42,10 @@ pub live is_revealed = @is_demonstration or @debrief is not none
 task glide {
   run while @goal != @probe
 
+  // Each move waits for a frame of its own, and is one step from the image that's on the screen.
+  claim before Exam.apply(_, _) { Exam.apply.calls.size < Window.next_frame.calls.size }
+  claim before Exam.apply(held, move) { move is :place(next) and next.is_step_from(held.probe) }
+
   loop {
     _ = await Window.next_frame()
     @exam.apply(:place(@exam.probe.step_toward(@goal)))

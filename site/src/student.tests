@@ -1,5 +1,9 @@
 // What a student does with the page, for the page tests to share.
 import test_tabs { BrowserTab, TestColor, css, wait }
+import ./pictures/scanner { scan }
+import ./pictures/sector
+import ./rules/anatomy { Anatomy }
+import ./rules/probe { Probe }
 
 // Puts the pointer over a place on the belly, given in millimetres.
 pub fn point_at_belly(tab: BrowserTab, x: F64, y: F64) { tab.point_at(css(".belly"), x, -y) }
@@ -69,4 +73,23 @@ pub fn is_colored(tab: BrowserTab, parent: Str, x: F64, y: F64) -> Bool {
 
 pub fn number_in(tab: BrowserTab, selector: Str, attribute: Str) -> F64 {
   tab.attribute(css(selector), attribute)?.to_float() else panic("that attribute isn't a number")
+}
+
+// Whether an image is this probe's slice of this anatomy. The grain differs from slice to slice, so
+// a few pixels tell them apart.
+pub fn shows_slice(
+  tab: BrowserTab,
+  parent: Str,
+  anatomy: Anatomy,
+  probe: Probe,
+  is_colored: Bool = false,
+) -> Bool {
+  pixels = scan(anatomy, probe, false, is_colored).pixels
+  [(320, 60), (250, 140), (390, 180), (320, 233), (150, 260), (470, 300), (300, 380)].all(
+    ((x, y)) => {
+      color = image_color(tab, parent, F64(x) + 0.5, F64(y) + 0.5)
+      at = (y * sector.width + x) * 4
+      [color.r, color.g, color.b] == pixels[at..at + 3].map(it => Int(it))
+    }
+  )
 }

@@ -38,8 +38,7 @@ pub fn Probe.nudged(
 
 // One frame of a steady hand's move. It never jumps, so a slide leaves no gaps between its slices.
 pub fn Probe.step_toward(self, goal: Probe) -> Probe {
-  claim (result.x - @x).abs() <= 4 and (result.y - @y).abs() <= 4
-  claim (result.tilt - @tilt).abs() <= 2 and (result.turn - @turn).abs() <= 4
+  claim result.is_step_from(self)
   claim self == goal or result.distance_to(goal) < @distance_to(goal)
 
   Probe {
@@ -49,6 +48,14 @@ pub fn Probe.step_toward(self, goal: Probe) -> Probe {
     turn: goal.turn.clamp(@turn - 4, @turn + 4),
     depth: goal.depth.clamp(@depth - 20, @depth + 20),
   }
+}
+
+pub spec fn Probe.is_step_from(self, last: Probe) -> Bool {
+  (@x - last.x).abs() <= 4
+    and (@y - last.y).abs() <= 4
+    and (@tilt - last.tilt).abs() <= 2
+    and (@turn - last.turn).abs() <= 4
+    and (@depth - last.depth).abs() <= 20
 }
 
 spec fn Probe.distance_to(self, goal: Probe) -> Int {

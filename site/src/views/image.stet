@@ -7,7 +7,6 @@ import ../rules/probe { Probe }
 
 const half_a_heartbeat = 160ms
 
-// In a live image the lambs' hearts flicker.
 pub view Image(anatomy: Anatomy, probe: Probe, is_live: Bool = false, is_colored: Bool = false) {
   var pen: CanvasRenderingContext2D? = none
 
@@ -15,18 +14,7 @@ pub view Image(anatomy: Anatomy, probe: Probe, is_live: Bool = false, is_colored
     restart on @pen, anatomy, probe, is_live, is_colored
 
     context = @pen else return
-    at_rest = scan(anatomy, probe, false, is_colored)
-    show(context, at_rest)
-    if not is_live or not at_rest.shows_heart { return }
-
-    await sleep(half_a_heartbeat)
-    beating = scan(anatomy, probe, true, is_colored)
-    loop {
-      show(context, beating)
-      await sleep(half_a_heartbeat)
-      show(context, at_rest)
-      await sleep(half_a_heartbeat)
-    }
+    await show_slice(context, anatomy, probe, is_live, is_colored)
   }
 
   <canvas
@@ -35,6 +23,33 @@ pub view Image(anatomy: Anatomy, probe: Probe, is_live: Bool = false, is_colored
     aria-hidden="true"
     on.mount={@pen = element.get_context("2d")}
   ></canvas>
+}
+
+// In a live image the lambs' hearts flicker.
+fn show_slice(
+  pen: CanvasRenderingContext2D,
+  anatomy: Anatomy,
+  probe: Probe,
+  is_live: Bool,
+  is_colored: Bool,
+) {
+  claim before show(_, picture) {
+    picture == scan(anatomy, probe, false, is_colored)
+      or (is_live and picture == scan(anatomy, probe, true, is_colored))
+  }
+
+  at_rest = scan(anatomy, probe, false, is_colored)
+  show(pen, at_rest)
+  if not is_live or not at_rest.shows_heart { return }
+
+  await sleep(half_a_heartbeat)
+  beating = scan(anatomy, probe, true, is_colored)
+  loop {
+    show(pen, beating)
+    await sleep(half_a_heartbeat)
+    show(pen, at_rest)
+    await sleep(half_a_heartbeat)
+  }
 }
 
 fn show(pen: CanvasRenderingContext2D, picture: Picture) {

@@ -1,0 +1,119 @@
+import sim { always }
+import test_tabs { BrowserTab, css, open_tab, wait }
+import ../rules/anatomy { Anatomy }
+import ../rules/ewe { Ewe }
+import ../rules/flock { demonstration, first_flock, members }
+import ../rules/probe { Probe }
+import ../rules/sweep { Sweep }
+import ../student {
+  click_image, guess, is_colored, percent_swept, point_at_belly, probe_place, shows_slice, slide_to,
+  tag_below,
+}
+
+with test_tabs
+
+// Brings in the second ewe, who isn't colored in, and returns her anatomy.
+fn second_ewe(tab: BrowserTab) -> Anatomy {
+  guess(tab, "Twins")
+  tab.click("Next ewe")
+  Ewe(members(first_flock)[1].plan).anatomy
+}
+
+// Whether the page is at one of the frames of a move from the start to `goal`, with that frame's
+// slice on the screen, and with just the slices so far counted as swept.
+fn is_on_the_way(tab: BrowserTab, anatomy: Anatomy, goal: Probe) -> Bool {
+  (place, depth_marks) = (probe_place(tab), tab.count(css(".ruler circle")))
+  var probe = Probe {}, sweep = Sweep()
+  loop {
+    sweep.add(probe)
+    if place == "translate({probe.x} {probe.y}) rotate({probe.turn})"
+        and depth_marks == probe.depth / 10 {
+      return shows_slice(tab, ".screen", anatomy, probe)
+        and percent_swept(tab) == "{sweep.percent()}%"
+    }
+
+    if probe == goal { return false }
+    probe = probe.step_toward(goal)
+  }
+}
+
+test "at every frame of a slide, the screen shows the slice that's being swept" {
+  set_time_limit(2m)
+  tab = open_tab("/")
+  anatomy = second_ewe(tab)
+  always(
+    () => is_on_the_way(tab, anatomy, Probe { x: 30, y: 70 }),
+    () => {
+      point_at_belly(tab, 30.0, 70.0)
+      tab.pointer_down()
+      tab.pointer_up()
+      wait(300ms)
+    },
+  )
+
+  expect probe_place(tab) == "translate(30 70) rotate(0)"
+}
+
+test "so it does while the probe turns, or goes deeper" {
+  set_time_limit(2m)
+  (slider, setting, goal) =
+    each(("Turn", "-40", Probe { turn: -40 }), ("Depth", "240", Probe { depth: 240 }))
+  tab = open_tab("/")
+  anatomy = second_ewe(tab)
+  always(
+    () => is_on_the_way(tab, anatomy, goal),
+    () => {
+      tab.type(slider, setting)
+      wait(200ms)
+    },
+  )
+
+  expect shows_slice(tab, ".screen", anatomy, goal)
+}
+
+test "a hidden tab draws nothing, so it sweeps nothing" {
+  tab = open_tab("/")
+  point_at_belly(tab, 0.0, 200.0)
+  tab.pointer_down()
+  tab.pointer_up()
+  tab.hide()
+  (place, swept) = (probe_place(tab), percent_swept(tab))
+  wait(5s)
+  expect probe_place(tab) == place and percent_swept(tab) == swept
+  tab.show()
+  wait(1s)
+  expect probe_place(tab) == "translate(0 200) rotate(0)" and percent_swept(tab) != swept
+}
+
+test "a tag on a tilted image is judged by the slice that was shown" {
+  set_time_limit(2m)
+  tab = open_tab("/")
+  twins = Ewe(demonstration).anatomy
+
+  // From between the twins, leaning back finds lamb A and leaning forward finds lamb B.
+  slide_to(tab, -8.0, 108.0)
+  for (tilt, range) in [(-30, 78.0), (30, 96.0)] {
+    tab.type("Tilt", "{tilt}")
+    wait(600ms)
+    tag_below(tab, range)
+    expect shows_slice(tab, ".screen", twins, Probe { x: -8, y: 108, tilt }, is_colored: true)
+  }
+
+  for i, tilt in [-30, 30] {
+    still = ".stills li:nth-child({i + 1})"
+    expect shows_slice(tab, still, twins, Probe { x: -8, y: 108, tilt }, is_colored: true)
+  }
+
+  tab.click("Twins")
+  expect tab.texts(css(".findings small")) == ["Tag 1 found it.", "Tag 2 found it."]
+}
+
+test "when a tag is removed, the next one's still takes its place" {
+  tab = open_tab("/")
+  anatomy = second_ewe(tab)
+  tag_below(tab, 60.0)
+  slide_to(tab, 20.0, 40.0)
+  tag_below(tab, 60.0)
+  tab.click("Remove tag 1")
+  expect shows_slice(tab, ".still", anatomy, Probe { x: 20, y: 40 })
+}
