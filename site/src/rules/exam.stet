@@ -130,6 +130,15 @@ pub fn Exam.debrief(self) -> Debrief? {
     @ewe.anatomy.lamb_count == 0 and every cell: Cell { @sweep.has(cell) }
   }
 
+  // Full marks mean that no lamb was missed and none was counted twice, whatever the findings say.
+  spec lambs = @ewe.anatomy.lamb_count
+  spec tagged = @tags.map(tag => tag.matter(@ewe.anatomy).lamb)
+  claim if result is some(debrief) and debrief.marks.total() == 100 {
+    debrief.call.lambs == lambs
+      and every lamb in 0..lambs { tagged.has(some(lamb)) }
+      and every i, lamb in tagged { lamb is not none and not tagged[..i].has(lamb) }
+  }
+
   call = try @call
   findings = judge(@ewe.anatomy, @tags)
   Debrief { call, marks: mark(call, @ewe.anatomy.lamb_count, findings, @sweep), findings }

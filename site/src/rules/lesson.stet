@@ -12,6 +12,11 @@ pub data Lesson { flock: u32 = first_flock, outcomes: List<Outcome> = [], best: 
 
 pub Lesson is Json
 
+// What's saved is what comes back after a reload.
+pub proof fn lesson_reads_back(lesson: Lesson) {
+  claim json.decode<Lesson>(json.encode(lesson)) == lesson
+}
+
 // One ewe of one flock.
 pub data Turn { flock: u32, position: Size }
 
@@ -29,11 +34,19 @@ pub fn Lesson.record(edit self, turn: Turn, outcome: Outcome) {
     @outcomes == old @outcomes
   }
 
+  claim @flock == old @flock and @best == old @best
+
   if turn == @turn() and not @is_over() { @outcomes.push(outcome) }
 }
 
 // Does nothing unless the lesson is over, so that a second tab can't wipe out one that has begun.
 pub fn Lesson.begin_again(edit self, flock: u32) {
+  claim if old @outcomes.size == 6 {
+    @flock == flock and @outcomes.is_empty() and @best == max(Int(old @best), old @total())
+  } else {
+    self == old self
+  }
+
   if not @is_over() { return }
   self = Lesson { flock, best: max(@best, u16(@total())) }
 }

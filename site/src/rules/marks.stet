@@ -29,7 +29,11 @@ pub type Half = Int where 0 <= it <= half_marks
 // A slip is a tag that repeats a lamb, or that isn't on one.
 pub data Marks { for_call: Half, for_evidence: Half, slips: Size }
 
-pub fn Marks.total(self) -> Score { max(0, @for_call + @for_evidence - slip_cost * @slips) }
+pub fn Marks.total(self) -> Score {
+  claim result == max(0, @for_call + @for_evidence - 10 * @slips)
+
+  max(0, @for_call + @for_evidence - slip_cost * @slips)
+}
 
 pub fn mark(call: Call, lambs: LambCount, findings: [Finding], sweep: Sweep) -> Marks {
   spec is_backed_up = if lambs == 0 {
@@ -40,6 +44,16 @@ pub fn mark(call: Call, lambs: LambCount, findings: [Finding], sweep: Sweep) -> 
 
   spec is_clean = every finding in findings { finding is :first(_) }
   claim (result.total() == 100) == (call.lambs == lambs and is_backed_up and is_clean)
+
+  // These are the marks that README.md gives, in its own figures.
+  spec tagged = range_list(0, lambs).count(lamb => findings.has(:first(lamb)))
+  claim result.for_call == if call.lambs == lambs { 50 } else { 0 }
+  claim if lambs > 0 and call != :empty { result.for_evidence == 50 * tagged / lambs }
+  claim if lambs == 0 {
+    result.for_evidence == if sweep.is_complete() { 50 } else { sweep.percent() / 4 }
+  }
+
+  claim result.slips == findings.count(finding => finding is :repeat(_, _) | :stray(_))
 
   // Nobody is taught that a glance is enough to send a ewe away as empty, or that she can go with a
   // lamb inside her.
@@ -54,6 +68,21 @@ pub fn mark(call: Call, lambs: LambCount, findings: [Finding], sweep: Sweep) -> 
   }
 }
 
+// Tagging on the off chance never pays, and costs something unless there's nothing left to lose.
+pub proof fn slips_never_pay(
+  call: Call,
+  lambs: LambCount,
+  findings: [Finding],
+  with_slip: [Finding],
+  slip: Finding,
+  sweep: Sweep,
+) {
+  require slip is not :first(_) and with_slip == findings + [slip]
+
+  claim mark(call, lambs, with_slip, sweep).total()
+    == max(0, mark(call, lambs, findings, sweep).total() - 10)
+}
+
 fn evidence(call: Call, lambs: LambCount, findings: [Finding], sweep: Sweep) -> Half {
   if lambs == 0 {
     return if sweep.is_complete() { half_marks } else { sweep.percent() / 4 }
@@ -65,6 +94,7 @@ fn evidence(call: Call, lambs: LambCount, findings: [Finding], sweep: Sweep) -> 
 
 pub fn lambs_tagged(lambs: LambCount, findings: [Finding]) -> LambCount {
   claim result <= lambs
+  claim result == range_list(0, lambs).count(lamb => findings.has(:first(lamb)))
   claim (result == lambs) == every lamb in 0..lambs { findings.has(:first(lamb)) }
 
   var tagged = 0

@@ -32,6 +32,10 @@ pub fn judge(anatomy: Anatomy, tags: [Tag]) -> List<Finding> {
   claim result.size == tags.size
   claim every i, tag in tags { result[i].lamb() == tag.matter(anatomy).lamb }
   claim every i, finding in result {
+    if finding is :stray(tissue) { tissue == tags[i].matter(anatomy).tissue }
+  }
+
+  claim every i, finding in result {
     (finding is :repeat(_, _))
       == (finding.lamb() is not none and any j in 0..i { result[j].lamb() == finding.lamb() })
   }
@@ -64,6 +68,7 @@ fn finding_for(matters: [Matter], position: Int) -> Finding {
 // The positions of all the tags that were on this lamb.
 pub fn tags_on(lamb: Lamb, findings: [Finding]) -> List<Int> {
   claim every i, finding in findings { result.has(i) == (finding.lamb() == lamb) }
+  claim result == range_list(0, findings.size).filter(i => findings[i].lamb() == lamb)
 
   var positions = List<Int>()
   for i, finding in findings {
