@@ -22,6 +22,9 @@ pub data Anatomy { lamb_count: LambCount, parts: List<Part> }
 const filler = Matter { tissue: :gut }
 
 pub fn Anatomy.matter_at(self, at: Point) -> Matter {
+  claim result
+    == (@parts.first_where(part => part.shape.contains(at))?.matter else Matter { tissue: :gut })
+
   for part in @parts {
     if part.shape.contains(at) { return part.matter }
   }

@@ -21,6 +21,13 @@ pub data Plan { seed: u32, level: Level, lamb_count: LambCount }
 pub data Ewe { level: Level, fetuses: List<Fetus>, anatomy: Anatomy }
 
 pub fn Ewe.new(plan: Plan) -> Ewe {
+  claim result.anatomy.lamb_count == plan.lamb_count and result.fetuses.size == plan.lamb_count
+
+  // A tag can't find a lamb that the right call leaves out, so an empty ewe has none anywhere.
+  claim every at: Point {
+    if result.anatomy.matter_at(at).lamb is some(lamb) { lamb < plan.lamb_count }
+  }
+
   var rng = random.new(plan.seed)
   fetuses = place_lambs(plan, edit rng)
 
@@ -48,6 +55,8 @@ fn anywhere_in(edit rng: Rng, low: Point, high: Point) -> Point {
 fn part(tissue: Tissue, shape: Shape) -> Part { Part { shape, matter: Matter { tissue } } }
 
 fn lined(tissue: Tissue, shapes: [Shape], thickness: F64) -> List<Part> {
+  claim every own in result { own.matter.lamb is none }
+
   shapes.map(shape => part(tissue, shape))
     + shapes.map(shape => part(:lining, shape.grown_by(thickness)))
 }
@@ -55,6 +64,19 @@ fn lined(tissue: Tissue, shapes: [Shape], thickness: F64) -> List<Part> {
 // Lambs are tried at random until they fit. The first may leave no room for the others, so after
 // many tries this starts again.
 fn place_lambs(plan: Plan, edit rng: Rng) -> List<Fetus> {
+  claim result.size == plan.lamb_count
+  claim every i, fetus in result {
+    every ball in fetus.room() {
+      region.bounds.contains(ball.bounds.low)
+        and region.bounds.contains(ball.bounds.high)
+        and every j in 0..i {
+          every other in result[j].room() {
+            (ball.center - other.center).length() >= ball.radii.x + other.radii.x
+          }
+        }
+    }
+  }
+
   var placed = List<Fetus>(), tries = 0
   while placed.size < plan.lamb_count {
     tries += 1
@@ -100,6 +122,8 @@ fn is_clear_of(ball: Shape, fetuses: [Fetus]) -> Bool {
 // Skin, fat and two sheets of muscle. Each is a very wide egg, of which only the lower half is
 // seen.
 fn belly_wall(level: Level) -> List<Part> {
+  claim every own in result { own.matter.lamb is none }
+
   sheets: List<(Tissue, F64)> = [
     (:belly_wall, 4.0),
     (:fat, 4.0 + level.fat),
@@ -114,6 +138,8 @@ fn belly_wall(level: Level) -> List<Part> {
 
 // Two of the pools hold no lamb, so counting pools doesn't count lambs.
 fn womb(fetuses: [Fetus], edit rng: Rng) -> List<Part> {
+  claim every own in result { own.matter.lamb is none }
+
   var pools = fetuses.map(fetus => fetus.sac())
   for _ in 0..2 {
     from = fetuses[rng.below(fetuses.size)].center
@@ -151,6 +177,8 @@ fn empty_womb(edit rng: Rng) -> List<Part> {
 
 // The rumen and the pelvis lie beyond the region, so that their shadows never fall on it.
 fn other_organs(edit rng: Rng) -> List<Part> {
+  claim every own in result { own.matter.lamb is none }
+
   bladder = Shape(
     anywhere_in(edit rng, point(-15.0, -20.0, 55.0), point(15.0, -5.0, 75.0)),
     point(28.0, 34.0, 22.0) * between(edit rng, 0.8, 1.2),

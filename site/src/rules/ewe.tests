@@ -65,3 +65,47 @@ test "a lamb's best view passes through its middle and along its length" (plan: 
     expect fetus.axes.ahead.dot(through).abs() < 0.01
   }
 }
+
+// Points all over the outside of a shape.
+fn surface(shape: Shape, seed: u32) -> List<Point> {
+  var rng = random.new(seed), found = List<Point>()
+  for _ in 0..500 {
+    found.push(shape.center + shape.axes.apply(any_direction(edit rng) * shape.radii))
+  }
+
+  found
+}
+
+// Rooms are proved to be apart and inside the region, so this carries that over to the lambs.
+test "every bit of a lamb is inside its room" (seed: u32, level: Level) {
+  fetus = Ewe(Plan { seed, level, lamb_count: 1 }).fetuses[0]
+  room = fetus.room()
+  for at in fetus.parts(0).flat_map(piece => surface(piece.shape, seed)) {
+    expect room.any(ball => ball.contains(at))
+  }
+}
+
+test "the top of a lamb's back, between its middle and its shoulders, is inside its room" {
+  fetus = Fetus { center: point(0.0, 0.0, 0.0), axes: space.upright, length: 100.0 }
+  back = point(0.0, 10.5, 16.6)
+  expect fetus.trunk().contains(back) and fetus.room().any(ball => ball.contains(back))
+}
+
+test "a lamb is fat enough to fill its cell whichever way it lies" (seed: u32, level: Level) {
+  var rng = random.new(seed)
+  for _ in 0..100 {
+    trunk = random_fetus(level, edit rng).trunk()
+    expect region.cell_at(trunk.center)?.center() == trunk.center
+    expect min(trunk.radii.x, min(trunk.radii.y, trunk.radii.z)) > point(7.5, 7.5, 7.5).length()
+  }
+}
+
+// Every beam starts level with the region and goes down, so it can't come back from either place.
+test "the ewe's own gas and bone are all below the region or behind it" (plan: Plan) {
+  blocking =
+    Ewe(plan).anatomy.parts.filter(it => it.matter.lamb is none and it.matter.tissue.loss > 0.01)
+  expect blocking.size == 3
+  for at in blocking.flat_map(it => surface(it.shape, plan.seed)) {
+    expect at.z > 150.0 or at.y < 0.0
+  }
+}

@@ -25,6 +25,8 @@ fn Fetus.rod(self, from: Point, to: Point, radius: F64) -> Shape {
 
 // What's innermost comes first, since the earliest part wins.
 pub fn Fetus.parts(self, lamb: Lamb) -> List<Part> {
+  claim every part in result { part.matter.lamb == lamb }
+
   made_of(:brain, lamb, [@skull().grown_by(-0.018 * @length)])
     + made_of(:bone, lamb, @skeleton())
     + made_of(:heart, lamb, [@ball(point(0.0, 0.12, -0.03), 0.058)])
@@ -93,6 +95,7 @@ pub fn Fetus.room(self) -> List<Shape> {
   [
     @ball(point(0.0, -0.17, 0.0), 0.19),
     @ball(point(0.0, 0.0, 0.0), 0.19),
+    @ball(point(0.0, 0.1, 0.0), 0.172),
     @ball(point(0.0, 0.21, 0.0), 0.19),
     @ball(point(0.0, 0.48, -0.02), 0.18),
     @ball(point(0.0, 0.58, -0.19), 0.12),

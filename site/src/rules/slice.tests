@@ -1,5 +1,6 @@
 import ./ewe { Ewe, Plan }
 import ./region
+import ./sweep { Sweep }
 
 test "a slice along the ewe agrees with one across her, where the two meet" {
   twins = Ewe(Plan { seed: 7, level: :easy, lamb_count: 2 })
@@ -22,5 +23,22 @@ test "no shadow of the ewe's own gas or bone falls on the region" (plan: Plan, p
     blocked =
       trace_beam(inside, ray).find_where(matter => matter.tissue is :gas | :pelvis) else steps
     for step in blocked..steps { expect region.cell_at(ray.at(step)) is none }
+  }
+}
+
+test "a slide can't sweep a lamb's cell without showing that lamb" (plan: Plan, held: Probe) {
+  ewe = Ewe(plan)
+  for lamb, fetus in ewe.fetuses {
+    cell = region.cell_at(fetus.center) else panic("a lamb is outside the region")
+
+    // The first slice to reach the cell is the one that only just clips it.
+    for y in 0..=210 by 4 {
+      probe = Probe { ..held, y }
+      var sweep = Sweep()
+      sweep.add(probe)
+      if not sweep.has(cell) { continue }
+      expect cut(ewe.anatomy, probe).any(beam => beam.any(matter => matter.lamb == lamb))
+      break
+    }
   }
 }
