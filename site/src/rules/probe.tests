@@ -24,3 +24,20 @@ test "a nudge stops at the end of each control" {
   expect Probe {}.nudged(x: 999, y: -1, tilt: -99, turn: 999, depth: 999)
     == Probe { x: 105, y: 0, tilt: -30, turn: 90, depth: 240 }
 }
+
+// Turns the point (a, b) about the origin.
+fn rotated(a: F64, b: F64, degrees: Int) -> (F64, F64) {
+  angle = F64(degrees).to_radians()
+  (a * angle.cos() - b * angle.sin(), a * angle.sin() + b * angle.cos())
+}
+
+test "a spot is where an upright fan has it, once that's tilted, turned and slid" (
+  probe: Probe,
+  spot: Spot,
+) {
+  angle = (100.0 * (F64(spot.beam) + 0.5) / 192.0 - 50.0).to_radians()
+  range = F64(probe.depth) * (F64(spot.step) + 0.5) / 208.0
+  (z, ahead) = rotated(range * angle.cos(), 0.0, probe.tilt)
+  (x, y) = rotated(range * angle.sin(), ahead, probe.turn)
+  expect (probe.point_at(spot) - point(F64(probe.x) + x, F64(probe.y) + y, z)).length() < 1e-9
+}

@@ -7,6 +7,9 @@ pub type Form = egg | cup | ring
 
 pub data Shape { form: Form, center: Point, radii: Point, axes: Axes, bounds: Bounds }
 
+// A ring is cut from the middle of a longer egg, so its edges reach beyond an egg of its own radii.
+const ring_taper = 0.32
+
 // The radii are measured along the side, ahead and up axes, in that order.
 pub fn Shape.new(
   center: Point,
@@ -14,7 +17,8 @@ pub fn Shape.new(
   axes: Axes = space.upright,
   form: Form = :egg,
 ) -> Shape {
-  (side, ahead, up) = (axes.side * radii.x, axes.ahead * radii.y, axes.up * radii.z)
+  length = if form == :ring { radii.y / ring_taper.sqrt() } else { radii.y }
+  (side, ahead, up) = (axes.side * radii.x, axes.ahead * length, axes.up * radii.z)
   reach = (side * side + ahead * ahead + up * up).map(square => square.sqrt())
   Shape { form, center, radii, axes, bounds: Bounds { low: center - reach, high: center + reach } }
 }
@@ -37,7 +41,7 @@ pub fn Shape.grown_by(self, thickness: F64) -> Shape {
 pub fn Shape.contains(self, at: Point) -> Bool { @bounds.contains(at) and @fills(at) }
 
 fn Shape.fills(self, at: Point) -> Bool {
-  // In these units, every shape just fits in a ball of radius 1.
+  // In these units, an egg is a ball of radius 1.
   offset = at - @center
   side = offset.dot(@axes.side) / @radii.x
   ahead = offset.dot(@axes.ahead) / @radii.y
@@ -47,6 +51,7 @@ fn Shape.fills(self, at: Point) -> Bool {
   match @form {
     :egg => off_axis + ahead * ahead <= 1.0
     :cup => off_axis + ahead * ahead <= 1.0 and off_axis + (ahead - 0.55) * (ahead - 0.55) > 0.4
-    :ring => off_axis >= 0.68 and off_axis + ahead * ahead * 0.32 <= 1.0 and ahead * ahead <= 1.0
+    :ring =>
+      off_axis >= 0.68 and off_axis + ahead * ahead * ring_taper <= 1.0 and ahead * ahead <= 1.0
   }
 }

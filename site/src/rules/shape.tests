@@ -21,3 +21,17 @@ test "a cup has a bottom and a rim, and a ring has only a rim" {
   expect not cup.contains(point(0.0, 5.0, 0.0))
   expect ring.contains(point(0.0, 0.0, 9.0)) and not ring.contains(origin)
 }
+
+test "a shape's box never cuts a piece off it" (x: i8, y: i8, z: i8, roll: u8, form: Form) {
+  axes = Axes.facing(point(F64(x), F64(y), F64(z)), roll: F64(roll))
+  shape = Shape(point(1.0, 2.0, 3.0), point(9.0, 5.0, 2.0), axes: axes, form: form).grown_by(0.5)
+  for i in 0..20 * 20 * 20 {
+    at = shape.center + point(F64(i % 20), F64(i / 20 % 20), F64(i / 400)) - 9.5
+    expect shape.contains(at) == shape.fills(at)
+  }
+}
+
+test "a slanted ring keeps its edge" {
+  ring = Shape(origin, point(10.0, 5.0, 10.0), axes: Axes.facing(point(0.0, 2.0, 1.0)), form: :ring)
+  expect ring.contains(ring.axes.ahead * 4.9 + point(0.0, 1.0, -2.0) * (8.28 / 5.0.sqrt()))
+}
