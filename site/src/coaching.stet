@@ -19,6 +19,15 @@ pub fn advice(exam: Exam) -> Str {
   }
 }
 
+pub proof fn advice_gives_nothing_away(exam: Exam, other: Exam) {
+  require exam.probe == other.probe
+    and exam.is_frozen == other.is_frozen
+    and exam.call == other.call
+  require exam.tags == other.tags and identical(exam.sweep, other.sweep)
+
+  claim advice(exam) == advice(other)
+}
+
 // With the first ewe she looks over his shoulder, and talks him through each step.
 pub fn demonstration(exam: Exam) -> Text {
   findings = judge(exam.ewe.anatomy, exam.tags)
