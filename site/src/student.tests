@@ -93,3 +93,10 @@ pub fn shows_slice(
     }
   )
 }
+
+// All the numbers in an attribute such as a transform or a path.
+pub fn numbers_in(tab: BrowserTab, target: Str, attribute: Str) -> List<F64> {
+  var text = tab.attribute(target, attribute) else panic("there's no such attribute")
+  for mark in ["(", ")", ",", "M", "h0"] { text = text.replace(mark, " ") }
+  text.split(' ').list().filter_map(word => word.to_float())
+}

@@ -33,6 +33,11 @@ test "bone is bright where the sound meets it, and casts a shadow" {
   expect mean(patch(image, 96, 130)) < 0.2 * mean(patch(image, 30, 130))
 }
 
+test "gas casts a shadow too" {
+  image = image_of(:gas)
+  expect mean(patch(image, 96, 130)) < 0.2 * mean(patch(image, 30, 130))
+}
+
 test "even tissue is grainy, and has the same grain each time" {
   grain = patch(image_of(:gut), 96, 75)
   expect (grain.max() else 0.0) > 1.5 * (grain.min() else 0.0)

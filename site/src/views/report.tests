@@ -1,7 +1,12 @@
-import test_tabs { BrowserTab, css, open_tab, wait }
+import test_tabs { BrowserTab, css, open_blank_tab, open_tab, wait }
+import ../pictures/camera { Camera }
+import ../rules/probe { Probe }
 import ../rules/ewe { Ewe }
 import ../rules/flock { first_flock, members }
-import ../student { guess, is_colored, percent_swept, slide_to, tag_below, tag_lamb_a, tag_lamb_b }
+import ../student {
+  guess, is_colored, numbers_in, percent_swept, shows_slice, slide_to, tag_below, tag_lamb_a,
+  tag_lamb_b,
+}
 
 with test_tabs
 
@@ -33,6 +38,8 @@ test "the debrief names a lamb that was counted twice, one that was missed, and 
   expect findings(tab)
     == ["Tags 1 and 3 were the same lamb.", "You didn't tag this one.", "Tag 2 was on the bladder."]
   expect marks(tab) == ["50 / 50", "25 / 50", "−20", "55 / 100"]
+  tab.reload()
+  expect tab.texts(css("header li b"))[0] == "55"
 }
 
 test "a hasty empty call is questioned, and can be taken back" {
@@ -84,6 +91,9 @@ test "a later ewe's lamb is neither colored nor named until the call" {
   y = 12.0 + 396.0 * center.z / 160.0
   tab.point_at(css(".screen svg"), 320.0, y)
   expect not is_colored(tab, ".screen", 320.0, y) and tab.count(css(".screen .name")) == 0
+  tag_below(tab, center.z)
+  expect not is_colored(tab, ".still", 320.0, y)
+  tab.click("Remove tag 1")
   guess(tab, "Single")
   tab.point_at(css(".screen svg"), 320.0, y)
   expect is_colored(tab, ".screen", 320.0, y) and tab.has_text(css(".screen .name"), "lamb A's")
@@ -96,4 +106,50 @@ test "Look takes the probe to a lamb that was missed" {
   wait(1s)
   tab.point_at(css(".screen svg"), 320.0, 240.0)
   expect tab.has_text(css(".screen .name"), "lamb B's")
+}
+
+// Opens the page with a saved lesson, in which `called` ewes of this flock have been called.
+fn resume(flock: u32, called: Size) -> BrowserTab {
+  outcomes = List.filled(called, Text(`{"call":"twins","score":0}`)).join(",")
+  tab = open_blank_tab()
+  tab.store(:local, "lesson", "\{\"flock\":{flock},\"outcomes\":[{outcomes}]}")
+  tab.visit("/")
+  tab
+}
+
+test "the first ewe of a later flock gives nothing away" {
+  tab = resume(first_flock + 1, 0)
+  tab.point_at(css(".screen svg"), 320.0, 243.0)
+  expect tab.count(css(".screen .name")) == 0
+  expect shows_slice(tab, ".screen", Ewe(members(first_flock + 1)[0].plan).anatomy, Probe {})
+}
+
+test "triplets' tags are sorted by lamb, in the list and in the model" {
+  set_time_limit(2m)
+  tab = resume(first_flock, 3)
+  fetuses = Ewe(members(first_flock)[3].plan).fetuses
+  tab.type("Depth", "160")
+  for (lamb, aside) in [(2, 0.0), (0, 0.0), (1, 0.0), (2, 4.0)] {
+    center = fetuses[lamb].center
+    slide_to(tab, center.x, center.y + aside)
+    tag_below(tab, center.z)
+  }
+
+  guess(tab, "Triplets")
+  expect tab.texts(css(".findings b")) == ["Lamb A", "Lamb B", "Lamb C"]
+  expect findings(tab) == ["Tag 2 found it.", "Tag 3 found it.", "Tags 1 and 4 were the same lamb."]
+  expect marks(tab) == ["50 / 50", "50 / 50", "−10", "90 / 100"]
+  for lamb, numbers in ["2", "3", "1 4"] {
+    expect tab.texts(css(".findings .lamb-{lamb} .tag")).join(" ") == numbers
+    expect tab.texts(css(".model .lamb-{lamb} .pin")).join(" ") == numbers
+  }
+
+  // Both ends of the line are at lamb C's middle, and so are her two pins.
+  middle = Camera {}.lens().project(fetuses[2].center)
+  ends = numbers_in(tab, css(".link"), "points")
+  pins = [1, 4].flat_map(n => numbers_in(tab, css(".model .pin", text: "{n}"), "transform")[..2])
+  expect ends.size == 4 and pins.size == 4
+  for pair in (ends + pins).chunks(2) {
+    expect pair[0].is_near(middle.x, 5.0) and pair[1].is_near(middle.y, 5.0)
+  }
 }

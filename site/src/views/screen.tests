@@ -19,15 +19,22 @@ fn second_ewe(tab: BrowserTab) -> Anatomy {
   Ewe(members(first_flock)[1].plan).anatomy
 }
 
+// The tilt that the side map shows, for a probe that isn't turned as well.
+fn drawn_tilt(tab: BrowserTab) -> Int {
+  transform = tab.attribute(css(".side .handle"), "transform") else ""
+  lean = transform.cut_last('(').1?.strip_suffix(")")?.to_float() else panic("there's no lean")
+  -lean.round().to_int_clamped(-90, 90)
+}
+
 // Whether the page is at one of the frames of a move from the start to `goal`, with that frame's
 // slice on the screen, and with just the slices so far counted as swept.
 fn is_on_the_way(tab: BrowserTab, anatomy: Anatomy, goal: Probe) -> Bool {
-  (place, depth_marks) = (probe_place(tab), tab.count(css(".ruler circle")))
+  (place, tilt, depth_marks) = (probe_place(tab), drawn_tilt(tab), tab.count(css(".ruler circle")))
   var probe = Probe {}, sweep = Sweep()
   loop {
     sweep.add(probe)
-    if place == "translate({probe.x} {probe.y}) rotate({probe.turn})"
-        and depth_marks == probe.depth / 10 {
+    is_placed = place == "translate({probe.x} {probe.y}) rotate({probe.turn})"
+    if is_placed and tilt == probe.tilt and depth_marks == probe.depth / 10 {
       return shows_slice(tab, ".screen", anatomy, probe)
         and percent_swept(tab) == "{sweep.percent()}%"
     }
@@ -54,7 +61,7 @@ test "at every frame of a slide, the screen shows the slice that's being swept" 
   expect probe_place(tab) == "translate(30 70) rotate(0)"
 }
 
-test "so it does while the probe turns, or goes deeper" {
+test "the screen also keeps up as the probe tilts, turns or goes deeper" {
   set_time_limit(2m)
   (slider, setting, goal) =
     each(("Turn", "-40", Probe { turn: -40 }), ("Depth", "240", Probe { depth: 240 }))
@@ -92,10 +99,11 @@ test "a tag on a tilted image is judged by the slice that was shown" {
 
   // From between the twins, leaning back finds lamb A and leaning forward finds lamb B.
   slide_to(tab, -8.0, 108.0)
-  for (tilt, range) in [(-30, 78.0), (30, 96.0)] {
+  for (tilt, range, name) in [(-30, 78.0, "lamb A's"), (30, 96.0, "lamb B's")] {
     tab.type("Tilt", "{tilt}")
     wait(600ms)
     tag_below(tab, range)
+    expect tab.has_text(css(".screen .name"), name)
     expect shows_slice(tab, ".screen", twins, Probe { x: -8, y: 108, tilt }, is_colored: true)
   }
 
@@ -116,4 +124,29 @@ test "when a tag is removed, the next one's still takes its place" {
   tag_below(tab, 60.0)
   tab.click("Remove tag 1")
   expect shows_slice(tab, ".still", anatomy, Probe { x: 20, y: 40 })
+}
+
+test "Show tag brings back that tag's very image, before the call and after it" {
+  set_time_limit(2m)
+  tab = open_tab("/")
+  anatomy = second_ewe(tab)
+  oblique = Probe { x: 20, y: 40, tilt: -12, turn: 35, depth: 150 }
+  tag_below(tab, 60.0)
+  for (slider, setting) in [("Tilt", "-12"), ("Turn", "35"), ("Depth", "150")] {
+    tab.type(slider, setting)
+  }
+
+  slide_to(tab, 20.0, 40.0)
+  for _ in 0..2 { click_image(tab, 420.0, 210.0) }
+  expect tab.attribute(css(".stills li:nth-child(2) .pin"), "transform")
+    == "translate(420 210) scale(4.5)"
+
+  for is_called in [false, true] {
+    if is_called { tab.click("Twins") }
+    swept = percent_swept(tab)
+    for (button, probe) in [("Show tag 1", Probe {}), ("Show tag 2", oblique)] {
+      tab.click(button)
+      expect shows_slice(tab, ".screen", anatomy, probe) and percent_swept(tab) == swept
+    }
+  }
 }

@@ -1,5 +1,9 @@
 import test_tabs { BrowserTab, css, open_tab }
-import ../student { guess, percent_swept, probe_place, slide_to, sweep_the_region, tag_lamb_a }
+import ../pictures/camera { Camera }
+import ../rules/space { point }
+import ../student {
+  guess, numbers_in, percent_swept, probe_place, slide_to, sweep_the_region, tag_lamb_a,
+}
 
 with test_tabs
 
@@ -32,6 +36,32 @@ test "an empty call that's right but early falls short" {
 
   // The sweep is 46% done, and earns a quarter of that.
   expect tab.texts(css(".marks dd")) == ["50 / 50", "11 / 50", "61 / 100"]
+}
+
+test "an empty call at 99% is questioned and falls short, and the drawings show what's left" {
+  set_time_limit(2m)
+  tab = open_tab("/")
+  guess(tab, "Twins")
+  tab.click("Next ewe")
+  tab.type("Depth", "160")
+
+  // From 20 mm left of the midline, the fan misses the top left cell of each row but the first.
+  for (x, y) in [(-45.0, 0.0), (-20.0, 0.0), (-20.0, 205.0), (45.0, 205.0), (45.0, 0.0)] {
+    slide_to(tab, x, y)
+  }
+
+  expect tab.count(css(".belly .part-swept")) == 13 and tab.count(css(".side .part-swept")) == 13
+  tab.click("Empty")
+  expect tab.has_text(css("dialog"), "You've swept 99% of the region.")
+  tab.click("Call it")
+  expect tab.texts(css(".marks dd")) == ["50 / 50", "24 / 50", "74 / 100"]
+
+  dots = numbers_in(tab, css(".missed"), "d")
+  expect dots.size == 2 * 13
+  for i, dot in dots.chunks(2).list() {
+    middle = Camera {}.lens().project(point(-82.5, 22.5 + 15.0 * F64(i), 37.5))
+    expect dot[0].is_near(middle.x, 0.1) and dot[1].is_near(middle.y, 0.1)
+  }
 }
 
 test "a lesson ends with a list of its calls, and the next remembers its total" {
