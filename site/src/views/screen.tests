@@ -63,8 +63,11 @@ test "at every frame of a slide, the screen shows the slice that's being swept" 
 
 test "the screen also keeps up as the probe tilts, turns or goes deeper" {
   set_time_limit(2m)
-  (slider, setting, goal) =
-    each(("Turn", "-40", Probe { turn: -40 }), ("Depth", "240", Probe { depth: 240 }))
+  (slider, setting, goal) = each(
+    ("Tilt", "20", Probe { tilt: 20 }),
+    ("Turn", "-40", Probe { turn: -40 }),
+    ("Depth", "240", Probe { depth: 240 }),
+  )
   tab = open_tab("/")
   anatomy = second_ewe(tab)
   always(
