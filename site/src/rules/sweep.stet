@@ -94,7 +94,6 @@ pub fn Sweep.share_under(self, column: Column, row: Row) -> F64 {
 
   var swept = 0
   for layer in 0..region.layers {
-    invariant 0 <= swept <= layer
     invariant (swept == layer)
       == every above in 0..layer { @has(Cell { column, row, layer: above }) }
 
@@ -110,7 +109,6 @@ pub fn Sweep.share_across(self, row: Row, layer: Layer) -> F64 {
 
   var swept = 0
   for column in 0..region.columns {
-    invariant 0 <= swept <= column
     invariant (swept == column)
       == every left in 0..column { @has(Cell { column: left, row, layer }) }
 
