@@ -12,7 +12,7 @@ is simplified, so this practises sweeping and counting, and is no substitute for
 ## How to use it
 
 1. **Drag the probe** over the ewe's belly, and set its depth, tilt and turn under the screen. Two
-   maps show what you've swept. Two straight passes at 16 cm cover the region.
+   maps show what you've swept. Two straight passes at 16 cm, one up each side, cover the region.
 2. **Click the image** to freeze it, and **click a lamb** to tag it. Each tag says "here is another
    lamb". There's room for six, and they can be removed.
 3. **Call her** empty, single, twins or triplets. The debrief shows her lambs inside the volume that
@@ -29,34 +29,53 @@ most 24. Each repeat or stray tag costs 10, and calling a pregnant ewe empty ear
 
 ## The rules that it keeps
 
-**Every image is a slice of the same hidden anatomy.**
+**Every image is a slice of the same hidden anatomy.** A slice is a fan of 192 by 208 spots.
 - Proved: every spot of a slice holds what the anatomy has at that spot's place, and nothing that's
-  done during an exam changes the anatomy.
-- Only tested: that those places make a flat fan where the probe is, and that a slice is turned into
-  the right pixels, with its grain, dark fluid and shadows.
+  done during an exam changes the anatomy. Every painted pixel is shaded from the slice that judges
+  that image's tags. It has a lamb's tint just when the lambs are coloured in and a tag at its spot
+  would be on that lamb. The function that draws a canvas shows no picture but its own probe's.
+- Only tested: that the places make a flat fan where the probe is, and the sums that give the grain,
+  dark fluid and shadows. So is which spot a pixel belongs to, and which pixels are left clear,
+  though every pixel is tried. So is that the screen and the stills are given the right ewe and
+  probe, for which their pixels are read back.
 
 **Each tag is matched to one lamb or to none, and repeats are identified exactly.**
 - Proved: a tag is judged by just what the slice had at its spot, so there's no margin round a lamb.
   It's a repeat exactly when an earlier tag is on the same lamb, and it then names the first such
-  tag. No lamb is counted twice. A new tag is always on the frozen image.
-- Only tested: that a click makes a tag at the spot under the pointer, that lambs don't overlap, and
-  what the debrief draws and says.
+  tag. No lamb is counted twice, and no tag can be on a lamb that the right call leaves out.
+- Proved: a tag is made exactly when the image is frozen, the ewe hasn't been called, there's room,
+  and no tag on that image is within two spots. It's at the spot that was asked for, and stays until
+  it's removed.
+- Only tested: that a click asks for the spot under the pointer, and what the debrief draws and says.
+  So is that lambs don't overlap. The balls that make up their rooms are proved to be apart and in
+  the region, but that a lamb is inside its room is only tested.
 
 **An empty call earns full credit only after the required region has been swept.** The region is a
-box of 1,344 cells, each 15 mm across. A cell is swept once a slice has passed through any of it,
-even in a lamb's shadow.
+box of 1,344 cells, each 15 mm across. A cell is swept once any spot of a slice has been in it, even
+in a lamb's shadow. Spots are up to 2.2 mm apart, so a fan can graze a cell between them.
 - Proved: an empty call gets 100 only if she's empty and every cell is swept, and gets under 75
-  while any is left. A cell only becomes swept when a spot of the current slice is in it, and the
-  figure says 100% only when they all are.
-- Only tested: finding the cell that a spot is in, and that a slice does sweep the cells that it
-  crosses. So is the reason that a full sweep is enough: every lamb fills a whole cell, and no shadow
-  of the ewe's own gas or bone falls on the region. Those two are tried on generated ewes.
+  while any is left. Until the call, placing the probe sweeps exactly the cells that its slice has a
+  spot in, and nothing else sweeps any. A spot's cell is the one that it's in, to within rounding.
+  The figure is the share of cells that are swept, rounded down, so it says 100% only when they all
+  are.
+- Proved: a moving probe takes at most one small step for each frame, and a tag's image has nothing
+  left to sweep, so jumping back to it gains nothing. The first of those relies on Stet's
+  experimental model of a page.
+- Only tested: that each slice that's swept is really drawn, which is checked at every frame of a
+  slide, a tilt, a turn and a change of depth. So are the maps, and that a fan which gets 1.3 mm into
+  a cell has a spot there. So is the reason that a full sweep is enough: every lamb fills a whole
+  cell, and no shadow of the ewe's own gas or bone falls on the region. Those two are tried on
+  generated ewes.
 
 **The marks are fair.**
-- Proved: a ewe earns 100 exactly when the call is right, every lamb is tagged (or she's empty and
-  fully swept), and no tag is a repeat or a stray. A wrong call earns at most 50. The call, the tags
-  and the sweep can't change after the call, and a lesson records only the first call on each ewe.
-- Only tested: the other marks, the lesson's total, and saving.
+- Proved: every mark is as given above, rounded down and never below 0. A ewe earns 100 exactly when
+  the call is right, every lamb is tagged (or she's empty and fully swept), and no tag is a repeat or
+  a stray. A wrong call earns at most 50. The call, the tags and the sweep can't change after the
+  call, and the vet's advice on later ewes doesn't depend on what's in them.
+- Proved: a lesson records only the first call on each ewe, keeps the best total when it begins
+  again, and reads back the same from the JSON that it's saved as.
+- Only tested: that the page shows and saves those marks, the lesson's total, the browser's storage,
+  and that a later ewe's lambs are neither coloured nor named before the call.
 
 `stet prove --thorough` checks the proofs, and `stet test --thorough --scripts` runs the tests. The
 page tests need Chromium.
@@ -65,7 +84,7 @@ page tests need Chromium.
 
 | In site/src | What it has |
 |-|-|
-| rules/ | The anatomy, the probe, the sweep, tags and marks, with all the claims. Start at exam.stet. |
+| rules/ | The anatomy, the probe, the sweep, tags and marks, with most of the claims. Start at exam.stet. Finding a slice's cells runs as Wasm. |
 | pictures/ | Plain functions that make an image, which run as Wasm, and those that flatten the model |
 | session.stet | The state of the lesson and of the ewe in the cradle |
 | vet.stet, coaching.stet | What Morag says |
