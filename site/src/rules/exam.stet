@@ -18,6 +18,10 @@ pub type Exam {
   pub readonly call: Call?,
 }
   claim @tags.size <= most_tags
+  // No two tags are alike, so removing one never takes another with it.
+  claim every i, tag in @tags {
+    every j in 0..i { @tags[j] != tag }
+  }
   // Until the call, all that's in the current image counts as swept.
   claim every cell: Cell {
     if @call is none and shows(@probe, cell) { @sweep.has(cell) }

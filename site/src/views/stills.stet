@@ -13,7 +13,8 @@ pub view Stills() {
       <p class="none">"No tags yet. Freeze the image, and tag each lamb once."</p>
     } else {
       <ol>
-        for i, tag in session.tags key i {
+        // Each tag keeps its own buttons, so a second press on Remove can't take the next tag too.
+        for i, tag in session.tags key tag {
           <li>
             <Still position={i} tag={tag}/>
             <span>"Tag {i + 1}"</span>
