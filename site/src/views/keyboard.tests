@@ -47,3 +47,14 @@ test "freezing in the middle of a drag lets go of the probe" {
   wait(200ms)
   expect tab.is_visible("FROZEN") and probe_place(tab) == "translate(0 40) rotate(0)"
 }
+
+test "holding Enter on a live image freezes it, and doesn't go on to tag it" {
+  tab = open_tab("/")
+  tab.focus("The ultrasound image")
+  tab.key_down("enter")
+  tab.key_repeat("enter")
+  tab.key_up("enter")
+  expect tab.is_visible("FROZEN") and tab.count(css(".still")) == 0
+  tab.press("enter")
+  expect tab.count(css(".still")) == 1
+}
