@@ -1,4 +1,4 @@
-// A slip of the finger, such as a double click, never costs the student anything.
+// A slip of the finger, such as a double click or a held key, never costs the student anything.
 import test_tabs { BrowserTab, css, open_tab, wait }
 import ./student { guess, tag_below }
 
@@ -42,4 +42,21 @@ test "a double click on any button leaves the student's work as one click does" 
     once.close()
     twice.close()
   }
+}
+
+// The other keys move something, and are meant to repeat.
+test "holding a key that freezes or tags does what one press does" {
+  set_time_limit(2m)
+  (key, is_frozen) = (each("enter", "space", "f", "t"), each(false, true))
+  (pressed, held) = (open_tab("/", browser: "pressed"), open_tab("/", browser: "held"))
+  for tab in [pressed, held] {
+    if is_frozen { tab.click("Freeze") }
+    tab.focus("The ultrasound image")
+  }
+
+  pressed.press(key)
+  held.key_down(key)
+  for _ in 0..3 { held.key_repeat(key) }
+  held.key_up(key)
+  expect held.screen() == pressed.screen()
 }
