@@ -51,7 +51,7 @@ pub view Screen() {
       on.pointermove={@pointer = pixel_under(event)}
       on.pointerleave={if not event.touch and not event.pen { @pointer = none }}
       on.click={if @pointer is not none { press() }}
-      on.keydown.enter={press()}
+      on.keydown.enter={if not event.repeat { press() }}
     >
       <Ruler depth={session.probe.depth}/>
       <circle class="side-mark" cx={sector.apex.x + 30.0} cy={sector.apex.y + 4.0} r="5"/>
