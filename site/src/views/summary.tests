@@ -1,8 +1,9 @@
-import test_tabs { BrowserTab, css, open_tab }
+import test_tabs { BrowserTab, css, open_tab, wait }
 import ../pictures/camera { Camera }
 import ../rules/space { point }
 import ../student {
-  guess, numbers_in, percent_swept, probe_place, slide_to, sweep_the_region, tag_lamb_a,
+  guess, numbers_in, percent_swept, point_at_belly, probe_place, slide_to, sweep_the_region,
+  tag_lamb_a,
 }
 
 with test_tabs
@@ -132,4 +133,21 @@ test "clearing the saved lesson during a debrief doesn't leave the student stuck
   tab.store(:local, "lesson", none)
   tab.click("Next ewe")
   expect patient(tab) == "Peigi" and tab.is_visible("Make your call")
+}
+
+test "an empty call in the middle of the last pass is marked on the sweep that the vet quoted" {
+  set_time_limit(2m)
+  tab = open_tab("/")
+  guess(tab, "Twins")
+  tab.click("Next ewe")
+  tab.type("Depth", "160")
+  for (x, y) in [(-45.0, 0.0), (-45.0, 205.0), (45.0, 205.0)] { slide_to(tab, x, y) }
+  point_at_belly(tab, 45.0, 0.0)
+  tab.pointer_down()
+  tab.pointer_up()
+  tab.click("Empty")
+  wait(2s)
+  expect tab.has_text(css("dialog"), "You've swept 84% of the region.")
+  tab.click("Call it")
+  expect tab.texts(css(".marks dd")) == ["50 / 50", "21 / 50", "71 / 100"]
 }
