@@ -153,3 +153,30 @@ test "Show tag brings back that tag's very image, before the call and after it" 
     }
   }
 }
+
+test "nothing is swept while a dialog covers the screen" {
+  set_time_limit(2m)
+  (opener, motion) = (each("Empty", "Twins", "Keys", "?"), each("slide", "tilt", "drag"))
+  tab = open_tab("/")
+  if motion == "tilt" {
+    tab.type("Tilt", "30")
+  } else {
+    point_at_belly(tab, 0.0, 200.0)
+    tab.pointer_down()
+    if motion == "slide" { tab.pointer_up() }
+  }
+
+  // A hand that's still on the mouse leaves only the keyboard to open a dialog.
+  if opener == "?" { tab.press("?") } else { tab.press_in(opener, "enter") }
+  (place, swept) = (probe_place(tab), percent_swept(tab))
+  if motion == "drag" { tab.point_at(css("dialog"), 30.0, 30.0) }
+  wait(1s)
+  expect tab.count(css("dialog")) == 1
+  expect (probe_place(tab), percent_swept(tab)) == (place, swept)
+
+  // The probe works again once the dialog has gone.
+  if motion == "drag" { tab.pointer_up() }
+  tab.press("escape")
+  slide_to(tab, 0.0, 200.0)
+  expect probe_place(tab) == "translate(0 200) rotate(0)" and percent_swept(tab) != swept
+}
