@@ -39,8 +39,17 @@ pub live debrief = @exam.debrief()
 pub live is_demonstration = @member.plan == demonstration
 pub live is_revealed = @is_demonstration or @debrief is not none
 
+// A dialog that's in front of the screen. The probe waits for it to go, or it would sweep slices
+// that nobody can see.
+pub type Cover = question | keys
+pub var cover: Cover? = none
+
+pub fn cover_screen(dialog: Cover) { @cover = dialog }
+
+pub fn uncover_screen() { @cover = none }
+
 task glide {
-  run while @goal != @probe
+  run while @goal != @probe and @cover is none
 
   // Each move waits for a frame of its own, and is one step from the image that's on the screen.
   claim before Exam.apply(_, _) { Exam.apply.calls.size < Window.next_frame.calls.size }

@@ -9,12 +9,15 @@ action call_her(call: Call) {
 
   if vet.doubt(call, session.tags.size, session.sweep.percent()) is some(doubt) {
     asked_about = session.turn
+    session.cover_screen(:question)
     is_sure = await dialog.confirm(
       "Call her {call.name}?",
       detail: doubt,
       accept: "Call it",
       decline: "Keep scanning",
     )
+
+    session.uncover_screen()
 
     // Another tab may have brought in the next ewe while the question was open.
     if not is_sure or session.turn != asked_about { return }

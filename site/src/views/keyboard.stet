@@ -24,7 +24,6 @@ const commands: List<Command<Action>> = [
 ]
 
 var listener = shortcuts.Listener()
-var shows_help = false
 
 pub fn handle(event: KeyEvent) {
   if session.is_lesson_over { return }
@@ -38,21 +37,21 @@ pub fn handle(event: KeyEvent) {
     :deepen(millimetres) => session.aim(session.goal.nudged(depth: millimetres))
     :freeze => if not event.repeat { session.toggle_freeze() }
     :tag => if not event.repeat { screen.press() }
-    :help => @shows_help = true
+    :help => session.cover_screen(:keys)
   }
 }
 
 pub view KeyHelp() {
-  <button class="ghost small wide-only" on.click={@shows_help = true}>
+  <button class="ghost small wide-only" on.click={session.cover_screen(:keys)}>
     <Icon name={icons.keyboard}/>
     "Keys"
   </button>
-  if @shows_help {
-    <dialog.Dialog aria-label="The keys" on.close={@shows_help = false}>
+  if session.cover == :keys {
+    <dialog.Dialog aria-label="The keys" on.close={session.uncover_screen()}>
       <h2>"The keys"</h2>
       <p>"On a frozen image, the arrows move the crosshair instead."</p>
       <shortcuts.Sheet commands={commands}/>
-      <footer><button on.click={@shows_help = false}>"Close"</button></footer>
+      <footer><button on.click={session.uncover_screen()}>"Close"</button></footer>
     </dialog.Dialog>
   }
 }
