@@ -1,5 +1,5 @@
 import test_tabs { BrowserTab, css, open_tab, wait }
-import ../student { point_at_belly, probe_place }
+import ../student { guess, point_at_belly, probe_place }
 
 with test_tabs
 
@@ -57,4 +57,11 @@ test "holding Enter on a live image freezes it, and doesn't go on to tag it" {
   expect tab.is_visible("FROZEN") and tab.count(css(".still")) == 0
   tab.press("enter")
   expect tab.count(css(".still")) == 1
+}
+
+test "in the debrief, the arrows can point at a frozen image to have things named" {
+  tab = open_tab("/")
+  guess(tab, "Twins")
+  press_each(tab, "f down down")
+  expect tab.is_visible("FROZEN") and tab.texts(css(".screen .name")) == ["the bladder"]
 }
