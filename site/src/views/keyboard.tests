@@ -1,5 +1,5 @@
 import test_tabs { BrowserTab, css, open_tab, wait }
-import ../student { guess, point_at_belly, probe_place }
+import ../student { guess, numbers_in, point_at_belly, probe_place, tag_below }
 
 with test_tabs
 
@@ -64,4 +64,23 @@ test "in the debrief, the arrows can point at a frozen image to have things name
   guess(tab, "Twins")
   press_each(tab, "f down down")
   expect tab.is_visible("FROZEN") and tab.texts(css(".screen .name")) == ["the bladder"]
+}
+
+test "on any frozen image, the arrows find out all that a pointer would" {
+  set_time_limit(2m)
+  (tags, is_called) = (each(0, 6), each(false, true))
+  tab = open_tab("/")
+  for tag in 0..tags { tag_below(tab, F64(20 + 10 * tag)) }
+  if is_called { guess(tab, "Twins") }
+  if tags == 0 { tab.click("Freeze") }
+
+  tab.point_at(css(".screen svg"), 326.0, 216.0)
+  by_pointer = tab.screen()
+  tab.point_at(css(".screen svg"), 314.0, 96.0)
+  expect tab.screen() != by_pointer
+  for _ in 0..21 { tab.press("down") }
+  press_each(tab, "up right right right left")
+  expect tab.screen() == by_pointer
+  crosshair = numbers_in(tab, css(".crosshair"), "transform")
+  expect crosshair[0].is_near(326.0, 0.1) and crosshair[1].is_near(216.0, 0.1)
 }
