@@ -29,8 +29,7 @@ pub fn handle(event: KeyEvent) {
   if session.is_lesson_over { return }
   pressed = @listener.press(event, commands) else return
   match pressed {
-    :arrow(right, up) if session.exam.can_tag() =>
-      screen.move_crosshair(F64(6 * right), F64(-6 * up))
+    :arrow(right, up) if session.is_frozen => screen.move_crosshair(F64(6 * right), F64(-6 * up))
     :arrow(right, up) => session.aim(session.goal.nudged(x: 3 * right, y: 3 * up))
     :tilt(degrees) => session.aim(session.goal.nudged(tilt: degrees))
     :turn(degrees) => session.aim(session.goal.nudged(turn: degrees))

@@ -10,8 +10,7 @@ text { font: 14px ui-monospace, monospace; fill: #9db3b5 }
 .frozen .mode { fill: #8fd4ff }
 .frozen { box-shadow: 0 0 0 2px #8fd4ff }
 svg { cursor: pointer }
-.frozen svg { cursor: default }
-.frozen svg:has(.crosshair) { cursor: none }
+.frozen svg { cursor: none }
 
 .crosshair {
   stroke: #fff3a8;

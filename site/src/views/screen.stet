@@ -63,7 +63,7 @@ pub view Screen() {
       if session.is_revealed and @pointer is some(at) and spot_at(at) is some(spot) {
         <text class="name" x="14" y="406">{name_at(spot)}</text>
       }
-      if session.exam.can_tag() {
+      if session.is_frozen {
         <path
           class="crosshair"
           transform="translate({@crosshair.x} {@crosshair.y})"
