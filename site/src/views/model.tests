@@ -1,5 +1,5 @@
 import test_tabs { BrowserTab, css, open_tab }
-import ../student { number_in, slide_to, tag_lamb_a, tag_lamb_b }
+import ../student { guess, number_in, slide_to, tag_lamb_a, tag_lamb_b }
 
 with test_tabs
 
@@ -56,4 +56,16 @@ test "a line joins two tags on one lamb, and follows the model as it's turned" {
   expect tab.count(css(`.piece.lamb-1[transform^="translate(-9.32"]`)) == 1
   expect number_in(tab, ".letter.lamb-0", "y").is_near(71.7, 0.1)
   expect number_in(tab, ".letter.lamb-1", "y").is_near(-18.2, 0.1)
+}
+
+test "the model can be seen from above and from the side without a pointer" {
+  tab = open_tab("/")
+  guess(tab, "Twins")
+  tab.press_in("Turn the model", "enter")
+
+  // The probe is on the skin, 105 mm short of the model's middle and 72 mm above it.
+  for height in [23.3, 104.9, -72.0, 23.3] {
+    tab.press_in("Tip the model", "enter")
+    expect number_in(tab, ".model .probe", "cy").is_near(height, 0.1)
+  }
 }
