@@ -12,6 +12,11 @@ pub fn Camera.turned(self, yaw: F64, pitch: F64 = 0.0) -> Camera {
   Camera { yaw: @yaw + yaw, pitch: (@pitch + pitch).clamp(0.0, 90.0) }
 }
 
+// The next of three views: from the side, at a slant, and from above.
+pub fn Camera.tipped(self) -> Camera {
+  Camera { yaw: @yaw, pitch: [45.0, 90.0].first_where(pitch => pitch > @pitch) else 0.0 }
+}
+
 // The directions in the ewe that are to the right, down and away on the page.
 pub data Lens { right: Point, down: Point, away: Point }
 

@@ -45,4 +45,10 @@ figcaption {
 }
 
 figcaption button { pointer-events: auto }
-.hint { margin: 0 -10px 0 auto }
+figcaption button + button { margin-left: -14px }
+.key-missed { margin-right: auto }
+.hint { margin-right: -10px }
+
+@media (max-width: 380px) {
+  .hint { display: none }
+}

@@ -51,6 +51,13 @@ pub view Model(findings: List<Finding>) {
       >
         <Icon name={icons.rotate_3d}/>
       </button>
+      <button
+        class="ghost icon small"
+        aria-label="Tip the model"
+        on.click={@viewpoint = @viewpoint.tipped()}
+      >
+        <Icon name={icons.move_vertical}/>
+      </button>
     </figcaption>
   </figure>
 }
