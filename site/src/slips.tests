@@ -1,4 +1,5 @@
-// A slip of the finger, such as a double click or a held key, never costs the student anything.
+// A slip of the finger, such as a double click or a reload, never costs the student anything
+// unasked.
 import test_tabs { BrowserTab, css, open_tab, wait }
 import ./student { guess, tag_below }
 
@@ -59,4 +60,11 @@ test "holding a key that freezes or tags does what one press does" {
   for _ in 0..3 { held.key_repeat(key) }
   held.key_up(key)
   expect held.screen() == pressed.screen()
+}
+
+test "a reload asks first when it would lose a tag" {
+  tab = open_tab("/")
+  tag_below(tab, 60.0)
+  tab.reload()
+  expect tab.browser_messages() == ["Leave site?"]
 }
