@@ -1,7 +1,7 @@
 // A slip of the finger, such as a double click or a reload, never costs the student anything
 // unasked.
 import test_tabs { BrowserTab, css, open_tab, wait }
-import ./student { guess, tag_below }
+import ./student { guess, slide_to, tag_below }
 
 with test_tabs
 
@@ -67,4 +67,34 @@ test "a reload asks first when it would lose a tag" {
   tag_below(tab, 60.0)
   tab.reload()
   expect tab.browser_messages() == ["Leave site?"]
+}
+
+type Deed = nothing | freeze | slide | deepen | tag | untag | call | next_ewe
+
+// All that the page shows of the student's scan of a ewe who hasn't been called.
+fn scan_so_far(tab: BrowserTab) -> List<Text> {
+  tab.texts(css(".stills li span")) + tab.texts(css(".coverage b"))
+}
+
+test "a reload asks first just when it would lose some of a scan" {
+  set_time_limit(2m)
+  deed = each(Deed.all)
+  tab = open_tab("/")
+  if deed is :tag | :untag | :call | :next_ewe { tag_below(tab, 60.0) }
+  match deed {
+    :nothing | :tag => {}
+    :freeze => tab.click("Freeze")
+    :slide => slide_to(tab, 0.0, 20.0)
+    :deepen => tab.type("Depth", "160")
+    :untag => tab.click("Remove tag 1")
+    :call | :next_ewe => tab.click("Single")
+  }
+
+  if deed == :next_ewe { tab.click("Next ewe") }
+  wait(200ms)
+  before = scan_so_far(tab)
+  tab.reload()
+  is_lost = deed != :call and scan_so_far(tab) != before
+  expect is_lost == (deed is :slide | :deepen | :tag)
+  expect tab.browser_messages().size == if is_lost { 1 } else { 0 }
 }
