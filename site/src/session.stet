@@ -1,4 +1,5 @@
 // The page's state: the lesson, the ewe in the cradle, and the hand that holds the probe.
+import router
 import storage
 import ./rules/ewe { Ewe }
 import ./rules/exam { Exam }
@@ -59,6 +60,13 @@ task glide {
     _ = await Window.next_frame()
     @exam.apply(:place(@exam.probe.step_toward(@goal)))
   }
+}
+
+// Only calls are saved, so a ewe that's half scanned would start again.
+task ask_before_losing_scan {
+  run while @exam.is_under_way()
+
+  await router.ask_before_leaving("Leave, and lose your tags and your sweep of this ewe?")
 }
 
 pub fn aim(probe: Probe) {

@@ -37,9 +37,21 @@ pub fn Exam.new(take ewe: Ewe) -> Exam {
   claim identical(result.ewe, old ewe) and result.tags.is_empty() and result.call is none
   claim every cell: Cell { result.sweep.has(cell) == shows(result.probe, cell) }
 
+  Exam { ewe, probe: Probe {}, is_frozen: false, sweep: opening_sweep(), tags: [], call: none }
+}
+
+// The first slice is on the screen before the student has done anything.
+fn opening_sweep() -> Sweep {
   var sweep = Sweep()
   sweep.add(Probe {})
-  Exam { ewe, probe: Probe {}, is_frozen: false, sweep, tags: [], call: none }
+  sweep
+}
+
+const untouched = opening_sweep()
+
+// The student has tagged or swept something, and hasn't called her yet.
+pub fn Exam.is_under_way(self) -> Bool {
+  @call is none and (not @tags.is_empty() or @sweep != untouched)
 }
 
 pub type Move = place(Probe) | freeze | unfreeze | tag(Spot) | untag(Tag) | call(Call)
