@@ -9,6 +9,18 @@ each one, and count her lambs from thin, grainy slices, without missing one or c
 It's written in Stet, whose pages are experimental. It has only been tried in Chromium. The anatomy
 is simplified, so this practises sweeping and counting, and is no substitute for real ewes.
 
+## Questions for the owner
+
+- **Should a scan outlast a reload?** Only calls and marks are saved. The browser asks before a
+  half-scanned ewe is lost, but a phone can drop a tab unasked. A debrief can't be opened again.
+  Saving the tags and the sweep would mend both, but the page would then have to trust a saved sweep.
+- **Should a pregnant ewe need a full sweep too?** She doesn't, so a student who stops at the first
+  lamb gets 100 whenever she happens to have a single.
+- **Should a wrong call on an empty ewe earn the sweep's marks?** It does, so calling triplets after
+  a full sweep gets 50, which is as much as a right guess on a pregnant ewe.
+- **Should every flock need all four calls?** It does, so in about three flocks in eight, a student
+  who knows that can call the last ewe by elimination.
+
 ## How to use it
 
 1. **Drag the probe** over the ewe's belly, and set its depth, tilt and turn under the screen. Two
@@ -21,7 +33,8 @@ is simplified, so this practises sweeping and counting, and is no substitute for
 
 The first ewe's lambs are coloured in, and later ewes are fatter, with smaller lambs that lie closer
 together. Press `?` for the keys. Calls are saved in the browser, but a ewe that's half scanned
-starts again after a reload.
+starts again after a reload, so the browser asks first. A saved lesson that can't be read starts
+again.
 
 A ewe is marked out of 100. The right call earns 50. The other 50 are shared among her lambs, for
 tagging each one. If she's empty they're for sweeping the whole region, and a partial sweep earns at
@@ -45,10 +58,12 @@ most 24. Each repeat or stray tag costs 10, and calling a pregnant ewe empty ear
   tag. No lamb is counted twice, and no tag can be on a lamb that the right call leaves out.
 - Proved: a tag is made exactly when the image is frozen, the ewe hasn't been called, there's room,
   and no tag on that image is within two spots. It's at the spot that was asked for, and stays until
-  it's removed.
-- Only tested: that a click asks for the spot under the pointer, and what the debrief draws and says.
-  So is that lambs don't overlap. The balls that make up their rooms are proved to be apart and in
-  the region, but that a lamb is inside its room is only tested.
+  it's removed. No two tags are alike.
+- Only tested: that each lamb in the right call is really there to be found, as one animal. So is
+  that a click asks for the spot under the pointer, that a double click or a held key doesn't tag or
+  remove twice, and what the debrief draws and says.
+- Only tested: that lambs don't overlap. The balls that make up their rooms are proved to be apart
+  and in the region, but that a lamb is inside its room is only tested.
 
 **An empty call earns full credit only after the required region has been swept.** The region is a
 box of 1,344 cells, each 15 mm across. A cell is swept once any spot of a slice has been in it, even
@@ -58,14 +73,15 @@ in a lamb's shadow. Spots are up to 2.2 mm apart, so a fan can graze a cell betw
   spot in, and nothing else sweeps any. A spot's cell is the one that it's in, to within rounding.
   The figure is the share of cells that are swept, rounded down, so it says 100% only when they all
   are.
-- Proved: a moving probe takes at most one small step for each frame, and a tag's image has nothing
-  left to sweep, so jumping back to it gains nothing. The first of those relies on Stet's
-  experimental model of a page.
-- Only tested: that each slice that's swept is really drawn, which is checked at every frame of a
-  slide, a tilt, a turn and a change of depth. So are the maps, and that a fan which gets 1.3 mm into
-  a cell has a spot there. So is the reason that a full sweep is enough: every lamb fills a whole
-  cell, and no shadow of the ewe's own gas or bone falls on the region. Those two are tried on
-  generated ewes.
+- Proved: the task that glides the probe takes at most one small step for each frame, and a tag's
+  image has nothing left to sweep, so jumping back to it gains nothing. The first of those relies on
+  Stet's experimental model of a page.
+- Only tested: that nothing else makes the probe jump, that it waits while a dialog covers the
+  screen, and that each slice that's swept is really drawn. That's checked at every frame of a
+  slide, a tilt, a turn and a change of depth.
+- Only tested: the maps, and that a fan which gets 1.3 mm into a cell has a spot there. So is the
+  reason that a full sweep is enough: every lamb fills a whole cell, and no shadow of the ewe's own
+  gas or bone falls on the region. Those two are tried on generated ewes.
 
 **The marks are fair.**
 - Proved: every mark is as given above, rounded down and never below 0. A ewe earns 100 exactly when
@@ -88,6 +104,7 @@ page tests need Chromium.
 | pictures/ | Plain functions that make an image, which run as Wasm, and those that flatten the model |
 | session.stet | The state of the lesson and of the ewe in the cradle |
 | vet.stet, coaching.stet | What Morag says |
+| slips.tests | Double clicks on the buttons, held keys and reloads |
 | views/ | The views, each with its styles. student.tests has the steps that their tests share. |
 
 The page uses Stet's look, icons, dialog, shortcuts, data_table and gestures. It leaves out

@@ -23,7 +23,7 @@ pub data Member { name: Text, plan: Plan }
 pub fn members(seed: u32) -> List<Member> {
   var rng = random.new(seed)
 
-  // Every call comes up, and two more are left to chance so that none can be had by elimination.
+  // Every call comes up, and two more are left to chance to make elimination harder.
   var counts: List<LambCount> = [2, 0, 1, 3, rng.below(4), rng.below(4)]
   rng.shuffle(edit counts[if seed == first_flock { 1 } else { 0 }..])
 
