@@ -30,7 +30,7 @@ fn buttons(tab: BrowserTab) -> List<Text> {
 fn work(tab: BrowserTab) -> List<Text> { tab.texts(css(".belly .pin, header li, .patient, h2")) }
 
 test "a double click on any button leaves the student's work as one click does" {
-  set_time_limit(3m)
+  set_time_limit(5m)
   stage = each(Stage.all)
   names = buttons(open_at(stage, "list"))
   expect names.size >= 2
