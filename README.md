@@ -9,36 +9,30 @@ each one, and count her lambs from thin, grainy slices, without missing one or c
 It's written in Stet, whose pages are experimental. It has only been tried in Chromium. The anatomy
 is simplified, so this practises sweeping and counting, and is no substitute for real ewes.
 
-## Questions for the owner
-
-- **Should a scan outlast a reload?** Only calls and marks are saved. The browser asks before a
-  half-scanned ewe is lost, but a phone can drop a tab unasked. A debrief can't be opened again.
-  Saving the tags and the sweep would mend both, but the page would then have to trust a saved sweep.
-- **Should a pregnant ewe need a full sweep too?** She doesn't, so a student who stops at the first
-  lamb gets 100 whenever she happens to have a single.
-- **Should a wrong call on an empty ewe earn the sweep's marks?** It does, so calling triplets after
-  a full sweep gets 50, which is as much as a right guess on a pregnant ewe.
-- **Should every flock need all four calls?** It does, so in about three flocks in eight, a student
-  who knows that can call the last ewe by elimination.
-
 ## How to use it
 
 1. **Drag the probe** over the ewe's belly, and set its depth, tilt and turn under the screen. Two
    maps show what you've swept. Two straight passes at 16 cm, one up each side, cover the region.
 2. **Click the image** to freeze it, and **click a lamb** to tag it. Each tag says "here is another
    lamb". There's room for six, and they can be removed.
-3. **Call her** empty, single, twins or triplets. The debrief shows her lambs inside the volume that
-   you swept, and which tags were the same animal. The probe still works, so go and look at what
-   you missed.
+3. **Call her** empty, single, twins or triplets. If some of the region is unswept, or your tags
+   don't match the call, Morag asks first, and gives each reason in the one question. The debrief
+   shows her lambs inside the volume that you swept, and which tags were the same animal. The probe
+   still works, so go and look at what you missed.
 
 The first ewe's lambs are coloured in, and later ewes are fatter, with smaller lambs that lie closer
-together. Press `?` for the keys. Calls are saved in the browser, but a ewe that's half scanned
-starts again after a reload, so the browser asks first. A saved lesson that can't be read starts
-again.
+together. Every flock needs all four calls, even though that sometimes gives the last ewe away.
+Press `?` for the keys.
+
+Calls and their marks are saved in the browser, and a saved mark is never worked out again. A
+debrief doesn't outlast a reload. Nor does a ewe that's half scanned, so the browser asks first. A
+saved lesson that can't be read starts again.
 
 A ewe is marked out of 100. The right call earns 50. The other 50 are shared among her lambs, for
-tagging each one. If she's empty they're for sweeping the whole region, and a partial sweep earns at
-most 24. Each repeat or stray tag costs 10, and calling a pregnant ewe empty earns nothing at all.
+tagging each one. If she's empty they're for sweeping the whole region, even if the call is wrong,
+and a partial sweep earns at most 24. A pregnant ewe loses 20 if any of the region is unswept at the
+call, which the debrief shows on a line of its own. Each repeat or stray tag costs 10, calling a
+pregnant ewe empty earns nothing at all, and the marks never go below 0.
 
 ## The rules that it keeps
 
