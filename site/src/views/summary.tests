@@ -151,3 +151,16 @@ test "an empty call in the middle of the last pass is marked on the sweep that t
   tab.click("Call it")
   expect tab.texts(css(".marks dd")) == ["50 / 50", "21 / 50", "71 / 100"]
 }
+
+test "a double click on the live image only freezes it, and costs an empty call nothing" {
+  set_time_limit(2m)
+  tab = open_tab("/")
+  guess(tab, "Twins")
+  tab.click("Next ewe")
+  sweep_the_region(tab)
+  tab.double_click("The ultrasound image")
+  expect tab.is_visible("FROZEN") and tab.count(css(".still")) == 0
+  tab.click("Empty")
+  expect tab.count(css("dialog")) == 0
+  expect tab.texts(css(".marks dd")) == ["50 / 50", "50 / 50", "100 / 100"]
+}
