@@ -1,7 +1,7 @@
 // A slip of the finger, such as a double click or a reload, never costs the student anything
 // unasked.
-import test_tabs { BrowserTab, css, open_tab, wait }
-import ./student { guess, slide_to, tag_below }
+import test_tabs { BrowserTab, css, open_blank_tab, open_tab, wait }
+import ./student { click_image, guess, slide_to, tag_below, tap_image }
 
 with test_tabs
 
@@ -43,6 +43,32 @@ test "a double click on any button leaves the student's work as one click does" 
     once.close()
     twice.close()
   }
+}
+
+// A finger seldom comes down twice on the same place. `drift` is in the image's pixels.
+type Double = click | tap(drift: F64)
+
+test "a double click or tap on the image does what one does, and a later one tags" {
+  set_time_limit(3m)
+  (double, is_frozen) = (each(Double.click, :tap(0.0), :tap(20.0)), each(false, true))
+  tab = open_blank_tab()
+  tab.add_touch_screen()
+  tab.visit("/")
+  if is_frozen { tab.click("Freeze") }
+  match double {
+    :click => tab.double_click("The ultrasound image")
+    :tap(drift) => {
+      tap_image(tab, 320.0, 210.0)
+      wait(150ms)
+      tap_image(tab, 320.0, 210.0 + drift)
+    }
+  }
+
+  tags = if is_frozen { 1 } else { 0 }
+  expect tab.is_visible("FROZEN") and tab.count(css(".still")) == tags
+  wait(600ms)
+  if double == :click { click_image(tab, 320.0, 220.0) } else { tap_image(tab, 320.0, 220.0) }
+  expect tab.count(css(".still")) == tags + 1
 }
 
 // The other keys move something, and are meant to repeat.

@@ -33,6 +33,11 @@ pub fn click_image(tab: BrowserTab, x: F64, y: F64) {
   tab.pointer_up()
 }
 
+pub fn tap_image(tab: BrowserTab, x: F64, y: F64) {
+  tab.finger_down(css(".screen svg"), x, y)
+  tab.finger_up()
+}
+
 // Freezes the image, and tags what's straight below the probe at this many millimetres.
 pub fn tag_below(tab: BrowserTab, range: F64) {
   depth = tab.value("Depth").to_float() else panic("the depth isn't a number")
