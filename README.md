@@ -14,7 +14,8 @@ is simplified, so this practises sweeping and counting, and is no substitute for
 1. **Drag the probe** over the ewe's belly, and set its depth, tilt and turn under the screen. Two
    maps show what you've swept. Two straight passes at 16 cm, one up each side, cover the region.
 2. **Click the image** to freeze it, and **click a lamb** to tag it. Each tag says "here is another
-   lamb". There's room for six, and they can be removed.
+   lamb". There's room for six, and they can be removed. A double click or a double tap counts as
+   one.
 3. **Call her** empty, single, twins or triplets. If some of the region is unswept, or your tags
    don't match the call, Morag asks first, and gives each reason in the one question. The debrief
    shows her lambs inside the volume that you swept, and which tags were the same animal. The probe
@@ -54,8 +55,8 @@ pregnant ewe empty earns nothing at all, and the marks never go below 0.
   and no tag on that image is within two spots. It's at the spot that was asked for, and stays until
   it's removed. No two tags are alike.
 - Only tested: that each lamb in the right call is really there to be found, as one animal. So is
-  that a click asks for the spot under the pointer, that a double click or a held key doesn't tag or
-  remove twice, and what the debrief draws and says.
+  that a click asks for the spot under the pointer, that no double click, double tap or held key
+  makes or removes a tag that one press wouldn't, and what the debrief draws and says.
 - Only tested: that lambs don't overlap. The balls that make up their rooms are proved to be apart
   and in the region, but that a lamb is inside its room is only tested.
 

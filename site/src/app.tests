@@ -1,6 +1,6 @@
 import test_tabs { css, open_blank_tab, open_tab, wait }
 import ./student {
-  number_in, percent_swept, point_at_belly, probe_place, slide_to, sweep_the_region,
+  number_in, percent_swept, point_at_belly, probe_place, slide_to, sweep_the_region, tap_image,
 }
 
 with test_tabs
@@ -86,8 +86,8 @@ test "on a phone, nothing spills over, and a finger can slide and tag" {
   tab.finger_up()
   wait(1s)
   for _ in 0..2 {
-    tab.finger_down(css(".screen svg"), 320.0, 233.0)
-    tab.finger_up()
+    tap_image(tab, 320.0, 233.0)
+    wait(600ms)
   }
 
   tab.click("Single")

@@ -2,6 +2,9 @@
 .screen :global(canvas) { display: block; width: 100% }
 svg { position: absolute; inset: 0; width: 100%; height: 100%; border-radius: 8px }
 
+/* A double tap mustn't zoom the page. */
+svg { touch-action: manipulation }
+
 text { font: 14px ui-monospace, monospace; fill: #9db3b5 }
 .ruler { fill: #9db3b5; text-anchor: middle }
 .side-mark { fill: #2fd39a }

@@ -1,4 +1,5 @@
 // The scanner's screen: the image, and what's drawn over it.
+import extra/gestures
 import ../pictures/sector { Pixel, locate, polar, spot_at }
 import ../rules/probe { Depth, Spot, half_angle }
 import ../session
@@ -35,6 +36,16 @@ fn name_at(spot: Spot) -> Text {
 }
 
 pub view Screen() {
+  // A browser counts a mouse's clicks in a row, but can't be relied on to count taps.
+  var taps = gestures.Taps.new()
+  var is_second_tap = false
+
+  // The second half of a double click or tap would make a tag that wasn't asked for.
+  fn click(event: PointerEvent) {
+    if event.click_count > 1 or @is_second_tap { return }
+    if @pointer is not none { press() }
+  }
+
   <div class="screen" class.frozen={session.is_frozen}>
     <Image
       anatomy={session.anatomy}
@@ -49,8 +60,9 @@ pub view Screen() {
       aria-label="The ultrasound image"
       on.pointerdown={@pointer = pixel_under(event)}
       on.pointermove={@pointer = pixel_under(event)}
+      on.pointerup={@is_second_tap = (event.touch or event.pen) and @taps.is_double(event)}
       on.pointerleave={if not event.touch and not event.pen { @pointer = none }}
-      on.click={if @pointer is not none { press() }}
+      on.click={click(event)}
       on.keydown.enter={if not event.repeat { press() }}
     >
       <Ruler depth={session.probe.depth}/>
