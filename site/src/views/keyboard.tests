@@ -84,3 +84,13 @@ test "on any frozen image, the arrows find out all that a pointer would" {
   crosshair = numbers_in(tab, css(".crosshair"), "transform")
   expect crosshair[0].is_near(326.0, 0.1) and crosshair[1].is_near(216.0, 0.1)
 }
+
+test "Space freezes the image, and then tags it at the crosshair" {
+  tab = open_tab("/")
+  tab.press_in("The ultrasound image", "space")
+  expect tab.is_visible("FROZEN") and tab.count(css(".still")) == 0
+  press_each(tab, "down left space")
+  expect tab.count(css(".still")) == 1
+  pin = numbers_in(tab, css(".screen .pin"), "transform")
+  expect pin[0].is_near(314.0, 1.0) and pin[1].is_near(216.0, 1.0)
+}
