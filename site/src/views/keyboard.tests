@@ -94,3 +94,28 @@ test "Space freezes the image, and then tags it at the crosshair" {
   pin = numbers_in(tab, css(".screen .pin"), "transform")
   expect pin[0].is_near(314.0, 1.0) and pin[1].is_near(216.0, 1.0)
 }
+
+// A real <button> gets its keys from the browser. Anything else has to handle them itself.
+test "on whatever is announced as a button, Space does what Enter does, and doesn't scroll" {
+  set_time_limit(3m)
+  (is_frozen, repeats) = (each(false, true), each(0, 3))
+  (entered, spaced) = (open_tab("/", browser: "entered"), open_tab("/", browser: "spaced"))
+  for tab in [entered, spaced] {
+    tab.resize(1200, 400)
+    if is_frozen { tab.click("Freeze") }
+
+    // This step fails if there's ever more than one, so a new one can't go untried.
+    tab.focus(css("[role=button]"))
+  }
+
+  before = spaced.bounding_box(css(".shed")).y
+  entered.press("enter")
+  spaced.key_down("space")
+  for _ in 0..repeats { spaced.key_repeat("space") }
+  spaced.key_up("space")
+  wait(500ms)
+  expect spaced.bounding_box(css(".shed")).y == before
+  expect spaced.screen() == entered.screen()
+  expect spaced.is_visible("FROZEN")
+    and spaced.count(css(".still")) == if is_frozen { 1 } else { 0 }
+}
