@@ -15,7 +15,7 @@ is simplified, so this practises sweeping and counting, and is no substitute for
    maps show what you've swept. Two straight passes at 16 cm, one up each side, cover the region.
 2. **Click the image** to freeze it, and **click a lamb** to tag it. Each tag says "here is another
    lamb". There's room for six, and they can be removed. A double click or a double tap counts as
-   one.
+   one. With the focus on the image, Enter or Space freezes it, and then tags at the crosshair.
 3. **Call her** empty, single, twins or triplets. If some of the region is unswept, or your tags
    don't match the call, Morag asks first, and gives each reason in the one question. The debrief
    shows her lambs inside the volume that you swept, and which tags were the same animal. The probe

@@ -64,6 +64,7 @@ pub view Screen() {
       on.pointerleave={if not event.touch and not event.pen { @pointer = none }}
       on.click={click(event)}
       on.keydown.enter={if not event.repeat { press() }}
+      on.keydown.space.prevent={if not event.repeat { press() }}
     >
       <Ruler depth={session.probe.depth}/>
       <circle class="side-mark" cx={sector.apex.x + 30.0} cy={sector.apex.y + 4.0} r="5"/>
