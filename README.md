@@ -83,6 +83,9 @@ in a lamb's shadow. Spots are up to 2.2 mm apart, so a fan can graze a cell betw
   the call is right, every lamb is tagged (or she's empty and fully swept), and no tag is a repeat or
   a stray. A wrong call earns at most 50. The call, the tags and the sweep can't change after the
   call, and the vet's advice on later ewes doesn't depend on what's in them.
+- Proved: the vet has a question exactly when the sweep is under 100% or the number of tags doesn't
+  match the call. It's made from just the call, that percentage and that number. That the page gives
+  her the right ones, and asks her question, is only tested.
 - Proved: a lesson records only the first call on each ewe, keeps the best total when it begins
   again, and reads back the same from the JSON that it's saved as.
 - Only tested: that the page shows and saves those marks, the lesson's total, the browser's storage,

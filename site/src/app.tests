@@ -1,6 +1,7 @@
 import test_tabs { css, open_blank_tab, open_tab, wait }
 import ./student {
-  number_in, percent_swept, point_at_belly, probe_place, slide_to, sweep_the_region, tap_image,
+  guess, number_in, percent_swept, point_at_belly, probe_place, slide_to, sweep_the_region,
+  tap_image,
 }
 
 with test_tabs
@@ -90,7 +91,7 @@ test "on a phone, nothing spills over, and a finger can slide and tag" {
     wait(600ms)
   }
 
-  tab.click("Single")
+  guess(tab, "Single")
   expect tab.is_visible("Tag 1 found it.") and not tab.overflows_horizontally(css("html"))
 }
 

@@ -113,7 +113,7 @@ test "a reload asks first just when it would lose some of a scan" {
     :slide => slide_to(tab, 0.0, 20.0)
     :deepen => tab.type("Depth", "160")
     :untag => tab.click("Remove tag 1")
-    :call | :next_ewe => tab.click("Single")
+    :call | :next_ewe => guess(tab, "Single")
   }
 
   if deed == :next_ewe { tab.click("Next ewe") }

@@ -7,12 +7,20 @@ import ./rules/sweep { Percent }
 // Why she'd ask before taking this call, if she would. It depends only on what the student can see,
 // so it gives nothing away.
 pub fn doubt(call: Call, tag_count: Size, swept: Percent) -> Text? {
-  if call == :empty and swept < 100 {
-    return "You've swept {swept}% of the region. An empty call needs all of it for full marks."
+  claim (result is none) == (swept == 100 and tag_count == call.lambs)
+
+  var reasons = List<Text>()
+  if swept < 100 {
+    reasons.push("You've swept {swept}% of the region. Full marks need all of it.")
   }
 
-  if call.lambs == tag_count { return none }
-  "You have {tag_count.with_noun("tag", "tags")}, and that call means {call.lambs.with_noun("lamb", "lambs")}."
+  if call.lambs != tag_count {
+    (tags, lambs) = (tag_count.with_noun("tag", "tags"), call.lambs.with_noun("lamb", "lambs"))
+    reasons.push("You have {tags}, and that call means {lambs}.")
+  }
+
+  if reasons.is_empty() { return none }
+  reasons.join(" ")
 }
 
 pub fn verdict(debrief: Debrief, lambs: LambCount) -> Str {

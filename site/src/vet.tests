@@ -2,11 +2,15 @@ import ./rules/marks { mark }
 import ./rules/sweep { Sweep }
 import ./rules/tags { Finding }
 
-expect doubt(:twins, 2, 30) is none
+expect doubt(:twins, 2, 100) is none
+expect doubt(:twins, 2, 30) == "You've swept 30% of the region. Full marks need all of it."
 expect doubt(:empty, 0, 100) is none
 expect doubt(:empty, 0, 99)?.starts_with("You've swept 99%") == true
 expect doubt(:empty, 1, 100) == "You have 1 tag, and that call means 0 lambs."
 expect doubt(:single, 2, 100) == "You have 2 tags, and that call means 1 lamb."
+
+expect doubt(:empty, 1, 99)
+  == "You've swept 99% of the region. Full marks need all of it. You have 1 tag, and that call means 0 lambs."
 
 fn said(call: Call, lambs: LambCount, findings: List<Finding>) -> Text {
   verdict(Debrief { call, marks: mark(call, lambs, findings, Sweep()), findings }, lambs)

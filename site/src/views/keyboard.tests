@@ -26,7 +26,7 @@ test "a lamb can be tagged without a pointer" {
   press_each(tab, "f down down down down left left t")
   expect probe_place(tab) == "translate(0 69) rotate(0)"
   expect tab.attribute(css(".crosshair"), "transform") == "translate(308 234)"
-  tab.click("Single")
+  guess(tab, "Single")
   expect tab.is_visible("Tag 1 found it.")
 }
 

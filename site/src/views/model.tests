@@ -32,7 +32,7 @@ test "a line joins two tags on one lamb, and follows the model as it's turned" {
   tag_lamb_b(tab)
   tag_lamb_a(tab)
   tag_lamb_a(tab, x: -20.0)
-  tab.click("Triplets")
+  guess(tab, "Triplets")
   expect tab.texts(css(".model .lamb-0 .pin")) == ["2", "3"]
 
   // One turn and a long drag down give almost the belly map's view, centered on y = 105.

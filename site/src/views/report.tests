@@ -18,7 +18,7 @@ test "twins that are each tagged once earn full marks" {
   tag_lamb_b(tab)
   tag_lamb_a(tab)
   expect tab.count(css(".lamb-0, .lamb-1")) == 0
-  tab.click("Twins")
+  guess(tab, "Twins")
   expect tab.is_visible("She has twins") and tab.is_visible("You called twins")
   expect findings(tab) == ["Tag 2 found it.", "Tag 1 found it."]
   expect marks(tab) == ["50 / 50", "50 / 50", "100 / 100"]
@@ -33,7 +33,9 @@ test "the debrief names a lamb that was counted twice, one that was missed, and 
   tag_below(tab, 70.0)
   tag_lamb_a(tab, x: -20.0)
   tab.click("Twins")
-  expect tab.is_visible("You have 3 tags, and that call means 2 lambs.")
+  expect tab.is_visible(
+    "You've swept {percent_swept(tab)} of the region. Full marks need all of it. You have 3 tags, and that call means 2 lambs."
+  )
   tab.click("Call it")
   expect findings(tab)
     == ["Tags 1 and 3 were the same lamb.", "You didn't tag this one.", "Tag 2 was on the bladder."]
@@ -45,9 +47,7 @@ test "the debrief names a lamb that was counted twice, one that was missed, and 
 test "a hasty empty call is questioned, and can be taken back" {
   tab = open_tab("/")
   tab.click("Empty")
-  expect tab.is_visible(
-    "You've swept 4% of the region. An empty call needs all of it for full marks."
-  )
+  expect tab.is_visible("You've swept 4% of the region. Full marks need all of it.")
   tab.click("Keep scanning")
   expect tab.is_visible("Make your call")
   tab.click("Empty")
@@ -59,7 +59,7 @@ test "a hasty empty call is questioned, and can be taken back" {
 test "the probe still moves in the debrief, but it neither sweeps nor tags" {
   tab = open_tab("/")
   tag_lamb_a(tab)
-  tab.click("Single")
+  guess(tab, "Single")
   swept = percent_swept(tab)
   tag_lamb_b(tab)
   expect percent_swept(tab) == swept and tab.count(css(".belly .pin")) == 1
@@ -122,6 +122,25 @@ test "the first ewe of a later flock gives nothing away" {
   tab.point_at(css(".screen svg"), 320.0, 243.0)
   expect tab.count(css(".screen .name")) == 0
   expect shows_slice(tab, ".screen", Ewe(members(first_flock + 1)[0].plan).anatomy, Probe {})
+}
+
+test "the vet's question is the same whatever is in the ewe, and whatever the tag is on" {
+  set_time_limit(2m)
+
+  // Kirsty is empty, Bella has a single under this tag, and Effie has triplets.
+  tab = resume(first_flock, each(1, 2, 3))
+  slide_to(tab, -52.0, 127.0)
+  tag_below(tab, 67.0)
+  for (call, more) in [
+    ("Empty", " You have 1 tag, and that call means 0 lambs."),
+    ("Single", ""),
+    ("Twins", " You have 1 tag, and that call means 2 lambs."),
+    ("Triplets", " You have 1 tag, and that call means 3 lambs."),
+  ] {
+    tab.click(call)
+    expect tab.is_visible("You've swept 35% of the region. Full marks need all of it.{more}")
+    tab.click("Keep scanning")
+  }
 }
 
 test "triplets' tags are sorted by lamb, in the list and in the model" {

@@ -115,7 +115,7 @@ test "a tag on a tilted image is judged by the slice that was shown" {
     expect shows_slice(tab, still, twins, Probe { x: -8, y: 108, tilt }, is_colored: true)
   }
 
-  tab.click("Twins")
+  guess(tab, "Twins")
   expect tab.texts(css(".findings small")) == ["Tag 1 found it.", "Tag 2 found it."]
 }
 
@@ -145,7 +145,7 @@ test "Show tag brings back that tag's very image, before the call and after it" 
     == "translate(420 210) scale(4.5)"
 
   for is_called in [false, true] {
-    if is_called { tab.click("Twins") }
+    if is_called { guess(tab, "Twins") }
     swept = percent_swept(tab)
     for (button, probe) in [("Show tag 1", Probe {}), ("Show tag 2", oblique)] {
       tab.click(button)

@@ -16,7 +16,7 @@ test "the next ewe starts afresh, and a full sweep earns her empty call full mar
   tab = open_tab("/")
   expect patient(tab) == "Peigi" and tab.is_visible("6 ewes to scan before the vet's ferry comes.")
   tag_lamb_a(tab)
-  tab.click("Single")
+  guess(tab, "Single")
   tab.click("Next ewe")
   expect patient(tab) == "Kirsty" and percent_swept(tab) == "4%" and tab.is_visible("LIVE")
   expect probe_place(tab) == "translate(0 0) rotate(0)" and tab.count(css(".pin")) == 0
