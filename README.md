@@ -80,16 +80,18 @@ in a lamb's shadow. Spots are up to 2.2 mm apart, so a fan can graze a cell betw
 
 **The marks are fair.**
 - Proved: every mark is as given above, rounded down and never below 0. A ewe earns 100 exactly when
-  the call is right, every lamb is tagged (or she's empty and fully swept), and no tag is a repeat or
-  a stray. A wrong call earns at most 50. The call, the tags and the sweep can't change after the
-  call, and the vet's advice on later ewes doesn't depend on what's in them.
+  the call is right, the whole region is swept, every lamb is tagged, and no tag is a repeat or a
+  stray. A wrong call earns at most 50, and any call on a partial sweep at most 80. The call, the
+  tags and the sweep can't change after the call, and the vet's advice on later ewes doesn't depend
+  on what's in them.
 - Proved: the vet has a question exactly when the sweep is under 100% or the number of tags doesn't
   match the call. It's made from just the call, that percentage and that number. That the page gives
   her the right ones, and asks her question, is only tested.
 - Proved: a lesson records only the first call on each ewe, keeps the best total when it begins
   again, and reads back the same from the JSON that it's saved as.
 - Only tested: that the page shows and saves those marks, the lesson's total, the browser's storage,
-  and that a later ewe's lambs are neither coloured nor named before the call.
+  and that a later ewe's lambs are neither coloured nor named before the call. So is that the vet
+  calls it lucky when a pregnant ewe's partial sweep is the only thing wrong.
 
 `stet prove --thorough` checks the proofs, and `stet test --thorough --scripts` runs the tests. The
 page tests need Chromium.

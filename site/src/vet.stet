@@ -41,8 +41,10 @@ pub fn verdict(debrief: Debrief, lambs: LambCount) -> Str {
     "She is empty, but you said so too soon. Sweep the whole region first."
   } else if lambs_tagged(lambs, debrief.findings) == 0 {
     "The call is right, but without a tag I can't tell it from a guess."
-  } else {
+  } else if lambs_tagged(lambs, debrief.findings) < lambs {
     "The call is right, but you didn't show me every lamb."
+  } else {
+    "The call is right, but it was lucky. There could have been another lamb where you didn't look."
   }
 }
 

@@ -1,4 +1,4 @@
-import ./rules/marks { mark }
+import ./rules/marks { full_sweep, mark }
 import ./rules/sweep { Sweep }
 import ./rules/tags { Finding }
 
@@ -12,11 +12,14 @@ expect doubt(:single, 2, 100) == "You have 2 tags, and that call means 1 lamb."
 expect doubt(:empty, 1, 99)
   == "You've swept 99% of the region. Full marks need all of it. You have 1 tag, and that call means 0 lambs."
 
-fn said(call: Call, lambs: LambCount, findings: List<Finding>) -> Text {
-  verdict(Debrief { call, marks: mark(call, lambs, findings, Sweep()), findings }, lambs)
+fn said(call: Call, lambs: LambCount, findings: List<Finding>, sweep: Sweep = Sweep()) -> Text {
+  verdict(Debrief { call, marks: mark(call, lambs, findings, sweep), findings }, lambs)
 }
 
-expect said(:single, 1, [:first(0)]).starts_with("Nothing missed")
+expect said(:single, 1, [:first(0)], sweep: full_sweep()).starts_with("Nothing missed")
+expect said(:single, 1, [:first(0)]).contains("it was lucky")
+expect said(:triplets, 3, [:first(2), :first(0), :first(1)]).contains("it was lucky")
+expect said(:twins, 2, [:first(0), :first(1), :repeat(0, 0)]).contains("one lamb more than once")
 expect said(:twins, 2, [:first(0), :repeat(0, 0)]).contains("one lamb more than once")
 expect said(:single, 1, [:first(0), :stray(:placentome)]).contains("not every tag")
 expect said(:empty, 0, []).contains("too soon")

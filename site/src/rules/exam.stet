@@ -146,11 +146,13 @@ pub fn Exam.debrief(self) -> Debrief? {
     @ewe.anatomy.lamb_count == 0 and every cell: Cell { @sweep.has(cell) }
   }
 
-  // Full marks mean that no lamb was missed and none was counted twice, whatever the findings say.
+  // Full marks mean that no cell or lamb was missed, and no lamb was counted twice, whatever the
+  // findings say.
   spec lambs = @ewe.anatomy.lamb_count
   spec tagged = @tags.map(tag => tag.matter(@ewe.anatomy).lamb)
   claim if result is some(debrief) and debrief.marks.total() == 100 {
     debrief.call.lambs == lambs
+      and every cell: Cell { @sweep.has(cell) }
       and every lamb in 0..lambs { tagged.has(some(lamb)) }
       and every i, lamb in tagged { lamb is not none and not tagged[..i].has(lamb) }
   }

@@ -34,7 +34,7 @@ test "a seventh tag is refused until one is removed" {
   expect exam.tags.map(it => it.spot.step) == [10, 30, 40, 50, 60, 70]
 }
 
-test "finding the lamb, tagging it and calling it earns full marks" {
+test "finding the lamb, tagging it and calling it at once earns all but the sweep's 20" {
   center = single().ewe.fetuses[0].center
   over = Probe {
     x: center.x.to_int_clamped(-90, 90),
@@ -44,7 +44,7 @@ test "finding the lamb, tagging it and calling it earns full marks" {
 
   exam = after([:place(over), :freeze, tag(center.z.to_int_clamped(0, 207)), :call(:single)])
   expect exam.debrief()?.findings == [:first(0)]
-  expect exam.debrief()?.marks.total() == 100
+  expect exam.debrief()?.marks.total() == 80
 }
 
 test "nothing after the call changes the debrief" (

@@ -22,26 +22,24 @@ claim every lambs: LambCount { right_call(lambs).lambs == lambs }
 pub const full_marks = 100
 pub const half_marks = 50
 pub const slip_cost = 10
+pub const haste_cost = 20
 
 pub type Score = Int where 0 <= it <= full_marks
 pub type Half = Int where 0 <= it <= half_marks
 
-// A slip is a tag that repeats a lamb, or that isn't on one.
-pub data Marks { for_call: Half, for_evidence: Half, slips: Size }
+// A slip is a tag that repeats a lamb, or that isn't on one. Haste is calling a pregnant ewe before
+// she's fully swept. An empty ewe's sweep is her evidence, so it's marked there instead.
+pub data Marks { for_call: Half, for_evidence: Half, slips: Size, is_hasty: Bool }
 
 pub fn Marks.total(self) -> Score {
-  claim result == max(0, @for_call + @for_evidence - 10 * @slips)
+  claim result == max(0, @for_call + @for_evidence - 10 * @slips - if @is_hasty { 20 } else { 0 })
 
-  max(0, @for_call + @for_evidence - slip_cost * @slips)
+  lost = slip_cost * @slips + if @is_hasty { haste_cost } else { 0 }
+  max(0, @for_call + @for_evidence - lost)
 }
 
 pub fn mark(call: Call, lambs: LambCount, findings: [Finding], sweep: Sweep) -> Marks {
-  spec is_backed_up = if lambs == 0 {
-    sweep.is_complete()
-  } else {
-    every lamb in 0..lambs { findings.has(:first(lamb)) }
-  }
-
+  spec is_backed_up = sweep.is_complete() and every lamb in 0..lambs { findings.has(:first(lamb)) }
   spec is_clean = every finding in findings { finding is :first(_) }
   claim (result.total() == 100) == (call.lambs == lambs and is_backed_up and is_clean)
 
@@ -54,6 +52,7 @@ pub fn mark(call: Call, lambs: LambCount, findings: [Finding], sweep: Sweep) -> 
   }
 
   claim result.slips == findings.count(finding => finding is :repeat(_, _) | :stray(_))
+  claim result.is_hasty == (lambs > 0 and not sweep.is_complete())
 
   // Nobody is taught that a glance is enough to send a ewe away as empty, or that she can go with a
   // lamb inside her.
@@ -61,10 +60,14 @@ pub fn mark(call: Call, lambs: LambCount, findings: [Finding], sweep: Sweep) -> 
   claim if call == :empty and lambs > 0 { result.total() == 0 }
   claim if call.lambs != lambs { result.total() <= 50 }
 
+  // Nor is anyone taught to stop at the first lamb, however lucky the call.
+  claim if not sweep.is_complete() { result.total() <= 80 }
+
   Marks {
     for_call: if call.lambs == lambs { half_marks } else { 0 },
     for_evidence: evidence(call, lambs, findings, sweep),
     slips: findings.count(finding => finding is not :first(_)),
+    is_hasty: lambs > 0 and not sweep.is_complete(),
   }
 }
 

@@ -1,7 +1,7 @@
 // The written half of the debrief: what she really had, which tags were which lamb, and the marks.
 import ../rules/anatomy { Lamb }
 import ../rules/exam { Debrief }
-import ../rules/marks { Call, Marks, full_marks, half_marks, right_call, slip_cost }
+import ../rules/marks { Call, Marks, full_marks, half_marks, haste_cost, right_call, slip_cost }
 import ../rules/tags { Finding, tags_on }
 import ../session
 import ../vet
@@ -90,6 +90,10 @@ view MarkList(marks: Marks) {
     if marks.slips > 0 {
       <dt>{marks.slips.with_noun("repeat or stray tag", "repeat or stray tags")}</dt>
       <dd>"−{marks.slips * slip_cost}"</dd>
+    }
+    if marks.is_hasty {
+      <dt>"Only {session.sweep.percent()}% swept"</dt>
+      <dd>"−{haste_cost}"</dd>
     }
     <dt class="total">"Marks"</dt>
     <dd class="total">"{marks.total()} / {full_marks}"</dd>

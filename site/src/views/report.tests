@@ -4,8 +4,8 @@ import ../rules/probe { Probe }
 import ../rules/ewe { Ewe }
 import ../rules/flock { first_flock, members }
 import ../student {
-  guess, is_colored, numbers_in, percent_swept, shows_slice, slide_to, tag_below, tag_lamb_a,
-  tag_lamb_b,
+  guess, is_colored, numbers_in, percent_swept, shows_slice, slide_to, sweep_the_region, tag_below,
+  tag_lamb_a, tag_lamb_b,
 }
 
 with test_tabs
@@ -13,12 +13,14 @@ with test_tabs
 fn findings(tab: BrowserTab) -> List<Text> { tab.texts(css(".findings small")) }
 fn marks(tab: BrowserTab) -> List<Text> { tab.texts(css(".marks dd")) }
 
-test "twins that are each tagged once earn full marks" {
+test "twins that are each tagged once earn full marks after a full sweep" {
+  set_time_limit(2m)
   tab = open_tab("/")
   tag_lamb_b(tab)
   tag_lamb_a(tab)
   expect tab.count(css(".lamb-0, .lamb-1")) == 0
-  guess(tab, "Twins")
+  sweep_the_region(tab)
+  tab.click("Twins")
   expect tab.is_visible("She has twins") and tab.is_visible("You called twins")
   expect findings(tab) == ["Tag 2 found it.", "Tag 1 found it."]
   expect marks(tab) == ["50 / 50", "50 / 50", "100 / 100"]
@@ -39,9 +41,9 @@ test "the debrief names a lamb that was counted twice, one that was missed, and 
   tab.click("Call it")
   expect findings(tab)
     == ["Tags 1 and 3 were the same lamb.", "You didn't tag this one.", "Tag 2 was on the bladder."]
-  expect marks(tab) == ["50 / 50", "25 / 50", "−20", "55 / 100"]
+  expect marks(tab) == ["50 / 50", "25 / 50", "−20", "−20", "35 / 100"]
   tab.reload()
-  expect tab.texts(css("header li b"))[0] == "55"
+  expect tab.texts(css("header li b"))[0] == "35"
 }
 
 test "a hasty empty call is questioned, and can be taken back" {
@@ -53,7 +55,7 @@ test "a hasty empty call is questioned, and can be taken back" {
   tab.click("Empty")
   tab.click("Call it")
   expect tab.is_visible("She has twins") and tab.is_visible("You called empty")
-  expect marks(tab) == ["0 / 50", "0 / 50", "0 / 100"]
+  expect marks(tab) == ["0 / 50", "0 / 50", "−20", "0 / 100"]
 }
 
 test "the probe still moves in the debrief, but it neither sweeps nor tags" {
@@ -63,7 +65,7 @@ test "the probe still moves in the debrief, but it neither sweeps nor tags" {
   swept = percent_swept(tab)
   tag_lamb_b(tab)
   expect percent_swept(tab) == swept and tab.count(css(".belly .pin")) == 1
-  expect marks(tab) == ["0 / 50", "25 / 50", "25 / 100"]
+  expect marks(tab) == ["0 / 50", "25 / 50", "−20", "5 / 100"]
   tab.click("Show tag 1")
   expect tab.texts(css(".screen .lamb-0 .pin")) == ["1"]
 }
@@ -157,7 +159,7 @@ test "triplets' tags are sorted by lamb, in the list and in the model" {
   guess(tab, "Triplets")
   expect tab.texts(css(".findings b")) == ["Lamb A", "Lamb B", "Lamb C"]
   expect findings(tab) == ["Tag 2 found it.", "Tag 3 found it.", "Tags 1 and 4 were the same lamb."]
-  expect marks(tab) == ["50 / 50", "50 / 50", "−10", "90 / 100"]
+  expect marks(tab) == ["50 / 50", "50 / 50", "−10", "−20", "70 / 100"]
   for lamb, numbers in ["2", "3", "1 4"] {
     expect tab.texts(css(".findings .lamb-{lamb} .tag")).join(" ") == numbers
     expect tab.texts(css(".model .lamb-{lamb} .pin")).join(" ") == numbers

@@ -24,7 +24,7 @@ test "the next ewe starts afresh, and a full sweep earns her empty call full mar
   sweep_the_region(tab)
   tab.click("Empty")
   expect tab.is_visible("She is empty") and tab.is_visible("The sweep")
-  expect scores(tab) == "25 100 – – – –"
+  expect scores(tab) == "5 100 – – – –"
 }
 
 test "an empty call that's right but early falls short" {
@@ -76,10 +76,10 @@ test "a lesson ends with a list of its calls, and the next remembers its total" 
   expect tab.is_visible("1 ewe to scan before the vet's ferry comes.")
   guess(tab, "Single")
   tab.click("Finish the lesson")
-  expect tab.is_visible("201 out of 600") and tab.is_visible("You called 4 of 6 correctly.")
+  expect tab.is_visible("141 out of 600") and tab.is_visible("You called 4 of 6 correctly.")
   expect tab.texts(css("tbody td")).chunks(4).map(row => row.join(" ")) == [
-    "Peigi Twins Twins 50", "Kirsty Empty Empty 51", "Bella Single Twins 0",
-    "Effie Triplets Empty 0", "Oighrig Twins Twins 50", "Una Single Single 50",
+    "Peigi Twins Twins 30", "Kirsty Empty Empty 51", "Bella Single Twins 0",
+    "Effie Triplets Empty 0", "Oighrig Twins Twins 30", "Una Single Single 30",
   ]
 
   tab.click("Scan another flock")
@@ -89,14 +89,14 @@ test "a lesson ends with a list of its calls, and the next remembers its total" 
     tab.click(css(".report .primary"))
   }
 
-  expect tab.has_text(css(".summary p"), "Your best before this was 201.")
+  expect tab.has_text(css(".summary p"), "Your best before this was 141.")
 }
 
 test "reloading after the debrief doesn't give a second go at the same ewe" {
   tab = open_tab("/")
   guess(tab, "Twins")
   tab.reload()
-  expect patient(tab) == "Kirsty" and scores(tab) == "50 – – – – –"
+  expect patient(tab) == "Kirsty" and scores(tab) == "30 – – – – –"
 }
 
 test "two tabs that call the same ewe at once record one call" {
@@ -105,7 +105,7 @@ test "two tabs that call the same ewe at once record one call" {
   second.click("Triplets")
   first.click("Call it")
   second.click("Call it")
-  expect scores(first) == "50 – – – – –" and scores(second) == "50 – – – – –"
+  expect scores(first) == "30 – – – – –" and scores(second) == "30 – – – – –"
   expect first.is_visible("She has twins")
   expect patient(second) == "Kirsty" and second.is_visible("Make your call")
 }
@@ -117,7 +117,7 @@ test "the lesson goes on when it can't be saved" {
   tab.click("Next ewe")
   guess(tab, "Empty")
   tab.click("Next ewe")
-  expect patient(tab) == "Bella" and scores(tab) == "50 51 – – – –"
+  expect patient(tab) == "Bella" and scores(tab) == "30 51 – – – –"
 }
 
 test "a saved lesson that's damaged is started again" {
