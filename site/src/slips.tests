@@ -1,7 +1,7 @@
 // A slip of the finger, such as a double click or a reload, never costs the student anything
 // unasked.
 import test_tabs { BrowserTab, css, open_blank_tab, open_tab, wait }
-import ./student { click_image, guess, slide_to, tag_below, tap_image }
+import ./student { click_image, guess, slide_to, sweep_the_region, tag_below, tap_image }
 
 with test_tabs
 
@@ -43,6 +43,14 @@ test "a double click on any button leaves the student's work as one click does" 
     once.close()
     twice.close()
   }
+}
+
+test "a double click on a call that the vet doesn't question stops at its debrief" {
+  set_time_limit(2m)
+  tab = open_at(:scanning, "swept")
+  sweep_the_region(tab)
+  tab.double_click("Twins")
+  expect tab.is_visible("She has twins") and tab.count(css(".belly .pin")) == 2
 }
 
 // A finger seldom comes down twice on the same place. `drift` is in the image's pixels.

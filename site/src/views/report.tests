@@ -12,6 +12,8 @@ with test_tabs
 
 fn findings(tab: BrowserTab) -> List<Text> { tab.texts(css(".findings small")) }
 fn marks(tab: BrowserTab) -> List<Text> { tab.texts(css(".marks dd")) }
+fn mark_labels(tab: BrowserTab) -> List<Text> { tab.texts(css(".marks dt")) }
+fn is_called_lucky(tab: BrowserTab) -> Bool { tab.has_text(css(".report blockquote"), "lucky") }
 
 test "twins that are each tagged once earn full marks after a full sweep" {
   set_time_limit(2m)
@@ -173,4 +175,74 @@ test "triplets' tags are sorted by lamb, in the list and in the model" {
   for pair in (ends + pins).chunks(2) {
     expect pair[0].is_near(middle.x, 5.0) and pair[1].is_near(middle.y, 5.0)
   }
+}
+
+// Slides straight to Bella's lamb, tags it and presses Single.
+fn stop_at_the_first_lamb() -> BrowserTab {
+  tab = resume(first_flock, 2)
+  slide_to(tab, -52.0, 127.0)
+  tag_below(tab, 67.0)
+  tab.click("Single")
+  tab
+}
+
+test "stopping at the first lamb is questioned, costs 20, and is called lucky" {
+  tab = stop_at_the_first_lamb()
+  expect tab.has_text(css("dialog"), "You've swept 35% of the region.")
+  tab.click("Call it")
+  expect is_called_lucky(tab) and tab.texts(css("header li b"))[2] == "80"
+
+  // Looking at the rest afterward changes nothing.
+  slide_to(tab, 45.0, 205.0)
+  expect mark_labels(tab) == ["The call", "Lambs shown", "Only 35% swept", "Marks"]
+  expect marks(tab) == ["50 / 50", "50 / 50", "−20", "80 / 100"]
+}
+
+test "going back to sweep the rest earns full marks, with no second question" {
+  set_time_limit(2m)
+  tab = stop_at_the_first_lamb()
+  tab.click("Keep scanning")
+  sweep_the_region(tab)
+  tab.click("Single")
+  expect tab.count(css("dialog")) == 0 and not is_called_lucky(tab)
+  expect marks(tab) == ["50 / 50", "50 / 50", "100 / 100"]
+}
+
+test "a wrong call loses the 20 too, unless the sweep is full" {
+  set_time_limit(2m)
+  (is_swept, expected) =
+    each((false, "0 / 50, 33 / 50, −20, 13 / 100"), (true, "0 / 50, 33 / 50, 33 / 100"))
+  tab = resume(first_flock, 3)
+  tab.type("Depth", "160")
+  for fetus in Ewe(members(first_flock)[3].plan).fetuses[..2] {
+    slide_to(tab, fetus.center.x, fetus.center.y)
+    tag_below(tab, fetus.center.z)
+  }
+
+  if is_swept { sweep_the_region(tab) }
+  tab.click("Twins")
+  if not is_swept { tab.click("Call it") }
+  expect marks(tab).join(", ") == expected and not is_called_lucky(tab)
+}
+
+test "the first ewe gets one question about both the sweep and the tags, and loses for both" {
+  tab = open_tab("/")
+  tag_lamb_a(tab)
+  tag_lamb_b(tab)
+  tag_lamb_a(tab, x: -20.0)
+  tab.click("Twins")
+  expect tab.has_text(css("dialog"), "You've swept {percent_swept(tab)} of the region.")
+  expect tab.has_text(css("dialog"), "You have 3 tags")
+  tab.click("Call it")
+  expect marks(tab) == ["50 / 50", "50 / 50", "−10", "−20", "70 / 100"] and not is_called_lucky(tab)
+}
+
+test "without a sweep, an empty ewe has no line for a loss, and a pregnant one stops at 0" {
+  tab = resume(first_flock, 1)
+  guess(tab, "Empty")
+  expect marks(tab) == ["50 / 50", "1 / 50", "51 / 100"]
+  tab.click("Next ewe")
+  guess(tab, "Twins")
+  expect mark_labels(tab) == ["The call", "Lambs shown", "Only 4% swept", "Marks"]
+  expect marks(tab) == ["0 / 50", "0 / 50", "−20", "0 / 100"]
 }

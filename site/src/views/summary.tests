@@ -127,6 +127,20 @@ test "a saved lesson that's damaged is started again" {
   expect patient(tab) == "Peigi" and scores(tab) == "– – – – – –"
 }
 
+test "saved marks and the best total stay as they were" {
+  tab = open_tab("/")
+  tab.store(:local, "lesson", `{"flock":7,"outcomes":[{"call":"twins","score":100}],"best":600}`)
+  tab.reload()
+  expect patient(tab) == "Kirsty" and scores(tab) == "100 – – – – –"
+  for _ in 0..5 {
+    guess(tab, "Single")
+    tab.click(css(".report .primary"))
+  }
+
+  expect scores(tab) == "100 1 30 0 0 30" and tab.is_visible("161 out of 600")
+  expect tab.has_text(css(".summary p"), "Your best before this was 600.")
+}
+
 test "clearing the saved lesson during a debrief doesn't leave the student stuck in it" {
   tab = open_tab("/")
   guess(tab, "Twins")
