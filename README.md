@@ -35,6 +35,27 @@ and a partial sweep earns at most 24. A pregnant ewe loses 20 if any of the regi
 call, which the debrief shows on a line of its own. Each repeat or stray tag costs 10, calling a
 pregnant ewe empty earns nothing at all, and the marks never go below 0.
 
+## Hill flocks
+
+The first lesson is with a clipped flock, and each summary offers a hill flock or a clipped one. A
+hill flock has the same levels, calls, region and marks, and none of it is coloured in. Each kind
+has its own best total. A lesson that was saved before there were kinds is clipped, as is its best.
+
+- **Fleece.** A hill ewe is bare only from 0 to 90 mm along, and the probe never goes on her wool.
+  It tilts to 70° either way, where a clipped ewe's stops at 30°.
+- **Gas.** The first two ewes have one pocket of gas, the next two have two, and the last two have
+  three. Each is 30 to 40 mm across and 8 thick, and is centred 25 mm down, within 75 of the midline
+  and 15 to 75 along. They don't overlap, so they can be counted, and say nothing about her lambs.
+- **Shadows.** A spot is hidden if an earlier spot on its beam is in a pocket. It's dark, and sweeps
+  nothing. A tag is still judged by what's at its spot, and one on a pocket is a stray.
+- **Full marks** can always be earned from the bare skin.
+- **Morag** asks for a depth of 20 cm, and for a tilt forward at the edge of the wool. While gas
+  hides an unswept cell in the live image, she says to look under it from one side.
+- **The debrief** draws the pockets, and Look finds a clear view of a lamb's trunk from the bare skin.
+
+With either kind, pins that are close lean apart so that each number can be read, and the model's
+"udder" and "head" keep clear of the volume and the fan.
+
 ## The rules that it keeps
 
 **Every image is a slice of the same hidden anatomy.** A slice is a fan of 192 by 208 spots.
