@@ -28,6 +28,7 @@ fn exam_for(turn: Turn) -> Exam { Exam(Ewe(member_for(turn).plan)) }
 // that counts as swept has been drawn.
 pub var goal = Probe {}
 
+pub live kind = @exam.ewe.kind
 pub live anatomy = @exam.ewe.anatomy
 pub live fetuses = @exam.ewe.fetuses
 pub live probe = @exam.probe
@@ -70,7 +71,7 @@ task ask_before_losing_scan {
 }
 
 pub fn aim(probe: Probe) {
-  @goal = probe
+  @goal = @kind.limit(probe)
   @exam.apply(:unfreeze)
 }
 

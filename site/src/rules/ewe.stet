@@ -3,6 +3,7 @@ import math { tau }
 import random { Rng }
 import ./anatomy { Anatomy, Lamb, LambCount, Matter, Part }
 import ./fetus { Fetus }
+import ./kind { Kind }
 import ./region { Cell }
 import ./shape { Shape }
 import ./space { Axes, Point, point }
@@ -16,12 +17,13 @@ pub table Level | days: Int | lamb_length: F64 | fat: F64 | spread: F64 {
   hard          | 55        | 88.0             | 12.0     | 70.0
 }
 
-pub data Plan { seed: u32, level: Level, lamb_count: LambCount }
+pub data Plan { seed: u32, level: Level, lamb_count: LambCount, kind: Kind = :clipped }
 
-pub data Ewe { level: Level, fetuses: List<Fetus>, anatomy: Anatomy }
+pub data Ewe { level: Level, kind: Kind, fetuses: List<Fetus>, anatomy: Anatomy }
 
 pub fn Ewe.new(plan: Plan) -> Ewe {
   claim result.anatomy.lamb_count == plan.lamb_count and result.fetuses.size == plan.lamb_count
+  claim result.kind == plan.kind
 
   // A tag can't find a lamb that the right call leaves out, so an empty ewe has none anywhere.
   claim every at: Point {
@@ -39,7 +41,12 @@ pub fn Ewe.new(plan: Plan) -> Ewe {
   parts.append(belly_wall(plan.level))
   parts.append(if fetuses.is_empty() { empty_womb(edit rng) } else { womb(fetuses, edit rng) })
   parts.append(other_organs(edit rng))
-  Ewe { level: plan.level, fetuses, anatomy: Anatomy { lamb_count: plan.lamb_count, parts } }
+  Ewe {
+    level: plan.level,
+    kind: plan.kind,
+    fetuses,
+    anatomy: Anatomy { lamb_count: plan.lamb_count, parts },
+  }
 }
 
 fn between(edit rng: Rng, low: F64, high: F64) -> F64 { low + (high - low) * rng.float() }

@@ -17,6 +17,8 @@ pub type Exam {
   pub readonly tags: List<Tag>,
   pub readonly call: Call?,
 }
+  // The probe is never on a hill ewe's wool, before the call or after it, and no tag's image is.
+  claim @ewe.kind.allows(@probe) and every tag in @tags { @ewe.kind.allows(tag.probe) }
   claim @tags.size <= most_tags
   // No two tags are alike, so removing one never takes another with it.
   claim every i, tag in @tags {
@@ -70,9 +72,10 @@ pub fn Exam.apply(edit self, move: Move) {
     (old @tags).has(tag) or (old @is_frozen and tag.probe == old @probe)
   }
 
-  // The probe goes where it's put and nowhere else, and only a move of it sweeps anything.
+  // The probe goes where it's put, as far as this ewe allows, and nowhere else. Only a move of it
+  // sweeps anything.
   claim if move is :place(probe) {
-    @probe == probe
+    @probe == @ewe.kind.limit(probe)
   } else {
     @probe == old @probe and identical(@sweep, old @sweep)
   }
@@ -100,9 +103,9 @@ pub fn Exam.apply(edit self, move: Move) {
 
   match move {
     :place(probe) => {
-      @probe = probe
+      @probe = @ewe.kind.limit(probe)
       @is_frozen = false
-      if @call is none { @sweep.add(probe) }
+      if @call is none { @sweep.add(@probe) }
     }
     :freeze => @is_frozen = true
     :unfreeze => @is_frozen = false

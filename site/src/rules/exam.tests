@@ -58,3 +58,13 @@ test "nothing after the call changes the debrief" (
   for move in later { exam.apply(move) }
   expect debrief is not none and exam.debrief() == debrief
 }
+
+test "the probe can't be put on a hill ewe's wool, before the call or after it" {
+  var exam = Exam(Ewe(Plan { seed: 1, level: :easy, lamb_count: 1, kind: :hill }))
+  if each(false, true) { exam.apply(:call(:single)) }
+  exam.apply(:place(Probe { x: 30, y: 180 }))
+  expect exam.probe == Probe { x: 30, y: 90 }
+  expect exam.sweep.share_under(6, 12) == 0.0
+}
+
+expect after([:place(Probe { y: 180, tilt: 70 })]).probe == Probe { y: 180, tilt: 30 }

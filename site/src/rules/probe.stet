@@ -1,9 +1,10 @@
 // Where the probe is, and the fan of points that it looks at.
 import ./space { Point, point }
 
+// No ewe allows more than these, and each kind of ewe has a tighter limit of its own.
 pub const reach_across = 105
 pub const reach_along = 210
-pub const most_tilt = 30
+pub const most_tilt = 70
 pub const most_turn = 90
 pub const least_depth = 80
 pub const most_depth = 240

@@ -9,6 +9,7 @@ test "sliding, tilting, turning and the depth each move the slice as they should
   expect is_near(probe.point_at(far_right), point(173.2, 100.0, 128.6))
   expect is_near(probe.nudged(depth: -100).point_at(far_middle), point(20.0, 100.0, 100.0))
   expect is_near(probe.nudged(tilt: 30).point_at(far_middle), point(20.0, 200.0, 173.2))
+  expect is_near(probe.nudged(tilt: 70).point_at(far_middle), point(20.0, 287.9, 68.4))
   expect is_near(probe.nudged(turn: 90).point_at(far_right), point(20.0, 253.2, 128.6))
   expect is_near(probe.nudged(tilt: 30, turn: 90).point_at(far_middle), point(-80.0, 100.0, 173.2))
 }
@@ -22,7 +23,7 @@ test "a fan is flat, and isn't stretched" (probe: Probe, spot: Spot) {
 
 test "a nudge stops at the end of each control" {
   expect Probe {}.nudged(x: 999, y: -1, tilt: -99, turn: 999, depth: 999)
-    == Probe { x: 105, y: 0, tilt: -30, turn: 90, depth: 240 }
+    == Probe { x: 105, y: 0, tilt: -70, turn: 90, depth: 240 }
 }
 
 // Turns the point (a, b) about the origin.

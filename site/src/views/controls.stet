@@ -1,6 +1,6 @@
 // The scanner's sliders, and its button.
 import icons { Icon }
-import ../rules/probe { Probe, least_depth, most_depth, most_tilt, most_turn }
+import ../rules/probe { Probe, least_depth, most_depth, most_turn }
 import ../session
 
 pub view Controls() {
@@ -19,8 +19,8 @@ pub view Controls() {
     <Slider
       label="Tilt"
       reading="{goal.tilt}°"
-      min={-most_tilt}
-      max={most_tilt}
+      min={-session.kind.most_tilt}
+      max={session.kind.most_tilt}
       setting={goal.tilt}
       on.set={session.aim(session.goal.nudged(tilt: value - session.goal.tilt))}
     />
