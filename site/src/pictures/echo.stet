@@ -43,7 +43,7 @@ fn Echoes.add_beam(edit self, matters: [Matter], ray: Ray, is_beat: Bool) {
     @level.push(level)
     @in_phase.push(level * (F64(grain & 0xffff) / 32768.0 - 1.0))
     @quadrature.push(level * (F64(grain >> 16) / 32768.0 - 1.0))
-    power = min(1.35, power * (1.0 - matter.tissue.loss * step_length))
+    power = (power * (1.0 - matter.tissue.loss * step_length)).clamp(0.0, 1.35)
     last_echo = echo
   }
 }

@@ -48,3 +48,19 @@ test "only a heart beats" {
   expect image_of(:heart, is_beat: true) != image_of(:heart)
   expect image_of(:stomach, is_beat: true) == image_of(:stomach)
 }
+
+test "a pocket of gas has a bright edge, and nothing shows behind even one spot of it" {
+  probe = Probe { y: 100, depth: each(80, 200, 240) }
+  var slice = cut(Anatomy { lamb_count: 0, parts: [] }, probe)
+  for edit beam in slice { beam[50] = Matter { tissue: :gut_gas } }
+  image = brightness(slice, probe)
+  for beam in 0..beams {
+    expect image[beam * steps + 50] > 0.8
+
+    // Every image has a bright rim, where a beam's last spot is blurred with the next one's first.
+    expect image[beam * steps..][52..steps - 1].all(level => level < 0.07)
+  }
+
+  for edit beam in slice { beam[60] = Matter { tissue: :bone, lamb: 0 } }
+  expect brightness(slice, probe) == image
+}

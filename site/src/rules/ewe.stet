@@ -3,6 +3,7 @@ import math { tau }
 import random { Rng }
 import ./anatomy { Anatomy, Lamb, LambCount, Matter, Part }
 import ./fetus { Fetus }
+import ./gas { Pocket, most_pockets }
 import ./kind { Kind }
 import ./region { Cell }
 import ./shape { Shape }
@@ -10,20 +11,41 @@ import ./space { Axes, Point, point }
 import ./tissue { Tissue }
 
 // A ewe's level says how hard she is to scan, and never how many lambs she has. `spread` is the
-// farthest that a lamb's center may be from the first lamb's.
-pub table Level | days: Int | lamb_length: F64 | fat: F64 | spread: F64 {
-  easy          | 62        | 112.0            | 3.0      | 200.0
-  middling      | 58        | 100.0            | 7.0      | 110.0
-  hard          | 55        | 88.0             | 12.0     | 70.0
+// farthest that a lamb's center may be from the first lamb's, and `pockets` is how many of gas
+// she has if she's a hill ewe.
+pub table Level | days: Int | lamb_length: F64 | fat: F64 | spread: F64 | pockets: Size {
+  easy          | 62        | 112.0            | 3.0      | 200.0       | 1
+  middling      | 58        | 100.0            | 7.0      | 110.0       | 2
+  hard          | 55        | 88.0             | 12.0     | 70.0        | 3
 }
 
-pub data Plan { seed: u32, level: Level, lamb_count: LambCount, kind: Kind = :clipped }
+pub data Plan {
+  seed: u32,
+  level: Level,
+  lamb_count: LambCount,
+  kind: Kind = :clipped,
+  pockets: List<Pocket> = [],
+} where pockets.size <= if kind == :hill { most_pockets } else { 0 }
 
-pub data Ewe { level: Level, kind: Kind, fetuses: List<Fetus>, anatomy: Anatomy }
+pub data Ewe {
+  level: Level,
+  kind: Kind,
+  pockets: List<Shape>,
+  fetuses: List<Fetus>,
+  anatomy: Anatomy,
+}
 
 pub fn Ewe.new(plan: Plan) -> Ewe {
   claim result.anatomy.lamb_count == plan.lamb_count and result.fetuses.size == plan.lamb_count
   claim result.kind == plan.kind
+
+  // Her pockets are just the plan's, whatever lambs she has, and they displace all else.
+  claim result.pockets == plan.pockets.map(pocket => pocket.shape())
+  claim every at: Point {
+    if result.pockets.any(pocket => pocket.contains(at)) {
+      result.anatomy.matter_at(at) == Matter { tissue: :gut_gas }
+    }
+  }
 
   // A tag can't find a lamb that the right call leaves out, so an empty ewe has none anywhere.
   claim every at: Point {
@@ -33,7 +55,8 @@ pub fn Ewe.new(plan: Plan) -> Ewe {
   var rng = random.new(plan.seed)
   fetuses = place_lambs(plan, edit rng)
 
-  var parts = List<Part>()
+  pockets = plan.pockets.map(pocket => pocket.shape())
+  var parts = pockets.map(pocket => part(:gut_gas, pocket))
   for i, fetus in fetuses {
     parts.append(fetus.parts(Lamb.of(i) else panic("too many lambs")))
   }
@@ -44,6 +67,7 @@ pub fn Ewe.new(plan: Plan) -> Ewe {
   Ewe {
     level: plan.level,
     kind: plan.kind,
+    pockets,
     fetuses,
     anatomy: Anatomy { lamb_count: plan.lamb_count, parts },
   }

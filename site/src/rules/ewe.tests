@@ -101,11 +101,23 @@ test "a lamb is fat enough to fill its cell whichever way it lies" (seed: u32, l
 }
 
 // Every beam starts level with the region and goes down, so it can't come back from either place.
-test "the ewe's own gas and bone are all below the region or behind it" (plan: Plan) {
-  blocking =
-    Ewe(plan).anatomy.parts.filter(it => it.matter.lamb is none and it.matter.tissue.loss > 0.01)
+test "but for her pockets, the ewe's own gas and bone are all below the region or behind it" (
+  plan: Plan,
+) {
+  parts = Ewe(plan).anatomy.parts[plan.pockets.size..]
+  blocking = parts.filter(it => it.matter.lamb is none and it.matter.tissue.loss > 0.01)
   expect blocking.size == 3
   for at in blocking.flat_map(it => surface(it.shape, plan.seed)) {
     expect at.z > 150.0 or at.y < 0.0
+  }
+}
+
+test "pockets displace what was there, and change nothing else" (plan: Plan, pocket: Pocket) {
+  clipped = Ewe(Plan { ..plan, kind: :clipped, pockets: [] })
+  hill = Ewe(Plan { ..plan, kind: :hill, pockets: [pocket] })
+  expect hill.fetuses == clipped.fetuses and hill.anatomy.parts[1..] == clipped.anatomy.parts
+  expect clipped.anatomy.parts.all(it => it.matter.tissue != :gut_gas)
+  for at in landmarks(pocket.shape()) {
+    expect hill.anatomy.matter_at(at) == Matter { tissue: :gut_gas } and at.z < region.bounds.low.z
   }
 }

@@ -2,6 +2,8 @@
 import random
 import ./anatomy { LambCount }
 import ./ewe { Level, Plan }
+import ./gas { random_pockets }
+import ./kind { Kind }
 
 pub const flock_size = 6
 
@@ -20,29 +22,60 @@ const names: List<Text> = [
 
 pub data Member { name: Text, plan: Plan }
 
-pub fn members(seed: u32) -> List<Member> {
+pub fn members(seed: u32, kind: Kind = :clipped) -> List<Member> {
+  is_first = seed == first_flock and kind == :clipped
   var rng = random.new(seed)
 
   // Every call comes up, and two more are left to chance to make elimination harder.
   var counts: List<LambCount> = [2, 0, 1, 3, rng.below(4), rng.below(4)]
-  rng.shuffle(edit counts[if seed == first_flock { 1 } else { 0 }..])
+  rng.shuffle(edit counts[if is_first { 1 } else { 0 }..])
 
   var flock = List<Member>()
   for i, name in rng.sample(names, flock_size) {
-    plan = Plan { seed: u32.wrap(rng.next()), level: levels[i], lamb_count: counts[i] }
-    flock.push(Member {
-      name,
-      plan: if seed == first_flock and i == 0 { demonstration } else { plan },
-    })
+    pockets = random_pockets(if kind == :hill { levels[i].pockets } else { 0 }, edit rng)
+    plan = Plan {
+      seed: u32.wrap(rng.next()),
+      level: levels[i],
+      lamb_count: counts[i],
+      kind,
+      pockets,
+    }
+
+    flock.push(Member { name, plan: if is_first and i == 0 { demonstration } else { plan } })
   }
 
   flock
 }
 
-test "a flock has six ewes with different names, and needs every call" (seed: u32) {
-  flock = members(seed)
+test "a flock has six ewes with different names, and needs every call" (seed: u32, kind: Kind) {
+  flock = members(seed, kind: kind)
   expect flock.size == 6 and Set.of(flock.map(it => it.name)).size == 6
   expect Set.of(flock.map(it => it.plan.lamb_count)).size == 4
 }
 
 expect members(first_flock)[0].plan == demonstration
+expect members(first_flock, kind: :hill).all(it => it.plan.kind == :hill)
+
+test "a hill flock has the same levels, with more gas as they get harder" (seed: u32) {
+  (hill, clipped) = (members(seed, kind: :hill), members(seed))
+  expect hill.map(it => it.plan.level) == clipped.map(it => it.plan.level)
+  expect hill.map(it => it.plan.pockets.size) == [1, 1, 2, 2, 3, 3]
+  expect hill.all(it => it.plan.kind == :hill) and clipped.all(it => it.plan.pockets.is_empty())
+}
+
+test "pockets come in every size and place, however many lambs she has" {
+  lambs = each(0..=3)
+  plans = List
+    .filled_by(2000, seed => members(u32(seed), kind: :hill))
+    .flat_map(it => it.map(ewe => ewe.plan))
+  pockets = plans.filter(plan => plan.lamb_count == lambs).flat_map(plan => plan.pockets)
+  for (values, least, most) in [
+    (pockets.map(it => it.x), -75, 75),
+    (pockets.map(it => it.y), 15, 75),
+    (pockets.map(it => it.width), 30, 40),
+  ] {
+    expect Set.of(values).size == most - least + 1
+    mean = F64(values.sum()) / F64(values.size)
+    expect mean.is_near(F64(least + most) / 2.0, F64(most - least) / 50.0)
+  }
+}
