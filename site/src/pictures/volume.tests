@@ -5,7 +5,7 @@ expect surface(Sweep()).all(facing => facing.squares.is_empty())
 test "half a sweep is a box of 12 by 7 by 8 cells, with no squares inside it" {
   var sweep = Sweep()
   for x in [-45, 45] {
-    for y in 0..=104 by 4 { sweep.add(Probe { x, y, depth: 160 }) }
+    for y in 0..=104 by 4 { sweep.add(Probe { x, y, depth: 160 }, []) }
   }
 
   facings = surface(sweep)

@@ -16,6 +16,7 @@ pub type Exam {
   pub readonly sweep: Sweep,
   pub readonly tags: List<Tag>,
   pub readonly call: Call?,
+  opening_sweep: Sweep,
 }
   // The probe is never on a hill ewe's wool, before the call or after it, and no tag's image is.
   claim @ewe.kind.allows(@probe) and every tag in @tags { @ewe.kind.allows(tag.probe) }
@@ -24,36 +25,32 @@ pub type Exam {
   claim every i, tag in @tags {
     every j in 0..i { @tags[j] != tag }
   }
-  // Until the call, all that's in the current image counts as swept.
+  // Until the call, all that's in the current image counts as swept, unless gas hides it.
   claim every cell: Cell {
-    if @call is none and shows(@probe, cell) { @sweep.has(cell) }
+    if @call is none and shows(@probe, @ewe.pockets, cell) { @sweep.has(cell) }
   }
   // So does all that's in a tag's image. Bringing one back jumps the probe, but sweeps nothing new.
   claim every tag in @tags {
     every cell: Cell {
-      if shows(tag.probe, cell) { @sweep.has(cell) }
+      if shows(tag.probe, @ewe.pockets, cell) { @sweep.has(cell) }
     }
   }
 
 pub fn Exam.new(take ewe: Ewe) -> Exam {
   claim identical(result.ewe, old ewe) and result.tags.is_empty() and result.call is none
-  claim every cell: Cell { result.sweep.has(cell) == shows(result.probe, cell) }
+  claim every cell: Cell {
+    result.sweep.has(cell) == shows(result.probe, result.ewe.pockets, cell)
+  }
 
-  Exam { ewe, probe: Probe {}, is_frozen: false, sweep: opening_sweep(), tags: [], call: none }
-}
-
-// The first slice is on the screen before the student has done anything.
-fn opening_sweep() -> Sweep {
+  // The first slice is on the screen before the student has done anything.
   var sweep = Sweep()
-  sweep.add(Probe {})
-  sweep
+  sweep.add(Probe {}, ewe.pockets)
+  Exam { ewe, probe: Probe {}, is_frozen: false, sweep, tags: [], call: none, opening_sweep: sweep }
 }
-
-const untouched = opening_sweep()
 
 // The student has tagged or swept something, and hasn't called her yet.
 pub fn Exam.is_under_way(self) -> Bool {
-  @call is none and (not @tags.is_empty() or @sweep != untouched)
+  @call is none and (not @tags.is_empty() or @sweep != @opening_sweep)
 }
 
 pub type Move = place(Probe) | freeze | unfreeze | tag(Spot) | untag(Tag) | call(Call)
@@ -64,7 +61,11 @@ pub fn Exam.apply(edit self, move: Move) {
 
   // A cell only becomes swept by being in the image that's now on the screen, and it stays swept.
   claim every cell: Cell {
-    if old @sweep.has(cell) { @sweep.has(cell) } else if @sweep.has(cell) { shows(@probe, cell) }
+    if old @sweep.has(cell) {
+      @sweep.has(cell)
+    } else if @sweep.has(cell) {
+      shows(@probe, @ewe.pockets, cell)
+    }
   }
 
   // A new tag is on the image that was frozen.
@@ -105,7 +106,7 @@ pub fn Exam.apply(edit self, move: Move) {
     :place(probe) => {
       @probe = @ewe.kind.limit(probe)
       @is_frozen = false
-      if @call is none { @sweep.add(@probe) }
+      if @call is none { @sweep.add(@probe, @ewe.pockets) }
     }
     :freeze => @is_frozen = true
     :unfreeze => @is_frozen = false

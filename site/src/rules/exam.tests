@@ -1,4 +1,6 @@
 import ./ewe { Plan }
+import ./flock { demonstration }
+import ./gas { Pocket }
 import ./probe { beams }
 
 fn single() -> Exam { Exam(Ewe(Plan { seed: 1, level: :easy, lamb_count: 1 })) }
@@ -68,3 +70,87 @@ test "the probe can't be put on a hill ewe's wool, before the call or after it" 
 }
 
 expect after([:place(Probe { y: 180, tilt: 70 })]).probe == Probe { y: 180, tilt: 30 }
+
+pub fn hill_exam(
+  pockets: List<Pocket>,
+  lambs: Plan = Plan { seed: 1, level: :easy, lamb_count: 0 },
+) -> Exam {
+  Exam(Ewe(Plan { ..lambs, kind: :hill, pockets }))
+}
+
+// Takes the probe somewhere a frame at a time, as the page does.
+pub fn glide(edit exam: Exam, goal: Probe) {
+  while exam.probe != goal {
+    next = exam.probe.step_toward(goal)
+    exam.apply(:place(next))
+    expect exam.probe == next
+  }
+}
+
+// Sets the depth to 20 cm, and goes to each place and tilt in turn.
+pub fn follow(edit exam: Exam, route: [(Int, Int, Int)]) {
+  glide(edit exam, Probe { ..exam.probe, depth: 200 })
+  for (x, y, tilt) in route { glide(edit exam, Probe { x, y, tilt, depth: 200 }) }
+}
+
+pub const tilting_route: List<(Int, Int, Int)> = [
+  (-45, 0, 0), (-45, 90, 0), (-45, 90, 70), (45, 90, 70), (45, 90, 0), (45, 0, 0),
+]
+
+pub const left_pocket = Pocket { x: -45, y: 45, width: 40 }
+
+test "without tilting, about half of a hill ewe is swept, less what's behind her gas" {
+  var gassy = hill_exam([left_pocket]), clear = hill_exam([])
+  route = [(-45, 0, 0), (-45, 90, 0), (45, 90, 0), (45, 0, 0)]
+  follow(edit gassy, route)
+  follow(edit clear, route)
+  expect 1344 - gassy.sweep.missed().size == 657 and gassy.sweep.percent() == 48
+  expect 1344 - clear.sweep.missed().size == 672
+}
+
+test "tilting at the wool leaves only what's behind the gas, however often it's repeated" {
+  var exam = hill_exam([left_pocket]), clear = hill_exam([])
+  for _ in 0..2 {
+    follow(edit exam, tilting_route)
+    expect exam.sweep.missed().size == 15 and exam.sweep.percent() == 98
+  }
+
+  follow(edit clear, tilting_route)
+  expect clear.sweep.is_complete()
+  exam.apply(:call(:empty))
+  expect exam.debrief()?.marks.total() == 74
+}
+
+test "looking under the gas finishes the sweep" {
+  var exam = hill_exam([left_pocket])
+  follow(edit exam, tilting_route + [(-45, 0, 0), (-45, 0, 60)])
+  exam.apply(:call(:empty))
+  expect exam.sweep.percent() == 100 and exam.debrief()?.marks.total() == 100
+}
+
+// Peigi's twins, with gas right over lamb A, and four tags on the image's middle line.
+pub fn tagged_through_gas() -> Exam {
+  var exam = hill_exam([Pocket { x: -8, y: 68, width: 40 }], lambs: demonstration)
+  for (y, tilt, range) in [(68, 0, 25), (68, 0, 67), (0, 45, 95), (76, 45, 116)] {
+    follow(edit exam, [(-8, y, tilt)])
+    exam.apply(:freeze)
+    exam.apply(tag(range * 208 / 200))
+  }
+
+  exam.apply(:call(:twins))
+  exam
+}
+
+test "a tag is judged by what's at its spot, hidden or not, and one on gas is a stray" {
+  debrief = tagged_through_gas().debrief() else panic("she wasn't called")
+  expect debrief.findings == [:stray(:gut_gas), :first(0), :repeat(0, 1), :first(1)]
+  expect debrief.marks == Marks { for_call: 50, for_evidence: 50, slips: 2, is_hasty: true }
+  expect debrief.marks.total() == 60
+}
+
+test "a scan isn't under way just because gas hides some of its first slice" {
+  var exam = hill_exam([Pocket { x: 0, y: 15, width: 40 }])
+  expect exam.sweep != single().sweep and not exam.is_under_way()
+  follow(edit exam, [])
+  expect exam.is_under_way()
+}

@@ -1,7 +1,8 @@
-// The pockets of gas in a hill ewe's gut.
+// The pockets of gas in a hill ewe's gut, and the spots that they hide.
 import random { Rng }
+import ./probe { Probe, Spot }
 import ./shape { Shape }
-import ./space { point }
+import ./space { Point, point }
 
 pub const most_pockets = 3
 
@@ -30,6 +31,15 @@ pub fn random_pockets(count: Size, edit rng: Rng) -> List<Pocket> {
 
 fn are_apart(a: Pocket, b: Pocket) -> Bool {
   F64(a.x - b.x).hypot(F64(a.y - b.y)) > F64(a.width + b.width) / 2.0
+}
+
+pub fn is_gas(pockets: [Shape], at: Point) -> Bool { pockets.any(pocket => pocket.contains(at)) }
+
+// An earlier spot on the same beam is in a pocket.
+pub spec fn is_hidden(pockets: [Shape], probe: Probe, spot: Spot) -> Bool {
+  any step in 0..spot.step {
+    any pocket in pockets { pocket.contains(probe.point_at(Spot { beam: spot.beam, step })) }
+  }
 }
 
 test "a pocket is as wide as it says, and 8 mm thick" {

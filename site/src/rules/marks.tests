@@ -3,7 +3,7 @@ import ./probe { Probe }
 fn swept_up_to(last: Int) -> Sweep {
   var sweep = Sweep()
   for x in [-45, 45] {
-    for y in 0..=last by 4 { sweep.add(Probe { x, y, depth: 160 }) }
+    for y in 0..=last by 4 { sweep.add(Probe { x, y, depth: 160 }, []) }
   }
 
   sweep

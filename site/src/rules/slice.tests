@@ -16,7 +16,7 @@ test "a slice along the ewe agrees with one across her, where the two meet" {
   }
 }
 
-test "no shadow of the ewe's own gas or bone falls on the region" (plan: Plan, probe: Probe) {
+test "no shadow of the ewe's rumen or pelvis falls on the region" (plan: Plan, probe: Probe) {
   inside = Ewe(plan).anatomy
   for beam in 0..beams by 16 {
     ray = probe.fan().ray(angle_of(beam))
@@ -35,7 +35,7 @@ test "a slide can't sweep a lamb's cell without showing that lamb" (plan: Plan, 
     for y in 0..=210 by 4 {
       probe = Probe { ..held, y }
       var sweep = Sweep()
-      sweep.add(probe)
+      sweep.add(probe, ewe.pockets)
       if not sweep.has(cell) { continue }
       expect cut(ewe.anatomy, probe).any(beam => beam.any(matter => matter.lamb == lamb))
       break

@@ -1,6 +1,8 @@
 // Which cells of the region have been on the screen.
+import ./gas { is_gas, is_hidden }
 import ./probe { Probe, Spot, angle_of, beams, steps }
 import ./region { Cell, Column, Layer, Row, cell_at, cell_count }
+import ./shape { Shape }
 
 pub type Sweep { is_swept: List<Bool> }
   claim @is_swept.size == cell_count
@@ -13,30 +15,36 @@ pub fn Sweep.new() -> Sweep {
 
 pub fn Sweep.has(self, cell: Cell) -> Bool { @is_swept[cell.index()] }
 
-// Some spot of this probe's image is inside the cell.
-pub spec fn shows(probe: Probe, cell: Cell) -> Bool {
-  any spot: Spot { cell_at(probe.point_at(spot)) == cell }
+// Some spot of this probe's image is inside the cell, and isn't hidden by these pockets of gas.
+pub spec fn shows(probe: Probe, pockets: [Shape], cell: Cell) -> Bool {
+  any spot: Spot { shows_at(probe, pockets, cell, spot) }
 }
 
-pub fn Sweep.add(edit self, probe: Probe) {
-  claim every cell: Cell { @has(cell) == (old @has(cell) or shows(probe, cell)) }
+spec fn shows_at(probe: Probe, pockets: [Shape], cell: Cell, spot: Spot) -> Bool {
+  cell_at(probe.point_at(spot)) == cell and not is_hidden(pockets, probe, spot)
+}
 
-  is_shown = cells_shown_by(probe)
+pub fn Sweep.add(edit self, probe: Probe, pockets: [Shape]) {
+  claim every cell: Cell {
+    @has(cell) == (old @has(cell) or shows(probe, pockets, cell))
+  }
+
+  is_shown = cells_shown_by(probe, pockets)
   @is_swept = List.filled_by(cell_count, index => @is_swept[index] or is_shown[index])
 }
 
 // Says of each cell, by its index, whether the image shows it. A slice may clip a cell with just
 // one spot, so this tries them all. It runs for every frame of a slide, so it's built as Wasm.
-export fn cells_shown_by(probe: Probe) -> List<Bool> {
+export fn cells_shown_by(probe: Probe, pockets: [Shape]) -> List<Bool> {
   claim result.size == cell_count
-  claim every cell: Cell { result[cell.index()] == shows(probe, cell) }
+  claim every cell: Cell { result[cell.index()] == shows(probe, pockets, cell) }
 
   fan = probe.fan()
   var is_shown = List.filled(cell_count, false)
   for beam in 0..beams {
     invariant every cell: Cell {
       is_shown[cell.index()]
-        == any spot: Spot { spot.beam < beam and cell_at(probe.point_at(spot)) == cell }
+        == any spot: Spot { spot.beam < beam and shows_at(probe, pockets, cell, spot) }
     }
 
     ray = fan.ray(angle_of(beam))
@@ -44,13 +52,17 @@ export fn cells_shown_by(probe: Probe) -> List<Bool> {
       invariant every cell: Cell {
         is_shown[cell.index()] == any spot: Spot {
           (spot.beam < beam or (spot.beam == beam and spot.step < step))
-            and cell_at(probe.point_at(spot)) == cell
+            and shows_at(probe, pockets, cell, spot)
         }
       }
 
-      cell = cell_at(ray.at(step)) else continue
-      prove cell_at(probe.point_at(Spot { beam, step })) == cell
-      is_shown[cell.index()] = true
+      at = ray.at(step)
+      if cell_at(at) is some(cell) {
+        prove shows_at(probe, pockets, cell, Spot { beam, step })
+        is_shown[cell.index()] = true
+      }
+
+      if is_gas(pockets, at) { break }
     }
   }
 

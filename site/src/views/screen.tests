@@ -32,7 +32,7 @@ fn is_on_the_way(tab: BrowserTab, anatomy: Anatomy, goal: Probe) -> Bool {
   (place, tilt, depth_marks) = (probe_place(tab), drawn_tilt(tab), tab.count(css(".ruler circle")))
   var probe = Probe {}, sweep = Sweep()
   loop {
-    sweep.add(probe)
+    sweep.add(probe, [])
     is_placed = place == "translate({probe.x} {probe.y}) rotate({probe.turn})"
     if is_placed and tilt == probe.tilt and depth_marks == probe.depth / 10 {
       return shows_slice(tab, ".screen", anatomy, probe)
