@@ -33,6 +33,7 @@ test "a plan always gives the same ewe, with just the lambs that it asks for" (p
 test "every lamb fills a whole cell, so a full sweep can't miss it" (plan: Plan) {
   ewe = Ewe(plan)
   for lamb, fetus in ewe.fetuses {
+    expect region.cell_at(fetus.center)?.layer != 0
     middle = (region.cell_at(fetus.center) else panic("a lamb is outside the region")).center()
     cell = Bounds { low: middle - region.cell_size / 2.0, high: middle + region.cell_size / 2.0 }
 

@@ -1,6 +1,6 @@
 // The pockets of gas in a hill ewe's gut, and the spots that they hide.
 import random { Rng }
-import ./probe { Probe, Spot }
+import ./probe { Probe, Spot, angle_of }
 import ./shape { Shape }
 import ./space { Point, point }
 
@@ -40,6 +40,17 @@ pub spec fn is_hidden(pockets: [Shape], probe: Probe, spot: Spot) -> Bool {
   any step in 0..spot.step {
     any pocket in pockets { pocket.contains(probe.point_at(Spot { beam: spot.beam, step })) }
   }
+}
+
+pub fn hides(pockets: [Shape], probe: Probe, spot: Spot) -> Bool {
+  claim result == is_hidden(pockets, probe, spot)
+
+  ray = probe.fan().ray(angle_of(spot.beam))
+  for step in 0..spot.step {
+    if is_gas(pockets, ray.at(step)) { return true }
+  }
+
+  false
 }
 
 test "a pocket is as wide as it says, and 8 mm thick" {

@@ -118,3 +118,14 @@ pub fn Fan.outline(self) -> List<Point> {
 pub fn Fan.nearest(self, at: Point) -> Point {
   @apex + @right * (at - @apex).dot(@right) + @down * (at - @apex).dot(@down)
 }
+
+// The spot that's nearest to a point, or none if that's beyond the fan's edges.
+pub fn Fan.spot_near(self, at: Point) -> Spot? {
+  (right, down) = ((at - @apex).dot(@right), (at - @apex).dot(@down))
+  beam = (right.atan2(down) / half_angle + 1.0) / 2.0 * F64(beams)
+  step = right.hypot(down) / @depth * F64(steps)
+  Spot {
+    beam: try Beam.of(try beam.floor().to_int()),
+    step: try Step.of(try step.floor().to_int()),
+  }
+}

@@ -42,3 +42,7 @@ test "a spot is where an upright fan has it, once that's tilted, turned and slid
   (x, y) = rotated(range * angle.sin(), ahead, probe.turn)
   expect (probe.point_at(spot) - point(F64(probe.x) + x, F64(probe.y) + y, z)).length() < 1e-9
 }
+
+test "the spot that's nearest to a spot's place is that spot" (probe: Probe, spot: Spot) {
+  expect probe.fan().spot_near(probe.point_at(spot)) == spot
+}

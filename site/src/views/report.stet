@@ -1,6 +1,7 @@
 // The written half of the debrief: what she really had, which tags were which lamb, and the marks.
 import ../rules/anatomy { Lamb }
 import ../rules/exam { Debrief }
+import ../rules/look { view_of }
 import ../rules/marks { Call, Marks, full_marks, half_marks, haste_cost, right_call, slip_cost }
 import ../rules/tags { Finding, tags_on }
 import ../session
@@ -55,7 +56,7 @@ view LambRow(lamb: Lamb, findings: List<Finding>) {
     <button
       class="small"
       aria-label="Look at lamb {letter_of(lamb)}"
-      on.click={session.aim(session.fetuses[lamb].best_view())}
+      on.click={session.aim(view_of(session.fetuses[lamb], session.exam.ewe))}
     >
       "Look"
     </button>
