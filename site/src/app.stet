@@ -18,7 +18,7 @@ view Page() {
     if session.is_lesson_over {
       <Summary lesson={session.lesson}/>
     } else {
-      <Workspace key={"{session.turn.flock} {session.turn.position}"}/>
+      <Workspace key={"{session.turn.flock} {session.turn.kind.name} {session.turn.position}"}/>
     }
     <dialog.ConfirmDialog/>
   </div>

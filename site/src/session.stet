@@ -4,6 +4,7 @@ import storage
 import ./rules/ewe { Ewe }
 import ./rules/exam { Exam }
 import ./rules/flock { Member, demonstration, first_flock, flock_size, members }
+import ./rules/kind { Kind }
 import ./rules/lesson { Lesson, Outcome, Turn }
 import ./rules/marks { Call }
 import ./rules/probe { Probe, Spot }
@@ -20,7 +21,7 @@ pub live member = member_for(@turn)
 pub live is_lesson_over = @turn.position == flock_size
 
 // Once the lesson is over, the last ewe stays in the cradle, though she isn't shown.
-fn member_for(turn: Turn) -> Member { members(turn.flock)[min(turn.position, flock_size - 1)] }
+fn member_for(turn: Turn) -> Member { members(turn.flock, turn.kind)[min(turn.position, flock_size - 1)] }
 
 fn exam_for(turn: Turn) -> Exam { Exam(Ewe(member_for(turn).plan)) }
 
@@ -109,9 +110,9 @@ pub fn bring_next_ewe() {
   @goal = @exam.probe
 }
 
-pub fn bring_new_flock() {
+pub fn bring_new_flock(chosen: Kind) {
   seed = first_flock + 1 + u32(Random.below(1_000_000_000))
-  @saved.change(it => it.begin_again(seed))
+  @saved.change(it => it.begin_again(seed, chosen))
   bring_next_ewe()
 }
 

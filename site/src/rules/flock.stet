@@ -1,4 +1,4 @@
-// The six ewes of a lesson. A flock is known by its seed.
+// The six ewes of a lesson. A flock is known by its seed and its kind.
 import random
 import ./anatomy { LambCount }
 import ./ewe { Level, Plan }
@@ -22,7 +22,7 @@ const names: List<Text> = [
 
 pub data Member { name: Text, plan: Plan }
 
-pub fn members(seed: u32, kind: Kind = :clipped) -> List<Member> {
+pub fn members(seed: u32, kind: Kind) -> List<Member> {
   is_first = seed == first_flock and kind == :clipped
   var rng = random.new(seed)
 
@@ -48,16 +48,16 @@ pub fn members(seed: u32, kind: Kind = :clipped) -> List<Member> {
 }
 
 test "a flock has six ewes with different names, and needs every call" (seed: u32, kind: Kind) {
-  flock = members(seed, kind: kind)
+  flock = members(seed, kind)
   expect flock.size == 6 and Set.of(flock.map(it => it.name)).size == 6
   expect Set.of(flock.map(it => it.plan.lamb_count)).size == 4
 }
 
-expect members(first_flock)[0].plan == demonstration
-expect members(first_flock, kind: :hill).all(it => it.plan.kind == :hill)
+expect members(first_flock, :clipped)[0].plan == demonstration
+expect members(first_flock, :hill).all(it => it.plan.kind == :hill)
 
 test "a hill flock has the same levels, with more gas as they get harder" (seed: u32) {
-  (hill, clipped) = (members(seed, kind: :hill), members(seed))
+  (hill, clipped) = (members(seed, :hill), members(seed, :clipped))
   expect hill.map(it => it.plan.level) == clipped.map(it => it.plan.level)
   expect hill.map(it => it.plan.pockets.size) == [1, 1, 2, 2, 3, 3]
   expect hill.all(it => it.plan.kind == :hill) and clipped.all(it => it.plan.pockets.is_empty())
@@ -65,9 +65,8 @@ test "a hill flock has the same levels, with more gas as they get harder" (seed:
 
 test "pockets come in every size and place, however many lambs she has" {
   lambs = each(0..=3)
-  plans = List
-    .filled_by(2000, seed => members(u32(seed), kind: :hill))
-    .flat_map(it => it.map(ewe => ewe.plan))
+  plans =
+    List.filled_by(2000, seed => members(u32(seed), :hill)).flat_map(it => it.map(ewe => ewe.plan))
   pockets = plans.filter(plan => plan.lamb_count == lambs).flat_map(plan => plan.pockets)
   for (values, least, most) in [
     (pockets.map(it => it.x), -75, 75),

@@ -1,4 +1,5 @@
 // The two kinds of flock, and how the probe can be held on each.
+import json { Json }
 import ./probe { Along, Probe, Tilt }
 
 // A ewe is bare right across, from her udder to `bare_to` millimetres along.
@@ -6,6 +7,8 @@ pub table Kind | bare_to: Along | most_tilt: Tilt {
   clipped      | 210            | 30
   hill         | 90             | 70
 }
+
+pub Kind is Json
 
 pub fn Kind.allows(self, probe: Probe) -> Bool {
   claim result == if self == :hill { probe.y <= 90 } else { -30 <= probe.tilt <= 30 }

@@ -1,16 +1,23 @@
 // How far the student has got. This is all that's saved.
 import json { Json }
 import ./flock { first_flock, flock_size }
+import ./kind { Kind }
 import ./marks { Call, Score }
 
 pub data Outcome { call: Call, score: Score }
 pub Outcome is Json
 
-// `best` is the highest total of the lessons before this one.
-pub data Lesson { flock: u32 = first_flock, outcomes: List<Outcome> = [], best: u16 = 0 }
-  where outcomes.size <= flock_size
+// Each best is the highest total of the lessons of that kind before this one.
+pub data Lesson {
+  flock: u32 = first_flock,
+  kind: Kind = :clipped,
+  outcomes: List<Outcome> = [],
+  clipped_best: u16 = 0,
+  hill_best: u16 = 0,
+} where outcomes.size <= flock_size
 
-pub Lesson is Json
+// Lessons that were saved before there were kinds have just the one best.
+pub Lesson is Json { clipped_best as "best" }
 
 // What's saved is what comes back after a reload.
 pub proof fn lesson_reads_back(lesson: Lesson) {
@@ -18,13 +25,19 @@ pub proof fn lesson_reads_back(lesson: Lesson) {
 }
 
 // One ewe of one flock.
-pub data Turn { flock: u32, position: Size }
+pub data Turn { flock: u32, kind: Kind, position: Size }
 
-pub fn Lesson.turn(self) -> Turn { Turn { flock: @flock, position: @outcomes.size } }
+pub fn Lesson.turn(self) -> Turn {
+  Turn { flock: @flock, kind: @kind, position: @outcomes.size }
+}
 
 pub fn Lesson.is_over(self) -> Bool { @outcomes.size == flock_size }
 
 pub fn Lesson.total(self) -> Int { @outcomes.sum(outcome => outcome.score) }
+
+pub fn Lesson.best(self, kind: Kind) -> u16 {
+  if kind == :hill { @hill_best } else { @clipped_best }
+}
 
 // The first call on a ewe stands, even if another tab still has her in the cradle.
 pub fn Lesson.record(edit self, turn: Turn, outcome: Outcome) {
@@ -34,19 +47,24 @@ pub fn Lesson.record(edit self, turn: Turn, outcome: Outcome) {
     @outcomes == old @outcomes
   }
 
-  claim @flock == old @flock and @best == old @best
+  claim self == Lesson { ..old self, outcomes: @outcomes }
 
   if turn == @turn() and not @is_over() { @outcomes.push(outcome) }
 }
 
 // Does nothing unless the lesson is over, so that a second tab can't wipe out one that has begun.
-pub fn Lesson.begin_again(edit self, flock: u32) {
+pub fn Lesson.begin_again(edit self, flock: u32, kind: Kind) {
   claim if old @outcomes.size == 6 {
-    @flock == flock and @outcomes.is_empty() and @best == max(Int(old @best), old @total())
+    @flock == flock and @kind == kind and @outcomes.is_empty() and every either: Kind {
+      @best(either)
+        == max(Int((old self).best(either)), if either == old @kind { old @total() } else { 0 })
+    }
   } else {
     self == old self
   }
 
   if not @is_over() { return }
-  self = Lesson { flock, best: max(@best, u16(@total())) }
+  best = max(@best(@kind), u16(@total()))
+  if @kind == :hill { @hill_best = best } else { @clipped_best = best }
+  self = Lesson { ..self, flock, kind, outcomes: [] }
 }

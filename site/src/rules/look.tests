@@ -127,7 +127,7 @@ test "a hill ewe earns 100 for a full sweep and a tag on each lamb, all from her
   position: u8,
 ) {
   set_time_limit(2m)
-  ewe = Ewe(members(seed, kind: :hill)[position % 6].plan)
+  ewe = Ewe(members(seed, :hill)[position % 6].plan)
   var exam = Exam(ewe)
   follow(edit exam, tilting_route)
   for cell in exam.sweep.missed() {

@@ -8,10 +8,14 @@ pub view Banner() {
     <Seascape/>
     <hgroup>
       <h1>"Scanning Ewes for Lambs"</h1>
-      <p>{ferry_news(flock_size - session.lesson.outcomes.size)}</p>
+      <p>
+        <b class="kind">"A {session.lesson.kind.name} flock."</b>
+        " "
+        <span>{ferry_news(flock_size - session.lesson.outcomes.size)}</span>
+      </p>
     </hgroup>
     <ol aria-label="The flock">
-      for i, member in members(session.lesson.flock) key i {
+      for i, member in members(session.lesson.flock, session.lesson.kind) key i {
         outcome = session.lesson.outcomes.get(i)
         <li class.done={outcome is not none} aria-current={i == session.turn.position}>
           <span>{member.name}</span>

@@ -89,7 +89,7 @@ test "a later ewe's lamb is neither colored nor named until the call" {
     tab.click("Next ewe")
   }
 
-  center = Ewe(members(first_flock)[2].plan).fetuses[0].center
+  center = Ewe(members(first_flock, :clipped)[2].plan).fetuses[0].center
   tab.type("Depth", "160")
   slide_to(tab, center.x, center.y)
   y = 12.0 + 396.0 * center.z / 160.0
@@ -125,7 +125,7 @@ test "the first ewe of a later flock gives nothing away" {
   tab = resume(first_flock + 1, 0)
   tab.point_at(css(".screen svg"), 320.0, 243.0)
   expect tab.count(css(".screen .name")) == 0
-  expect shows_slice(tab, ".screen", Ewe(members(first_flock + 1)[0].plan).anatomy, Probe {})
+  expect shows_slice(tab, ".screen", Ewe(members(first_flock + 1, :clipped)[0].plan).anatomy, Probe {})
 }
 
 test "the vet's question is the same whatever is in the ewe, and whatever the tag is on" {
@@ -150,7 +150,7 @@ test "the vet's question is the same whatever is in the ewe, and whatever the ta
 test "triplets' tags are sorted by lamb, in the list and in the model" {
   set_time_limit(2m)
   tab = resume(first_flock, 3)
-  fetuses = Ewe(members(first_flock)[3].plan).fetuses
+  fetuses = Ewe(members(first_flock, :clipped)[3].plan).fetuses
   tab.type("Depth", "160")
   for (lamb, aside) in [(2, 0.0), (0, 0.0), (1, 0.0), (2, 4.0)] {
     center = fetuses[lamb].center
@@ -214,7 +214,7 @@ test "a wrong call loses the 20 too, unless the sweep is full" {
     each((false, "0 / 50, 33 / 50, −20, 13 / 100"), (true, "0 / 50, 33 / 50, 33 / 100"))
   tab = resume(first_flock, 3)
   tab.type("Depth", "160")
-  for fetus in Ewe(members(first_flock)[3].plan).fetuses[..2] {
+  for fetus in Ewe(members(first_flock, :clipped)[3].plan).fetuses[..2] {
     slide_to(tab, fetus.center.x, fetus.center.y)
     tag_below(tab, fetus.center.z)
   }

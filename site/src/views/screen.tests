@@ -16,7 +16,7 @@ with test_tabs
 fn second_ewe(tab: BrowserTab) -> Anatomy {
   guess(tab, "Twins")
   tab.click("Next ewe")
-  Ewe(members(first_flock)[1].plan).anatomy
+  Ewe(members(first_flock, :clipped)[1].plan).anatomy
 }
 
 // The tilt that the side map shows, for a probe that isn't turned as well.

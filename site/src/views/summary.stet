@@ -12,7 +12,7 @@ pub data Line { ewe: Text, truth: Text, call: Text, marks: Int }
 pub Line is fields.Fields
 
 fn lines(lesson: Lesson) -> List<Line> {
-  flock = members(lesson.flock)
+  flock = members(lesson.flock, lesson.kind)
   List.filled_by(lesson.outcomes.size, i => Line {
     ewe: flock[i].name,
     truth: right_call(flock[i].plan.lamb_count).label,
@@ -31,6 +31,7 @@ pub view Summary(lesson: Lesson) {
   ]
   live table = data_table.table(@rows, line => line.ewe, @columns)
   live right_calls = @rows.count(line => line.call == line.truth)
+  live best = lesson.best(lesson.kind)
 
   <main class="sheet summary" tabindex="-1" autofocus>
     <header>
@@ -39,7 +40,7 @@ pub view Summary(lesson: Lesson) {
         <h2>"{lesson.total()} out of {flock_size * full_marks}"</h2>
         <p>
           "You called {@right_calls} of {flock_size} correctly."
-          if lesson.best > 0 { " Your best before this was {lesson.best}." }
+          if @best > 0 { " Your best before this was {@best}." }
         </p>
       </div>
     </header>
@@ -51,6 +52,11 @@ pub view Summary(lesson: Lesson) {
         </span>
       }
     </data_table.Table>
-    <button class="primary" on.click={session.bring_new_flock()}>"Scan another flock"</button>
+    <div class="choices">
+      <button class="primary" on.click={session.bring_new_flock(:hill)}>"Scan a hill flock"</button>
+      <button class="primary" on.click={session.bring_new_flock(:clipped)}>
+        "Scan a clipped flock"
+      </button>
+    </div>
   </main>
 }

@@ -1,5 +1,7 @@
 import test_tabs { BrowserTab, css, open_tab, wait }
 import ../pictures/camera { Camera }
+import ../rules/flock { members }
+import ../rules/marks { right_call }
 import ../rules/space { point }
 import ../student {
   guess, numbers_in, percent_swept, point_at_belly, probe_place, slide_to, sweep_the_region,
@@ -82,7 +84,7 @@ test "a lesson ends with a list of its calls, and the next remembers its total" 
     "Effie Triplets Empty 0", "Oighrig Twins Twins 30", "Una Single Single 30",
   ]
 
-  tab.click("Scan another flock")
+  tab.click("Scan a clipped flock")
   expect scores(tab) == "– – – – – –"
   for _ in 0..6 {
     guess(tab, "Single")
@@ -177,4 +179,67 @@ test "a double click on the live image only freezes it, and costs an empty call 
   tab.click("Empty")
   expect tab.count(css("dialog")) == 0
   expect tab.texts(css(".marks dd")) == ["50 / 50", "50 / 50", "100 / 100"]
+}
+
+fn kind_shown(tab: BrowserTab) -> Text { tab.texts(css("header .kind")).join("") }
+
+fn outcomes(marks: [Int]) -> Text {
+  "\"outcomes\":[" + marks.map(score => "\{\"call\":\"twins\",\"score\":{score}}").join(",") + "]"
+}
+
+// A lesson with a total of 293, as it was saved before there were kinds.
+fn open_old_summary() -> BrowserTab {
+  tab = open_tab("/")
+  tab.store(:local, "lesson", "\{\"flock\":7,{outcomes([100, 100, 93, 0, 0, 0])},\"best\":480}")
+  tab.reload()
+  tab
+}
+
+// Gives the lesson these marks, and leaves the rest of what the page saved as it is.
+fn finish_with(tab: BrowserTab, marks: [Int]) {
+  (before, after) = (tab.stored(:local, "lesson") else "").cut_text(`"outcomes":[`)
+  rest = (after else panic("no lesson was saved")).cut(']').1 else ""
+  tab.store(:local, "lesson", "{before}{outcomes(marks)}{rest}")
+  tab.reload()
+}
+
+test "an old lesson is clipped, the choice of flock outlasts a reload, and each kind has its best" {
+  set_time_limit(2m)
+  tab = open_old_summary()
+  expect tab.is_visible("293 out of 600") and kind_shown(tab) == "A clipped flock."
+  expect tab.has_text(css(".summary p"), "Your best before this was 480.")
+
+  tab.click("Scan a hill flock")
+  guess(tab, "Single")
+  marked = scores(tab)
+  tab.reload()
+  expect kind_shown(tab) == "A hill flock." and tab.attribute("Tilt", "max") == "70"
+  expect patient(tab) == tab.texts(css("header li span"))[1]
+  expect scores(tab) == marked and marked.ends_with(" – – – – –") and not marked.starts_with("–")
+
+  finish_with(tab, [100, 100, 100, 100, 100, 0])
+  expect tab.is_visible("500 out of 600") and not tab.has_text(css(".summary p"), "best")
+  for (kind, best) in [("clipped", 480), ("hill", 500)] {
+    tab.click("Scan a {kind} flock")
+    expect kind_shown(tab) == "A {kind} flock."
+    finish_with(tab, [10; 6])
+    expect tab.has_text(css(".summary p"), "Your best before this was {best}.")
+  }
+}
+
+test "a hill flock's summary lists that flock's ewes" {
+  tab = open_tab("/")
+  tab.store(:local, "lesson", "\{\"flock\":7,\"kind\":\"hill\",{outcomes([0; 6])}}")
+  tab.reload()
+  expect tab.texts(css("tbody td")).chunks(4).map(row => "{row[0]} {row[1]}")
+    == members(7, :hill).map(it => "{it.name} {right_call(it.plan.lamb_count).label}")
+}
+
+test "a second tab at the summary follows the first one's choice" {
+  (first, second) = (open_old_summary(), open_tab("/"))
+  expect second.is_visible("Scan a clipped flock")
+  first.click("Scan a hill flock")
+  wait(100ms)
+  expect kind_shown(second) == "A hill flock." and patient(second) == patient(first)
+  expect second.attribute("Tilt", "max") == "70"
 }
