@@ -21,7 +21,9 @@ pub live member = member_for(@turn)
 pub live is_lesson_over = @turn.position == flock_size
 
 // Once the lesson is over, the last ewe stays in the cradle, though she isn't shown.
-fn member_for(turn: Turn) -> Member { members(turn.flock, turn.kind)[min(turn.position, flock_size - 1)] }
+fn member_for(turn: Turn) -> Member {
+  members(turn.flock, turn.kind)[min(turn.position, flock_size - 1)]
+}
 
 fn exam_for(turn: Turn) -> Exam { Exam(Ewe(member_for(turn).plan)) }
 

@@ -1,5 +1,5 @@
 // What a student does with the page, for the page tests to share.
-import test_tabs { BrowserTab, TestColor, css, wait }
+import test_tabs { BrowserTab, TestColor, css, open_blank_tab, wait }
 import ./pictures/scanner { scan }
 import ./pictures/sector
 import ./rules/anatomy { Anatomy }
@@ -104,4 +104,35 @@ pub fn numbers_in(tab: BrowserTab, target: Str, attribute: Str) -> List<F64> {
   var text = tab.attribute(target, attribute) else panic("there's no such attribute")
   for mark in ["(", ")", ",", "M", "h0"] { text = text.replace(mark, " ") }
   text.split(' ').list().filter_map(word => word.to_float())
+}
+
+// Opens the page with a saved lesson, in which `called` ewes of this hill flock have been called.
+pub fn open_hill_flock(flock: u32, called: Size = 0) -> BrowserTab {
+  outcomes = List.filled(called, Text(`{"call":"twins","score":0}`)).join(",")
+  tab = open_blank_tab()
+  tab.store(:local, "lesson", "\{\"flock\":{flock},\"kind\":\"hill\",\"outcomes\":[{outcomes}]}")
+  tab.visit("/")
+  tab
+}
+
+// This hill flock's first ewe is empty, and has one pocket, 40 mm across, at (-45, 45).
+pub const empty_hill_flock: u32 = 133113
+
+// This one's has twins. Lamb A is right under her pocket, and lamb B is far under the wool.
+pub const twin_hill_flock: u32 = 94700
+
+pub fn tilt_to(tab: BrowserTab, degrees: Int) {
+  tab.type("Tilt", "{degrees}")
+  wait(1s)
+}
+
+// Goes up each side of a hill ewe at 20 cm, and tilts forward at the edge of the wool.
+pub fn sweep_under_the_wool(tab: BrowserTab) {
+  tab.type("Depth", "200")
+  wait(200ms)
+  for y in [0.0, 90.0] { slide_to(tab, -45.0, y) }
+  tilt_to(tab, 70)
+  slide_to(tab, 45.0, 90.0)
+  tilt_to(tab, 0)
+  slide_to(tab, 45.0, 0.0)
 }

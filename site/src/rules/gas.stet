@@ -38,7 +38,9 @@ pub fn is_gas(pockets: [Shape], at: Point) -> Bool { pockets.any(pocket => pocke
 // An earlier spot on the same beam is in a pocket.
 pub spec fn is_hidden(pockets: [Shape], probe: Probe, spot: Spot) -> Bool {
   any step in 0..spot.step {
-    any pocket in pockets { pocket.contains(probe.point_at(Spot { beam: spot.beam, step })) }
+    any pocket in pockets {
+      pocket.contains(probe.point_at(Spot { beam: spot.beam, step }))
+    }
   }
 }
 

@@ -1,6 +1,8 @@
 .fleece { fill: #faf4e6 }
 .fleece-edge { fill: #cdbd98; stroke: #cdbd98; stroke-width: 6 }
 .skin { fill: #f3d3c6 }
+.bare { stroke: #cdbd98; stroke-width: 2 }
+.curl { fill: none; stroke: #ddd0b0; stroke-width: 2; stroke-linecap: round }
 .udder { fill: #ebb5a7 }
 .teat { fill: #d48f83 }
 .face { fill: #2b2826 }

@@ -1,10 +1,11 @@
 // A Blackface ewe on her back in the straw. Its units are millimetres, and its origin is where the
 // probe starts, just in front of the udder.
 import math { tau }
+import ../rules/kind { Kind }
 
 const tufts = 26
 
-pub view EweDrawing() {
+pub view EweDrawing(kind: Kind) {
   <g aria-hidden="true">
     for side in [-1, 1] {
       <g transform="scale({side} 1)">
@@ -16,7 +17,12 @@ pub view EweDrawing() {
     }
     <Fleece class="fleece-edge"/>
     <Fleece class="fleece"/>
-    <rect class="skin" x="-120" y="-232" width="240" height="290" rx="52"/>
+    if kind == :hill {
+      <Curls/>
+      <rect class="skin bare" x="-120" y={-kind.bare_to} width="240" height={kind.bare_to} rx="12"/>
+    } else {
+      <rect class="skin" x="-120" y="-232" width="240" height="290" rx="52"/>
+    }
     <ellipse class="udder" cx="0" cy="50" rx="50" ry="31"/>
     <ellipse class="teat" cx="-27" cy="58" rx="6" ry="10" transform="rotate(25 -27 58)"/>
     <ellipse class="teat" cx="27" cy="58" rx="6" ry="10" transform="rotate(-25 27 58)"/>
@@ -36,6 +42,18 @@ view Fleece(...g) {
       />
     }
   </g>
+}
+
+// These are faint, so that the sweep's squares can be read over them.
+view Curls() {
+  for row in 0..6 {
+    for curl in 0..8 - row % 2 {
+      <path
+        class="curl"
+        d="M {-121 + 32 * curl + 16 * (row % 2)} {-110 - 27 * row} a 9 8 0 0 0 18 0"
+      />
+    }
+  }
 }
 
 // Pushes a circle out toward its corners, since a ewe is more barrel than ball.

@@ -7,6 +7,8 @@ svg { display: block; width: 100%; user-select: none; border-radius: var(--radiu
 .side text { font-size: 17px; fill: light-dark(#7a5a50, #d9c3ba) }
 .flank { fill: light-dark(#f3d3c6, #5b443d) }
 .udder { fill: light-dark(#ebb5a7, #7d5a50) }
+.wool { fill: light-dark(#faf4e6, #b9b09c); stroke: #a8976f; stroke-width: 1.5 }
+.wool-edge { stroke: #7a6742; stroke-width: 2.5; stroke-linecap: round }
 
 .region { fill: none; stroke: #9b6a5d; stroke-width: 1.5; stroke-dasharray: 6 4 }
 .swept { fill: var(--swept) }

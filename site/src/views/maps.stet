@@ -46,7 +46,7 @@ pub view BellyMap() {
     on.pointerup={if @held_by == event.id { @held_by = none }}
     on.pointercancel={if @held_by == event.id { @held_by = none }}
   >
-    <EweDrawing/>
+    <EweDrawing kind={session.kind}/>
     <g transform="scale(1 -1)">
       for row in 0..rows {
         for column in 0..columns {
@@ -58,6 +58,9 @@ pub view BellyMap() {
         }
       }
       <Region x={bounds.low.x} y={bounds.low.y} across={columns} down={rows}/>
+      if session.kind == :hill {
+        <path class="wool-edge" d="M -108 {session.kind.bare_to} H 108"/>
+      }
       <polygon class="fan" points={outline(session.probe, at => (at.x, at.y))}/>
       if session.is_demonstration and session.probe.y == 0 and session.debrief is none {
         <path class="nudge" d="M -14 38 L 0 52 L 14 38 M -14 56 L 0 70 L 14 56"/>
@@ -83,7 +86,15 @@ pub view SideMap() {
   <svg class="side" viewBox="-115 -42 440 288" role="img" aria-label="The sweep, from the side">
     <rect class="flank" x="-115" y="0" width="440" height="246"/>
     <path class="udder" d="M -85 1 C -85 -34 -18 -34 -18 1"/>
-    <text x="315" y="-12" text-anchor="end">"head →"</text>
+    if session.kind == :hill {
+      <path
+        class="wool"
+        d="M {session.kind.bare_to} 0 v -6 {" a 12 12 0 0 1 20 0".repeat(12)} v 6 Z"
+      />
+    }
+    <text x="315" y={if session.kind == :hill { -22 } else { -12 }} text-anchor="end">
+      "head →"
+    </text>
     for centimetres in [5, 10, 15, 20] {
       <text x="315" y={centimetres * 10 + 6} text-anchor="end">"{centimetres} cm"</text>
     }

@@ -30,6 +30,7 @@ text { font-size: 11px; text-anchor: middle; fill: #e8c4b8 }
 .link { fill: none; stroke: white; stroke-width: 2.5; stroke-linecap: round }
 
 .skin { fill: rgb(243 211 198 / 0.07); stroke: rgb(243 211 198 / 0.45); stroke-width: 0.8 }
+.wool { fill: rgb(250 244 230 / 0.16); stroke: rgb(250 244 230 / 0.5); stroke-dasharray: 2 3 }
 .fan { fill: rgb(255 255 255 / 0.1); stroke: rgb(255 255 255 / 0.6); stroke-width: 0.8 }
 .probe { fill: white }
 

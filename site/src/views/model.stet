@@ -4,6 +4,7 @@ import extra/gestures
 import ../pictures/camera { Camera, Ellipse, Lens }
 import ../pictures/volume { Facing, surface }
 import ../rules/fetus { Fetus }
+import ../rules/probe { Along, reach_along }
 import ../rules/space { Point, point }
 import ../rules/tags { Finding }
 import ../session
@@ -117,19 +118,26 @@ view Lambs(fetuses: List<Fetus>, lens: Lens) {
   }
 }
 
-const skin_corners: List<Point> = [
-  point(-105.0, 0.0, 0.0),
-  point(105.0, 0.0, 0.0),
-  point(105.0, 210.0, 0.0),
-  point(-105.0, 210.0, 0.0),
-]
+// The corners of a strip that goes right across her belly.
+fn strip(from: Along, to: Along) -> List<Point> {
+  (near, far) = (F64(from), F64(to))
+  [
+    point(-105.0, near, 0.0),
+    point(105.0, near, 0.0),
+    point(105.0, far, 0.0),
+    point(-105.0, far, 0.0),
+  ]
+}
 
 view Skin(lens: Lens) {
   udder = lens.project(point(0.0, -32.0, 0.0))
   head = lens.project(point(0.0, 240.0, 0.0))
   probe = lens.project(session.probe.fan().apex)
 
-  <polygon class="skin" points={lens.trace(skin_corners)}/>
+  <polygon class="skin" points={lens.trace(strip(0, session.kind.bare_to))}/>
+  if session.kind == :hill {
+    <polygon class="wool" points={lens.trace(strip(session.kind.bare_to, reach_along))}/>
+  }
   <text x={udder.x} y={udder.y}>"udder"</text>
   <text x={head.x} y={head.y}>"head"</text>
   <circle class="probe" cx={probe.x} cy={probe.y} r="4"/>

@@ -125,7 +125,12 @@ test "the first ewe of a later flock gives nothing away" {
   tab = resume(first_flock + 1, 0)
   tab.point_at(css(".screen svg"), 320.0, 243.0)
   expect tab.count(css(".screen .name")) == 0
-  expect shows_slice(tab, ".screen", Ewe(members(first_flock + 1, :clipped)[0].plan).anatomy, Probe {})
+  expect shows_slice(
+    tab,
+    ".screen",
+    Ewe(members(first_flock + 1, :clipped)[0].plan).anatomy,
+    Probe {},
+  )
 }
 
 test "the vet's question is the same whatever is in the ewe, and whatever the tag is on" {

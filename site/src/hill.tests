@@ -1,0 +1,166 @@
+// A hill flock on the page.
+import sim { always }
+import test_tabs { BrowserTab, css, open_tab, wait }
+import ./pictures/camera { Camera }
+import ./rules/ewe { Ewe }
+import ./rules/flock { members }
+import ./rules/gas { Pocket }
+import ./rules/look { view_of }
+import ./rules/probe { Probe }
+import ./rules/space { point }
+import ./student {
+  empty_hill_flock, guess, image_color, number_in, numbers_in, open_hill_flock, percent_swept,
+  point_at_belly, probe_place, shows_slice, slide_to, sweep_under_the_wool, tag_below, tilt_to,
+  twin_hill_flock,
+}
+
+with test_tabs
+
+fn marks(tab: BrowserTab) -> List<Text> { tab.texts(css(".marks dd")) }
+
+fn is_on_bare_skin(tab: BrowserTab) -> Bool {
+  numbers_in(tab, css(".belly .handle"), "transform")[1] <= 90.0
+}
+
+test "the empty hill ewe that these tests use has her gas where they say" {
+  plan = members(empty_hill_flock, :hill)[0].plan
+  expect plan.lamb_count == 0 and plan.pockets == [Pocket { x: -45, y: 45, width: 40 }]
+}
+
+test "a drag and the keys stop at the wool, and at the end of each kind's tilt" {
+  set_time_limit(3m)
+  (is_hill, is_called) = (each(true, false), each(false, true))
+  tab = if is_hill { open_hill_flock(empty_hill_flock) } else { open_tab("/") }
+  if is_called { guess(tab, "Twins") }
+  slide_to(tab, 30.0, 180.0)
+  expect probe_place(tab) == "translate(30 {if is_hill { 90 } else { 180 }}) rotate(0)"
+
+  // What was asked for beyond the wool isn't remembered, so the down arrow moves it at once.
+  for (key, hill, clipped) in [("up", 90, 183), ("down", 87, 180)] {
+    tab.press(key)
+    wait(100ms)
+    expect probe_place(tab) == "translate(30 {if is_hill { hill } else { clipped }}) rotate(0)"
+  }
+
+  most = if is_hill { 70 } else { 30 }
+  for (key, tilt) in [("w", most), ("s", -most)] {
+    tab.key_down(key)
+    for _ in 0..75 { tab.key_repeat(key) }
+    tab.key_up(key)
+    wait(1500ms)
+    expect tab.texts(css(".sliders b"))[1] == "{tilt}°" and tab.value("Tilt") == "{tilt}"
+    expect numbers_in(tab, css(".side .handle"), "transform")[2].is_near(F64(-tilt), 0.01)
+  }
+}
+
+test "a drag over the wool still follows across" {
+  tab = open_hill_flock(empty_hill_flock)
+  point_at_belly(tab, 30.0, 180.0)
+  tab.pointer_down()
+  wait(500ms)
+  point_at_belly(tab, -60.0, 150.0)
+  wait(500ms)
+  expect probe_place(tab) == "translate(-60 90) rotate(0)"
+}
+
+test "the maps and the model show the wool, and a fan that's tilted right under it" {
+  set_time_limit(2m)
+  tab = open_hill_flock(empty_hill_flock)
+  expect number_in(tab, ".belly .skin", "y") == -90.0
+    and number_in(tab, ".belly .skin", "height") == 90.0
+  expect numbers_in(tab, css(".side .wool"), "d")[0] == 90.0
+  guess(tab, "Empty")
+  tab.type("Depth", "200")
+  slide_to(tab, 0.0, 90.0)
+  tilt_to(tab, 70)
+
+  // The middle of the fan's far edge is 200 mm away, at 70 degrees toward the head.
+  lens = Camera {}.lens()
+  tip = lens.trace([point(0.0, 277.94, 68.4)])
+  for (drawing, place) in [(".belly", "0.0,277.9"), (".side", "277.9,68.4"), (".model", tip)] {
+    expect (tab.attribute(css("{drawing} .fan"), "points") else "").contains(" {place} ")
+  }
+
+  edge = lens.trace([point(105.0, 90.0, 0.0)])
+  for part in ["skin", "wool"] {
+    expect (tab.attribute(css(".model .{part}"), "points") else "").contains(edge)
+  }
+}
+
+test "without tilting, less than half of a hill ewe is swept" {
+  set_time_limit(2m)
+  tab = open_hill_flock(empty_hill_flock)
+  tab.type("Depth", "200")
+  wait(200ms)
+  for (x, y) in [(-45.0, 0.0), (-45.0, 90.0), (45.0, 90.0), (45.0, 0.0)] { slide_to(tab, x, y) }
+  expect percent_swept(tab) == "48%"
+  guess(tab, "Empty")
+  expect numbers_in(tab, css(".missed"), "d").size == 2 * (1344 - 657)
+}
+
+test "what's behind the gas is left unswept, and is questioned" {
+  set_time_limit(3m)
+  tab = open_hill_flock(empty_hill_flock)
+  for _ in 0..2 { sweep_under_the_wool(tab) }
+  tab.click("Empty")
+  expect tab.has_text(css("dialog"), "You've swept 98% of the region.")
+  tab.click("Call it")
+  expect marks(tab) == ["50 / 50", "24 / 50", "74 / 100"]
+  expect numbers_in(tab, css(".missed"), "d").size == 2 * 15
+}
+
+test "looking under the gas earns full marks, with no question" {
+  set_time_limit(3m)
+  tab = open_hill_flock(empty_hill_flock)
+  sweep_under_the_wool(tab)
+  slide_to(tab, -45.0, 0.0)
+  tilt_to(tab, 60)
+  expect percent_swept(tab) == "100%"
+  tab.click("Empty")
+  expect tab.count(css("dialog")) == 0 and marks(tab) == ["50 / 50", "50 / 50", "100 / 100"]
+}
+
+test "a tag on gas is a stray, one in its shadow finds the lamb, and Look goes round both gas and wool" {
+  set_time_limit(3m)
+  tab = open_hill_flock(twin_hill_flock)
+  ewe = Ewe(members(twin_hill_flock, :hill)[0].plan)
+  center = ewe.fetuses[0].center
+  tab.type("Depth", "200")
+  slide_to(tab, center.x - 0.5, center.y - 0.5)
+  for range in [25.0, center.z] { tag_below(tab, range) }
+  expect image_color(tab, ".screen", 320.5, 12.0 + 396.0 * center.z / 200.0).g < 20
+  guess(tab, "Twins")
+  expect tab.texts(css(".findings small"))
+    == ["Tag 2 found it.", "You didn't tag this one.", "Tag 1 was on gas in the gut."]
+
+  for lamb, letter in ["A", "B"] {
+    always(
+      () => is_on_bare_skin(tab),
+      () => {
+        tab.click("Look at lamb {letter}")
+        wait(1500ms)
+      },
+    )
+
+    tab.click("Freeze")
+    expect shows_slice(
+      tab,
+      ".screen",
+      ewe.anatomy,
+      view_of(ewe.fetuses[lamb], ewe),
+      is_colored: true,
+    )
+  }
+}
+
+test "no hill ewe is colored in, even in a flock with the first one's seed" {
+  tab = open_hill_flock(7)
+  tab.point_at(css(".screen svg"), 320.0, 243.0)
+  expect tab.count(css(".screen .name, .nudge")) == 0
+  expect shows_slice(tab, ".screen", Ewe(members(7, :hill)[0].plan).anatomy, Probe {})
+}
+
+test "random use never breaks a hill flock's page" {
+  set_time_limit(2m)
+  open_hill_flock(twin_hill_flock, called: 4).run_random_steps(60)
+}
