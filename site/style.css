@@ -7,6 +7,7 @@
   --font-heading: "Iowan Old Style", "Palatino Linotype", Palatino, Georgia, serif;
   --swept: #2a9d8f;
   --part-swept: #e9a93a;
+  --gas: #b7a2f5;
 }
 
 html, body { background: light-dark(#f5f1e8, #171a1a) }
@@ -90,7 +91,7 @@ blockquote {
 
 .legend li { margin: 0 }
 
-.key-swept::before, .key-missed::before {
+.key-swept::before, .key-missed::before, .key-gas::before {
   content: "";
   display: inline-block;
   width: 10px;
@@ -101,6 +102,7 @@ blockquote {
 
 .key-swept::before { background: var(--swept) }
 .key-missed::before { background: var(--part-swept) }
+.key-gas::before { background: var(--gas); border-radius: 50% }
 
 /* On a tablet, the calls and the report go below the ewe and the scanner. */
 @media (max-width: 1000px) {

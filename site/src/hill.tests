@@ -153,6 +153,27 @@ test "a tag on gas is a stray, one in its shadow finds the lamb, and Look goes r
   }
 }
 
+test "the pockets are drawn on the belly and in the model, but only after the call" {
+  tab = open_hill_flock(twin_hill_flock, called: 4)
+  expect tab.count(css(".gas, .key-gas")) == 0
+  guess(tab, "Twins")
+  expect tab.count(css(".belly .gas")) == 3 and tab.count(css(".model .gas")) == 3
+  for i, pocket in members(twin_hill_flock, :hill)[4].plan.pockets {
+    (x, y, radius) = (F64(pocket.x), F64(pocket.y), F64(pocket.width) / 2.0)
+    (on_belly, in_model) = (".belly .gas:nth-of-type({i + 1})", ".model .gas:nth-of-type({i + 1})")
+    expect ["cx", "cy", "r"].map(name => number_in(tab, on_belly, name)) == [x, y, radius]
+    (drawn, middle) =
+      (numbers_in(tab, css(in_model), "transform"), Camera {}.lens().project(point(x, y, 25.0)))
+    expect drawn[0].is_near(middle.x, 0.1) and drawn[1].is_near(middle.y, 0.1)
+    expect number_in(tab, in_model, "rx").is_near(radius, 0.1)
+  }
+}
+
+test "What you'll see has a picture of gas just for a hill flock" {
+  expect open_hill_flock(empty_hill_flock).is_visible("Gas in the gut")
+  expect not open_tab("/", browser: "clipped").is_visible("Gas in the gut")
+}
+
 test "no hill ewe is colored in, even in a flock with the first one's seed" {
   tab = open_hill_flock(7)
   tab.point_at(css(".screen svg"), 320.0, 243.0)

@@ -34,6 +34,7 @@ pub var goal = Probe {}
 pub live kind = @exam.ewe.kind
 pub live anatomy = @exam.ewe.anatomy
 pub live fetuses = @exam.ewe.fetuses
+pub live pockets = @exam.ewe.pockets
 pub live probe = @exam.probe
 pub live sweep = @exam.sweep
 pub live tags = @exam.tags

@@ -1,9 +1,12 @@
 // What things look like on the screen. The pictures are real slices of the first ewe.
 import ../pictures/sector
-import ../rules/ewe { Ewe }
+import ../rules/ewe { Ewe, Plan }
 import ../rules/flock { demonstration }
+import ../rules/gas { Pocket }
+import ../rules/kind { Kind }
 import ../rules/probe { Probe }
 import ../rules/space
+import ../rules/tissue { Tissue }
 import ./image { Image }
 
 // Each specimen is straight below its probe, `range` millimetres down.
@@ -36,16 +39,30 @@ const specimens: List<Specimen> = [
   },
 ]
 
+const gas_specimen = Specimen {
+  title: "Gas in the gut",
+  note: "A bright edge, with darkness behind it. Look under it from one side.",
+  probe: Probe { x: 60, y: 30, depth: 130 },
+  range: 25.0,
+}
+
+// The first ewe has no gas, so she's given a pocket for its picture, well away from the others.
+const with_gas = Plan {
+  ..demonstration,
+  kind: :hill,
+  pockets: [Pocket { x: 60, y: 30, width: 30 }],
+}
+
 // A picture is a square of this many pixels, cut from the middle of the image.
 const window = 180.0
 
-pub view FieldGuide() {
-  live anatomy = Ewe(demonstration).anatomy
+pub view FieldGuide(kind: Kind) {
+  live anatomy = Ewe(if kind == :hill { with_gas } else { demonstration }).anatomy
 
   <section class="sheet" aria-labelledby="field-guide">
     <h2 id="field-guide">"What you'll see"</h2>
     <ul>
-      for specimen in specimens {
+      for specimen in if kind == :hill { specimens + [gas_specimen] } else { specimens } {
         middle = sector.polar(0.0, specimen.range / F64(specimen.probe.depth))
         <li>
           <div class="window">
@@ -65,10 +82,11 @@ pub view FieldGuide() {
 }
 
 test "each picture is of what its title says" {
-  anatomy = Ewe(demonstration).anatomy
-  found = specimens.map(specimen => {
+  (plan, last) = each((demonstration, Tissue.gut), (with_gas, Tissue.gut_gas))
+  anatomy = Ewe(plan).anatomy
+  found = (specimens + [gas_specimen]).map(specimen => {
     anatomy.matter_at(specimen.probe.fan().apex + space.point(0.0, 0.0, specimen.range)).tissue
   })
 
-  expect found == [:brain, :heart, :placentome, :bladder]
+  expect found == [:brain, :heart, :placentome, :bladder, last]
 }

@@ -13,6 +13,7 @@ svg { display: block; width: 100%; user-select: none; border-radius: var(--radiu
 .region { fill: none; stroke: #9b6a5d; stroke-width: 1.5; stroke-dasharray: 6 4 }
 .swept { fill: var(--swept) }
 .part-swept { fill: var(--part-swept) }
+.gas { fill: var(--gas); fill-opacity: 0.6; stroke: #4b3591; stroke-width: 2 }
 
 .fan {
   fill: rgb(255 255 255 / 0.3);

@@ -61,6 +61,11 @@ pub view BellyMap() {
       if session.kind == :hill {
         <path class="wool-edge" d="M -108 {session.kind.bare_to} H 108"/>
       }
+      if session.debrief is not none {
+        for i, pocket in session.pockets key i {
+          <circle class="gas" cx={pocket.center.x} cy={pocket.center.y} r={pocket.radii.x}/>
+        }
+      }
       <polygon class="fan" points={outline(session.probe, at => (at.x, at.y))}/>
       if session.is_demonstration and session.probe.y == 0 and session.debrief is none {
         <path class="nudge" d="M -14 38 L 0 52 L 14 38 M -14 56 L 0 70 L 14 56"/>

@@ -16,6 +16,7 @@ text { font-size: 11px; text-anchor: middle; fill: #e8c4b8 }
 .missed.few { stroke-width: 4; opacity: 0.9 }
 
 .flesh { fill: var(--lamb) }
+.gas { fill: var(--gas); fill-opacity: 0.7; stroke: #e6ddff; stroke-width: 0.8 }
 .shading { fill: url(#roundness) }
 
 .letter {
@@ -47,8 +48,13 @@ figcaption {
 
 figcaption button { pointer-events: auto }
 figcaption button + button { margin-left: -14px }
-.key-missed { margin-right: auto }
+figcaption span { white-space: nowrap }
+.key-missed:not(:has(+ .key-gas)), .key-gas { margin-right: auto }
 .hint { margin-right: -10px }
+
+@media (max-width: 460px) {
+  .key-gas + .hint { display: none }
+}
 
 @media (max-width: 380px) {
   .hint { display: none }

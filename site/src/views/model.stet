@@ -37,6 +37,7 @@ pub view Model(findings: List<Finding>) {
       <Missed lens={@lens}/>
       <Lambs fetuses={session.fetuses} lens={@lens}/>
       <Walls facings={@facings} lens={@lens} are_near/>
+      <Pockets lens={@lens}/>
       <Skin lens={@lens}/>
       <polygon class="fan" points={@lens.trace(session.probe.fan().outline())}/>
       <Tags findings={findings} lens={@lens}/>
@@ -44,6 +45,7 @@ pub view Model(findings: List<Finding>) {
     <figcaption>
       <span class="key-swept">"Swept"</span>
       <span class="key-missed">"Not swept"</span>
+      if session.kind == :hill { <span class="key-gas">"Gas"</span> }
       <span class="hint">"Drag to turn"</span>
       <button
         class="ghost icon small"
@@ -115,6 +117,19 @@ view Lambs(fetuses: List<Fetus>, lens: Lens) {
     fetus = fetuses.get(lamb) else continue
     at = lens.project(fetus.center)
     <text class="letter lamb-{lamb}" x={at.x} y={at.y + 34.0}>{letter_of(lamb)}</text>
+  }
+}
+
+// The gas is above all the rest, and the camera is never below it, so it's drawn in front.
+view Pockets(lens: Lens) {
+  for i, pocket in session.pockets key i {
+    egg = lens.outline(pocket)
+    <ellipse
+      class="gas"
+      rx={egg.long}
+      ry={egg.short}
+      transform="translate({egg.center.x} {egg.center.y}) rotate({egg.degrees})"
+    />
   }
 }
 

@@ -21,6 +21,9 @@ pub view Workspace() {
         <ul class="legend">
           <li class="key-swept">"All seen"</li>
           <li class="key-missed">"Some still unseen"</li>
+          if session.kind == :hill and session.debrief is not none {
+            <li class="key-gas">"Gas"</li>
+          }
         </ul>
       </div>
     </section>
@@ -37,7 +40,7 @@ pub view Workspace() {
         <Report debrief={debrief}/>
       } else {
         <Calls/>
-        <FieldGuide/>
+        <FieldGuide kind={session.kind}/>
       }
       <KeyHelp/>
     </div>
