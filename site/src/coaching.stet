@@ -6,12 +6,20 @@ import ./rules/tags { Finding, judge, tags_on }
 // At this depth two straight passes cover the region, even if they're not quite in the best place.
 const sweeping_depth = 160
 
-// This never looks at the anatomy, so it can't give the answer away.
+// The far end of the region is farther than that from a hill ewe's bare skin.
+const hill_depth = 200
+
+// An upright probe at the edge of the wool is in the row before this one.
+const first_row_to_tilt_for = 7
+
+// This never looks at the anatomy, or at where any gas is, so it can't give the answer away.
 pub fn advice(exam: Exam) -> Str {
   if exam.can_tag() {
     "Click a lamb to tag it, if it hasn't a tag already. Move the probe to carry on."
   } else if exam.sweep.is_complete() {
     "That's the whole region. Be sure that each lamb has just one tag, and make your call."
+  } else if exam.ewe.kind == :hill {
+    on_sweeping_a_hill_ewe(exam)
   } else if exam.probe.depth < sweeping_depth {
     "A lamb can lie 15 cm down. Set the depth to 16 cm or more, or you'll sweep over the top of it."
   } else {
@@ -19,11 +27,34 @@ pub fn advice(exam: Exam) -> Str {
   }
 }
 
+fn on_sweeping_a_hill_ewe(exam: Exam) -> Str {
+  is_shallow = exam.probe.depth < hill_depth
+  if exam.is_gas_in_the_way() {
+    if is_shallow {
+      "Gas is hiding a part that you haven't swept. Set the depth to 20 cm, and look under it from one side."
+    } else {
+      "Gas is hiding a part that you haven't swept. Look under it from one side: slide clear of it, and tilt toward it."
+    }
+  } else if is_shallow {
+    "A lamb can lie far in under the wool. Set the depth to 20 cm, or you'll stop short of it."
+  } else if exam.sweep.missed().all(cell => cell.row < first_row_to_tilt_for) {
+    "You've reached far enough under the wool. Aim at each square that isn't green, or come at it from another side."
+  } else if exam.probe.turn != 0 {
+    "Set the turn to 0°, and tilt forward at the edge of the wool to see under it."
+  } else if exam.probe.y < exam.ewe.kind.bare_to {
+    "Slide up one side, and tilt forward at the edge of the wool. If two shapes join up as you go, they're one lamb."
+  } else {
+    "That's the edge of the wool. Tilt forward to 70° and back, on one side of her and then on the other."
+  }
+}
+
 pub proof fn advice_gives_nothing_away(exam: Exam, other: Exam) {
   require exam.probe == other.probe
     and exam.is_frozen == other.is_frozen
     and exam.call == other.call
-  require exam.tags == other.tags and identical(exam.sweep, other.sweep)
+  require exam.ewe.kind == other.ewe.kind
+    and exam.tags == other.tags
+    and identical(exam.sweep, other.sweep)
 
   claim advice(exam) == advice(other)
 }

@@ -1,6 +1,7 @@
 // What Morag, the vet, says about her student's calls.
 import ./rules/anatomy { LambCount }
 import ./rules/exam { Debrief }
+import ./rules/kind { Kind }
 import ./rules/marks { Call, full_marks, lambs_tagged }
 import ./rules/sweep { Percent }
 
@@ -23,8 +24,8 @@ pub fn doubt(call: Call, tag_count: Size, swept: Percent) -> Text? {
   reasons.join(" ")
 }
 
-pub fn verdict(debrief: Debrief, lambs: LambCount) -> Str {
-  if debrief.call.lambs != lambs { return on_wrong_call(debrief, lambs) }
+pub fn verdict(debrief: Debrief, lambs: LambCount, kind: Kind) -> Str {
+  if debrief.call.lambs != lambs { return on_wrong_call(debrief, lambs, kind) }
   if debrief.marks.total() == full_marks {
     return if lambs == 0 {
       "Empty, and you looked everywhere before you said so. That's a call a crofter can trust."
@@ -33,7 +34,9 @@ pub fn verdict(debrief: Debrief, lambs: LambCount) -> Str {
     }
   }
 
-  if has_repeat(debrief) {
+  if has_repeat(debrief) and kind == :hill {
+    "The call is right, but you tagged one lamb more than once. Tilt the beam from tag to tag, and see if they join up."
+  } else if has_repeat(debrief) {
     "The call is right, but you tagged one lamb more than once. Slide from tag to tag, and see if they join up."
   } else if debrief.marks.slips > 0 {
     "The call is right, but not every tag was on a lamb. Look for bright bone before you tag."
@@ -48,13 +51,15 @@ pub fn verdict(debrief: Debrief, lambs: LambCount) -> Str {
   }
 }
 
-fn on_wrong_call(debrief: Debrief, lambs: LambCount) -> Str {
+fn on_wrong_call(debrief: Debrief, lambs: LambCount, kind: Kind) -> Str {
   if debrief.call == :empty {
     "She's in lamb, and you'd have sent her to the mart. That's the one mistake we can't make."
   } else if lambs == 0 {
     "There's no lamb in her. She'd have been fed all winter for nothing."
   } else if debrief.call.lambs < lambs {
     "She has more than you called, so she'd go hungry before lambing. Finding one is no reason to stop."
+  } else if has_repeat(debrief) and kind == :hill {
+    "You met the same lamb twice. Tilt the beam from tag to tag, and see if they join up."
   } else if has_repeat(debrief) {
     "You met the same lamb twice. Slide from tag to tag, and see if they join up."
   } else {
@@ -64,8 +69,9 @@ fn on_wrong_call(debrief: Debrief, lambs: LambCount) -> Str {
 
 fn has_repeat(debrief: Debrief) -> Bool { debrief.findings.any(it => it is :repeat(_, _)) }
 
-pub table farewell(total: Int) -> Str {
-  560..=600 => "That's my boat. Keep the scanner till I'm back: the island's ewes are in good hands."
-  420..=559 => "That's my boat. You've a good eye. Slow down on the crowded ones, and you'll do."
-  else      => "That's my boat. Set the depth first, sweep in straight lines, and tag only what has bone in it."
+pub table farewell(total: Int, kind: Kind) -> Str {
+  560..=600 | _        => "That's my boat. Keep the scanner till I'm back: the island's ewes are in good hands."
+  420..=559 | _        => "That's my boat. You've a good eye. Slow down on the crowded ones, and you'll do."
+  _         | :hill    => "That's my boat. Set the depth first, tilt forward at the edge of the wool, and tag only what has bone in it."
+  _         | :clipped => "That's my boat. Set the depth first, sweep in straight lines, and tag only what has bone in it."
 }

@@ -12,8 +12,14 @@ expect doubt(:single, 2, 100) == "You have 2 tags, and that call means 1 lamb."
 expect doubt(:empty, 1, 99)
   == "You've swept 99% of the region. Full marks need all of it. You have 1 tag, and that call means 0 lambs."
 
-fn said(call: Call, lambs: LambCount, findings: List<Finding>, sweep: Sweep = Sweep()) -> Text {
-  verdict(Debrief { call, marks: mark(call, lambs, findings, sweep), findings }, lambs)
+fn said(
+  call: Call,
+  lambs: LambCount,
+  findings: List<Finding>,
+  sweep: Sweep = Sweep(),
+  kind: Kind = :clipped,
+) -> Text {
+  verdict(Debrief { call, marks: mark(call, lambs, findings, sweep), findings }, lambs, kind)
 }
 
 expect said(:single, 1, [:first(0)], sweep: full_sweep()).starts_with("Nothing missed")
@@ -30,3 +36,13 @@ expect said(:single, 0, [:stray(:bladder)]).contains("no lamb in her")
 expect said(:twins, 3, [:first(0), :first(1)]).contains("more than you called")
 expect said(:twins, 1, [:first(0), :repeat(0, 0)]).contains("same lamb twice")
 expect said(:twins, 1, [:first(0)]).contains("fewer than you called")
+
+// A tag may be under the wool, where the probe can't be slid to it.
+test "she never says to slide from tag to tag on a hill ewe, or to sweep her in straight lines" {
+  lambs = each(1, 2)
+  expect said(:twins, lambs, [:first(0), :repeat(0, 0)]).contains("Slide from tag to tag")
+  words = said(:twins, lambs, [:first(0), :repeat(0, 0)], kind: :hill)
+  expect words.contains("Tilt the beam from tag to tag") and not words.contains("Slide")
+  expect farewell(0, :clipped).contains("straight lines")
+    and farewell(0, :hill).contains("tilt forward")
+}

@@ -1,8 +1,9 @@
 // One ewe's scan, from the first slice to the call.
 import ./ewe { Ewe }
+import ./gas { is_hidden }
 import ./marks { Call, Marks, mark }
 import ./probe { Probe, Spot }
-import ./region { Cell }
+import ./region { Cell, cell_at }
 import ./sweep { Sweep, shows }
 import ./tags { Finding, Tag, judge }
 
@@ -51,6 +52,18 @@ pub fn Exam.new(take ewe: Ewe) -> Exam {
 // The student has tagged or swept something, and hasn't called her yet.
 pub fn Exam.is_under_way(self) -> Bool {
   @call is none and (not @tags.is_empty() or @sweep != @opening_sweep)
+}
+
+// All else that's in the image has been swept, so this has no need to look at where her gas is.
+pub fn Exam.is_gas_in_the_way(self) -> Bool {
+  claim result
+    == (@call is none and not @is_frozen and any spot: Spot {
+      is_hidden(@ewe.pockets, @probe, spot)
+        and cell_at(@probe.point_at(spot)) is some(cell)
+        and not @sweep.has(cell)
+    })
+
+  @call is none and not @is_frozen and @sweep.lacks_some_of(@probe)
 }
 
 pub type Move = place(Probe) | freeze | unfreeze | tag(Spot) | untag(Tag) | call(Call)

@@ -69,6 +69,18 @@ export fn cells_shown_by(probe: Probe, pockets: [Shape]) -> List<Bool> {
   is_shown
 }
 
+// Whether this probe's image has a spot, hidden or not, in a cell that isn't swept.
+pub fn Sweep.lacks_some_of(self, probe: Probe) -> Bool {
+  claim result == any cell: Cell { shows(probe, [], cell) and not @has(cell) }
+
+  is_shown = cells_shown_by(probe, [])
+  for index in 0..cell_count {
+    if is_shown[index] and not @has(Cell.from_index(index)) { return true }
+  }
+
+  false
+}
+
 pub fn Sweep.is_complete(self) -> Bool {
   claim result == every cell: Cell { @has(cell) }
 

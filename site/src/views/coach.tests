@@ -1,5 +1,7 @@
 import test_tabs { BrowserTab, css, open_tab, wait }
-import ../student { guess, slide_to, sweep_the_region, tag_below, tag_lamb_b }
+import ../student {
+  empty_hill_flock, guess, open_hill_flock, slide_to, sweep_the_region, tag_below, tag_lamb_b,
+}
 
 with test_tabs
 
@@ -41,4 +43,15 @@ test "with later ewes she only gives advice" {
   expect says(tab, "until every square is green")
   tag_below(tab, 60.0)
   expect says(tab, "Click a lamb to tag it")
+}
+
+test "on a hill ewe she asks for 20 cm, for a look under the gas, and for a tilt at the wool" {
+  set_time_limit(2m)
+  tab = open_hill_flock(empty_hill_flock)
+  expect says(tab, "Set the depth to 20 cm")
+  tab.type("Depth", "200")
+  slide_to(tab, -45.0, 45.0)
+  expect says(tab, "Look under it from one side")
+  slide_to(tab, -45.0, 180.0)
+  expect says(tab, "That's the edge of the wool. Tilt forward")
 }

@@ -29,7 +29,7 @@ pub view Report(debrief: Debrief) {
         "You called {debrief.call.name}"
       </span>
     </header>
-    <blockquote>{vet.verdict(debrief, lambs)}</blockquote>
+    <blockquote>{vet.verdict(debrief, lambs, session.kind)}</blockquote>
     <ul class="findings">
       for lamb in 0..lambs { <LambRow lamb={lamb} findings={debrief.findings}/> }
       for i, finding in debrief.findings key i {

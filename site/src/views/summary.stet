@@ -44,7 +44,7 @@ pub view Summary(lesson: Lesson) {
         </p>
       </div>
     </header>
-    <blockquote>{vet.farewell(lesson.total())}</blockquote>
+    <blockquote>{vet.farewell(lesson.total(), lesson.kind)}</blockquote>
     <data_table.Table table={@table} label="Your calls" cards={false}>
       view cell(line, field) {
         <span class.danger={field == "call" and line.call != line.truth}>
