@@ -1,10 +1,12 @@
 // Two maps of where the probe is and what it has swept, one from above and one from the side.
+import vectors { vec2 }
+import ../pictures/layout { Frame }
 import ../rules/probe { Probe }
 import ../rules/region { bounds, cell_size, columns, layers, rows }
 import ../rules/space { Point }
 import ../session
 import ./ewe_drawing { EweDrawing }
-import ./pins { Pin }
+import ./pins { Pins, pins_for }
 
 // The belly map's edges, in millimetres. Its y is the ewe's turned over, to put her head at the
 // top.
@@ -72,9 +74,10 @@ pub view BellyMap() {
       }
       <Handle probe={session.probe}/>
     </g>
-    for i, tag in session.tags key i {
-      <Pin position={i} x={tag.point().x} y={-tag.point().y}/>
-    }
+    <Pins
+      pins={pins_for(session.tags, at => vec2(at.x, -at.y))}
+      frame={Frame { left, top, width, height }}
+    />
   </svg>
 }
 
@@ -87,8 +90,15 @@ view Handle(probe: Probe) {
   </g>
 }
 
+const side = Frame { left: -115.0, top: -42.0, width: 440.0, height: 288.0 }
+
 pub view SideMap() {
-  <svg class="side" viewBox="-115 -42 440 288" role="img" aria-label="The sweep, from the side">
+  <svg
+    class="side"
+    viewBox="{side.left} {side.top} {side.width} {side.height}"
+    role="img"
+    aria-label="The sweep, from the side"
+  >
     <rect class="flank" x="-115" y="0" width="440" height="246"/>
     <path class="udder" d="M -85 1 C -85 -34 -18 -34 -18 1"/>
     if session.kind == :hill {
@@ -117,9 +127,7 @@ pub view SideMap() {
     <g class="handle" transform="translate({session.probe.y} 0) rotate({lean(session.probe)})">
       <rect x="-10" y="-36" width="20" height="38" rx="8"/>
     </g>
-    for i, tag in session.tags key i {
-      <Pin position={i} x={tag.point().y} y={tag.point().z} scale={1.15}/>
-    }
+    <Pins pins={pins_for(session.tags, at => vec2(at.y, at.z))} frame={side} scale={1.15}/>
   </svg>
 }
 

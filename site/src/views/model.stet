@@ -2,15 +2,20 @@
 import icons { Icon }
 import extra/gestures
 import ../pictures/camera { Camera, Ellipse, Lens }
+import ../pictures/layout { Frame }
 import ../pictures/volume { Facing, surface }
 import ../rules/fetus { Fetus }
 import ../rules/probe { Along, reach_along }
 import ../rules/space { Point, point }
 import ../rules/tags { Finding }
 import ../session
-import ./pins { Pin, letter_of }
+import ./pins { Pins, letter_of, pins_for }
 
 const degrees_a_pixel = 0.45
+const pin_scale = 0.8
+
+// All of the drawing but its foot, where the caption is.
+const frame = Frame { left: -245.0, top: -140.0, width: 490.0, height: 235.0 }
 
 pub view Model(findings: List<Finding>) {
   var viewpoint = Camera {}
@@ -166,7 +171,5 @@ view Tags(findings: List<Finding>, lens: Lens) {
     :repeat(_, original) = finding else continue
     <polyline class="link" points={lens.trace([points[original], points[i]])}/>
   }
-  for i, at in points key i {
-    <Pin position={i} x={lens.project(at).x} y={lens.project(at).y} scale={0.8}/>
-  }
+  <Pins pins={pins_for(session.tags, at => lens.project(at).xy())} frame={frame} scale={pin_scale}/>
 }

@@ -1,5 +1,5 @@
 import test_tabs { BrowserTab, css, open_tab }
-import ../student { guess, number_in, slide_to, tag_lamb_a, tag_lamb_b }
+import ../student { guess, number_in, slide_to, tag_below, tag_lamb_a, tag_lamb_b }
 
 with test_tabs
 
@@ -67,5 +67,23 @@ test "the model can be seen from above and from the side without a pointer" {
   for height in [23.3, 104.9, -72.0, 23.3] {
     tab.press_in("Tip the model", "enter")
     expect number_in(tab, ".model .probe", "cy").is_near(height, 0.1)
+  }
+}
+
+test "six tags in a huddle each have a number that can be read, in every drawing" {
+  set_time_limit(2m)
+  tab = open_tab("/")
+  slide_to(tab, -8.0, 68.0)
+  for tag in 0..6 { tag_below(tab, 60.0 + 2.0 * F64(tag)) }
+  guess(tab, "Single")
+  for _ in 0..3 {
+    for drawing in [".model", ".belly", ".side", ".screen"] {
+      heads = List.filled_by(6, i => tab.bounding_box(css("{drawing} .pin", text: "{i + 1}")))
+      for i, head in heads {
+        expect heads[..i].all(other => (head.x - other.x).hypot(head.y - other.y) > head.width)
+      }
+    }
+
+    tab.press_in("Tip the model", "enter")
   }
 }

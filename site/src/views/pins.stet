@@ -1,5 +1,8 @@
-// The numbered pin that marks a tag, wherever it's drawn.
+// The numbered pins that mark tags, wherever they're drawn.
+import ../pictures/layout { Frame, Place, pin_heads }
 import ../rules/anatomy { Lamb }
+import ../rules/space { Point }
+import ../rules/tags { Tag }
 import ../session
 
 pub table letter_of(lamb: Lamb) -> Str {
@@ -15,15 +18,51 @@ table color_class(lamb: Lamb?) -> Literal {
   none    => "stray"
 }
 
-// `position` is the tag's place in the list, and `x` and `y` are where the pin's point goes. Pins
-// are all alike until the debrief, when each takes its lamb's color.
-pub view Pin(position: Int, x: F64, y: F64, scale: F64 = 1.0) {
-  finding = session.debrief?.findings.get(position)
+// `position` is the tag's place in the list, and `at` is where the pin's point goes.
+pub data Pin { key position: Int, at: Place }
 
-  <g class={finding.map(it => color_class(it.lamb()))}>
-    <g class="pin" transform="translate({x.to_fixed(0)} {y.to_fixed(0)}) scale({scale})">
-      <path d="M 0 0 C -4 -9 -12 -13 -12 -23 A 12 12 0 0 1 12 -23 C 12 -13 4 -9 0 0"/>
-      <text y="-18">"{position + 1}"</text>
+// Pins are all alike until the debrief, when each takes its lamb's color.
+fn color_of(pin: Pin) -> Literal? {
+  session.debrief?.findings.get(pin.position).map(it => color_class(it.lamb()))
+}
+
+// Pins that are close lean apart. The numbers are drawn last, so that no stem crosses one.
+pub view Pins(pins: List<Pin>, frame: Frame, scale: F64 = 1.0) {
+  live heads = pin_heads(pins.map(pin => pin.at), scale, frame)
+
+  for i, pin in pins {
+    stem = (@heads[i] - pin.at) / scale
+    (length, lean) = (stem.length(), stem.x.atan2(-stem.y).to_degrees())
+    <g
+      class={color_of(pin)}
+      transform="translate({pin.at.x.to_fixed(0)} {pin.at.y.to_fixed(0)}) scale({scale})"
+    >
+      <path
+        transform="rotate({lean}) translate(0 {-length})"
+        d="M 0 {length} C -4 14 -12 10 -12 0 A 12 12 0 0 1 12 0 C 12 10 4 14 0 {length}"
+      />
     </g>
-  </g>
+  }
+  for i, pin in pins {
+    head = (@heads[i] - pin.at) / scale
+    <g class={color_of(pin)}>
+      <g
+        class="pin"
+        transform="translate({pin.at.x.to_fixed(0)} {pin.at.y.to_fixed(0)}) scale({scale})"
+      >
+        <circle cx={head.x} cy={head.y} r="11.25"/>
+        <text x={head.x} y={head.y + 5.0}>"{pin.position + 1}"</text>
+      </g>
+    </g>
+  }
+}
+
+// A pin for each tag that has a place on a drawing.
+pub fn pins_for(tags: [Tag], place_of: fn(Point) -> Place?) -> List<Pin> {
+  var pins = List<Pin>()
+  for position, tag in tags {
+    if place_of(tag.point()) is some(at) { pins.push(Pin { position, at }) }
+  }
+
+  pins
 }

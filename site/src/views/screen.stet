@@ -1,10 +1,19 @@
 // The scanner's screen: the image, and what's drawn over it.
+import vectors { vec2 }
 import extra/gestures
+import ../pictures/layout { Frame }
 import ../pictures/sector { Pixel, locate, polar, spot_at }
 import ../rules/probe { Depth, Spot, half_angle }
 import ../session
 import ./image { Image }
-import ./pins { Pin, letter_of }
+import ./pins { Pins, letter_of, pins_for }
+
+const frame = Frame {
+  left: 0.0,
+  top: 0.0,
+  width: F64(sector.width),
+  height: F64(sector.height),
+}
 
 // Where the pointer or the arrow keys last were on the image.
 var pointer: Pixel? = none
@@ -39,6 +48,8 @@ pub view Screen() {
   // A browser counts a mouse's clicks in a row, but can't be relied on to count taps.
   var taps = gestures.Taps.new()
   var is_second_tap = false
+  live pins =
+    pins_for(session.tags, at => locate(at, session.probe.fan()).map(it => vec2(it.x, it.y)))
 
   // The second half of a double click or tap would make a tag that wasn't asked for.
   fn click(event: PointerEvent) {
@@ -83,10 +94,7 @@ pub view Screen() {
           d="M -14 0 H -4 M 4 0 H 14 M 0 -14 V -4 M 0 4 V 14"
         />
       }
-      for i, tag in session.tags key i {
-        at = locate(tag.point(), session.probe.fan()) else continue
-        <Pin position={i} x={at.x} y={at.y}/>
-      }
+      <Pins pins={@pins} frame={frame}/>
     </svg>
   </div>
 }

@@ -1,11 +1,13 @@
 // The strip of tags under the scanner, each on the image that it was made on.
 import icons { Icon }
+import vectors { vec2 }
+import ../pictures/layout { Frame }
 import ../pictures/sector { pixel_of }
 import ../rules/exam { most_tags }
 import ../rules/tags { Tag }
 import ../session
 import ./image { Image }
-import ./pins { Pin }
+import ./pins { Pin, Pins }
 
 pub view Stills() {
   <section class="stills" aria-label="Your tags" tabindex="-1">
@@ -35,13 +37,16 @@ pub view Stills() {
   </section>
 }
 
+// A still has only its own pin, which may stand out above it.
+const frame = Frame { left: -200.0, top: -200.0, width: 1040.0, height: 820.0 }
+
 view Still(position: Int, tag: Tag) {
   at = pixel_of(tag.spot)
 
   <button class="plain still" aria-label="Show tag {position + 1}" on.click={session.revisit(tag)}>
     <Image anatomy={session.anatomy} probe={tag.probe} is_colored={session.is_revealed}/>
     <svg viewBox="0 0 {sector.width} {sector.height}" aria-hidden="true">
-      <Pin position={position} x={at.x} y={at.y} scale={4.5}/>
+      <Pins pins={[Pin { position, at: vec2(at.x, at.y) }]} frame={frame} scale={4.5}/>
     </svg>
   </button>
 }
