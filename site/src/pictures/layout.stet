@@ -47,3 +47,38 @@ pub fn pin_heads(points: [Place], scale: F64, frame: Frame) -> List<Place> {
 
   heads
 }
+
+// A label reaches this far to each side of its middle, with a little to spare.
+pub const label_reach = vec2(22.0, 10.0)
+
+pub fn box_around(middle: Place, reach: Place) -> List<Place> {
+  [(-1.0, -1.0), (1.0, -1.0), (1.0, 1.0), (-1.0, 1.0)].map(((x, y)) => middle + reach * vec2(x, y))
+}
+
+// Where each label's middle goes: as near to its wish as it can be, but clear of the others and of
+// the obstacles. An obstacle is all that lies between some corners.
+pub fn label_places(wishes: [Place], obstacles: [List<Place>], frame: Frame) -> List<Place> {
+  var fences = obstacles.map(corners => fence_around(corners)), places = List<Place>()
+  for wish in wishes {
+    place = nearest(wish, at => {
+      frame.holds(at, label_reach)
+        and fences.all(fence => fence.any(side => at.dot(side.outward) > side.distance))
+    })
+
+    fences.push(fence_around(box_around(place, label_reach)))
+    places.push(place)
+  }
+
+  places
+}
+
+// A label is clear of an obstacle if its middle is beyond any one side of the obstacle's fence.
+data Side { outward: Place, distance: F64 }
+
+fn fence_around(corners: [Place]) -> List<Side> {
+  List.filled_by(24, i => {
+    outward = vec2((tau * F64(i) / 24.0).cos(), (tau * F64(i) / 24.0).sin())
+    farthest = corners.map(corner => corner.dot(outward)).max() else panic("it has no corners")
+    Side { outward, distance: farthest + label_reach.dot(outward.abs()) }
+  })
+}

@@ -1,16 +1,5 @@
 import ./space { Bounds }
 
-fn corners(bounds: Bounds) -> List<Point> {
-  var found = List<Point>()
-  for x in [bounds.low.x, bounds.high.x] {
-    for y in [bounds.low.y, bounds.high.y] {
-      for z in [bounds.low.z, bounds.high.z] { found.push(point(x, y, z)) }
-    }
-  }
-
-  found
-}
-
 // The middle of a shape, and its six tips.
 fn landmarks(shape: Shape) -> List<Point> {
   var found: List<Point> = [shape.center]
@@ -38,7 +27,7 @@ test "every lamb fills a whole cell, so a full sweep can't miss it" (plan: Plan)
     cell = Bounds { low: middle - region.cell_size / 2.0, high: middle + region.cell_size / 2.0 }
 
     // A trunk is convex, so if it holds the corners it holds the cell.
-    for corner in corners(cell) {
+    for corner in cell.corners() {
       expect fetus.trunk().contains(corner) and ewe.anatomy.matter_at(corner).lamb == lamb
     }
   }

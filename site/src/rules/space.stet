@@ -24,6 +24,17 @@ pub fn Bounds.meets(self, other: Bounds) -> Bool {
     and other.low.z <= @high.z
 }
 
+pub fn Bounds.corners(self) -> List<Point> {
+  var found = List<Point>()
+  for x in [@low.x, @high.x] {
+    for y in [@low.y, @high.y] {
+      for z in [@low.z, @high.z] { found.push(point(x, y, z)) }
+    }
+  }
+
+  found
+}
+
 // Three directions at right angles, each one unit long.
 pub data Axes { side: Point, ahead: Point, up: Point }
 

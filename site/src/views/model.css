@@ -9,6 +9,7 @@
 svg { display: block; width: 100%; cursor: grab; touch-action: pan-y; user-select: none }
 svg:active { cursor: grabbing }
 text { font-size: 11px; text-anchor: middle; fill: #e8c4b8 }
+.leader { stroke: #e8c4b8; stroke-width: 0.7; stroke-dasharray: 1.5 2; opacity: 0.8 }
 
 .far-wall, .near-wall { fill: #4fd1c0; stroke: #4fd1c0; stroke-width: 0.4; stroke-opacity: 0.3 }
 .near-wall { opacity: 0.6 }

@@ -2,7 +2,7 @@
 import icons { Icon }
 import extra/gestures
 import ../pictures/camera { Camera, Ellipse, Lens }
-import ../pictures/layout { Frame }
+import ../pictures/labels { end_labels, frame, pin_scale }
 import ../pictures/volume { Facing, surface }
 import ../rules/fetus { Fetus }
 import ../rules/probe { Along, reach_along }
@@ -12,10 +12,6 @@ import ../session
 import ./pins { Pins, letter_of, pins_for }
 
 const degrees_a_pixel = 0.45
-const pin_scale = 0.8
-
-// All of the drawing but its foot, where the caption is.
-const frame = Frame { left: -245.0, top: -140.0, width: 490.0, height: 235.0 }
 
 pub view Model(findings: List<Finding>) {
   var viewpoint = Camera {}
@@ -150,16 +146,16 @@ fn strip(from: Along, to: Along) -> List<Point> {
 }
 
 view Skin(lens: Lens) {
-  udder = lens.project(point(0.0, -32.0, 0.0))
-  head = lens.project(point(0.0, 240.0, 0.0))
   probe = lens.project(session.probe.fan().apex)
 
   <polygon class="skin" points={lens.trace(strip(0, session.kind.bare_to))}/>
   if session.kind == :hill {
     <polygon class="wool" points={lens.trace(strip(session.kind.bare_to, reach_along))}/>
   }
-  <text x={udder.x} y={udder.y}>"udder"</text>
-  <text x={head.x} y={head.y}>"head"</text>
+  for label in end_labels(lens, session.probe, session.tags.map(tag => tag.point())) {
+    <line class="leader" x1={label.edge.x} y1={label.edge.y} x2={label.end.x} y2={label.end.y}/>
+    <text class="end" x={label.middle.x} y={label.middle.y + 4.0}>{label.text}</text>
+  }
   <circle class="probe" cx={probe.x} cy={probe.y} r="4"/>
 }
 

@@ -1,5 +1,7 @@
-import test_tabs { BrowserTab, css, open_tab }
-import ../student { guess, number_in, slide_to, tag_below, tag_lamb_a, tag_lamb_b }
+import test_tabs { BrowserTab, css, open_tab, wait }
+import ../student {
+  guess, number_in, open_hill_flock, slide_to, tag_below, tag_lamb_a, tag_lamb_b, twin_hill_flock,
+}
 
 with test_tabs
 
@@ -85,5 +87,30 @@ test "six tags in a huddle each have a number that can be read, in every drawing
     }
 
     tab.press_in("Tip the model", "enter")
+  }
+}
+
+test "the udder and the head are labelled clear of the volume and the fan, on either kind of ewe" {
+  set_time_limit(2m)
+  tab = if each(false, true) { open_hill_flock(twin_hill_flock) } else { open_tab("/") }
+  guess(tab, "Twins")
+  tab.type("Depth", "200")
+  wait(200ms)
+  expect tab.texts(css(".model .end")) == ["udder", "head"]
+
+  // From above, at these turns, both are square to the page, so their boxes are tight.
+  tab.press_in("Turn the model", "enter")
+  for _ in 0..2 { tab.press_in("Tip the model", "enter") }
+  for _ in 0..3 {
+    for word in ["udder", "head"] {
+      label = tab.bounding_box(css(".model .end", text: word))
+      for part in [".model .missed", ".model .fan"] {
+        box = tab.bounding_box(css(part))
+        is_beside = label.x > box.x + box.width or box.x > label.x + label.width
+        expect is_beside or label.y > box.y + box.height or box.y > label.y + label.height
+      }
+    }
+
+    for _ in 0..3 { tab.press_in("Turn the model", "enter") }
   }
 }

@@ -8,12 +8,7 @@ import ../session
 import ./image { Image }
 import ./pins { Pins, letter_of, pins_for }
 
-const frame = Frame {
-  left: 0.0,
-  top: 0.0,
-  width: F64(sector.width),
-  height: F64(sector.height),
-}
+const frame = Frame { left: 0.0, top: 0.0, width: F64(sector.width), height: F64(sector.height) }
 
 // Where the pointer or the arrow keys last were on the image.
 var pointer: Pixel? = none
