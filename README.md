@@ -12,7 +12,8 @@ is simplified, so this practises sweeping and counting, and is no substitute for
 ## How to use it
 
 1. **Drag the probe** over the ewe's belly, and set its depth, tilt and turn under the screen. Two
-   maps show what you've swept. Two straight passes at 16 cm, one up each side, cover the region.
+   maps show what you've swept. On a clipped ewe, two straight passes at 16 cm, one up each side,
+   cover the region.
 2. **Click the image** to freeze it, and **click a lamb** to tag it. Each tag says "here is another
    lamb". There's room for six, and they can be removed. A double click or a double tap counts as
    one. With the focus on the image, Enter or Space freezes it, and then tags at the crosshair.
@@ -21,9 +22,9 @@ is simplified, so this practises sweeping and counting, and is no substitute for
    shows her lambs inside the volume that you swept, and which tags were the same animal. The probe
    still works, so go and look at what you missed.
 
-The first ewe's lambs are coloured in, and later ewes are fatter, with smaller lambs that lie closer
-together. Every flock needs all four calls, even though that sometimes gives the last ewe away.
-Press `?` for the keys.
+The very first ewe's lambs are coloured in. A flock's later ewes are fatter, with smaller lambs that
+lie closer together. Every flock needs all four calls, even though that sometimes gives the last ewe
+away. Press `?` for the keys.
 
 Calls and their marks are saved in the browser, and a saved mark is never worked out again. A
 debrief doesn't outlast a reload. Nor does a ewe that's half scanned, so the browser asks first. A
@@ -42,7 +43,8 @@ hill flock has the same levels, calls, region and marks, and none of it is colou
 has its own best total. A lesson that was saved before there were kinds is clipped, as is its best.
 
 - **Fleece.** A hill ewe is bare only from 0 to 90 mm along, and the probe never goes on her wool.
-  It tilts to 70° either way, where a clipped ewe's stops at 30°.
+  It tilts to 70° either way, where a clipped ewe's stops at 30°. The drawings keep their scale, so
+  a deep fan that leans far back runs off their edge.
 - **Gas.** The first two ewes have one pocket of gas, the next two have two, and the last two have
   three. Each is 30 to 40 mm across and 8 thick, and is centred 25 mm down, within 75 of the midline
   and 15 to 75 along. They don't overlap, so they can be counted, and say nothing about her lambs.
@@ -50,8 +52,9 @@ has its own best total. A lesson that was saved before there were kinds is clipp
   nothing. A tag is still judged by what's at its spot, and one on a pocket is a stray.
 - **Full marks** can always be earned from the bare skin.
 - **Morag** asks for a depth of 20 cm, and for a tilt forward at the edge of the wool. While gas
-  hides an unswept cell in the live image, she says to look under it from one side.
-- **The debrief** draws the pockets, and Look finds a clear view of a lamb's trunk from the bare skin.
+  hides an unswept cell in the live image, she says to look under it from one side. Once tilting
+  forward would add no more, she sends him to the squares that are left.
+- **The debrief** draws the pockets, and Look finds a clear view of a lamb from the bare skin.
 
 With either kind, pins that are close lean apart so that each number can be read, and the model's
 "udder" and "head" keep clear of the volume and the fan.
@@ -83,12 +86,13 @@ With either kind, pins that are close lean apart so that each number can be read
 
 **An empty call earns full credit only after the required region has been swept.** The region is a
 box of 1,344 cells, each 15 mm across. A cell is swept once any spot of a slice has been in it, even
-in a lamb's shadow. Spots are up to 2.2 mm apart, so a fan can graze a cell between them.
+in a lamb's shadow, but not if gas hid that spot. Spots are up to 2.2 mm apart, so a fan can graze a
+cell between them.
 - Proved: an empty call gets 100 only if she's empty and every cell is swept, and gets under 75
   while any is left. Until the call, placing the probe sweeps exactly the cells that its slice has a
-  spot in, and nothing else sweeps any. A spot's cell is the one that it's in, to within rounding.
-  The figure is the share of cells that are swept, rounded down, so it says 100% only when they all
-  are.
+  spot in that isn't hidden, and nothing else sweeps any. A spot's cell is the one that it's in, to
+  within rounding. The figure is the share of cells that are swept, rounded down, so it says 100%
+  only when they all are.
 - Proved: the task that glides the probe takes at most one small step for each frame, and a tag's
   image has nothing left to sweep, so jumping back to it gains nothing. The first of those relies on
   Stet's experimental model of a page.
@@ -96,20 +100,36 @@ in a lamb's shadow. Spots are up to 2.2 mm apart, so a fan can graze a cell betw
   screen, and that each slice that's swept is really drawn. That's checked at every frame of a
   slide, a tilt, a turn and a change of depth.
 - Only tested: the maps, and that a fan which gets 1.3 mm into a cell has a spot there. So is the
-  reason that a full sweep is enough: every lamb fills a whole cell, and no shadow of the ewe's own
-  gas or bone falls on the region. Those two are tried on generated ewes.
+  reason that a full sweep is enough: every lamb fills a whole cell, and no shadow of the ewe's
+  rumen or pelvis falls on the region. Those two are tried on generated ewes.
+
+**A hill ewe is scanned from her bare skin, and can always earn 100.**
+- Proved: on a hill ewe the probe is never more than 90 mm along, before the call or after it, and
+  on a clipped one it never tilts past 30°. Apart from that it goes just where it's put.
+- Proved: whatever is inside one of her pockets is gas. Their shapes, and that there's no gas in
+  her gut anywhere else, are only tested.
+- Checked on every call: Look's view of a hill ewe is from the bare skin, and has a spot in the
+  lamb's trunk that isn't hidden. That it always finds such a view is only tested.
+- Only tested: that every cell can be swept and every lamb tagged. For each cell, a test finds a beam
+  that no pocket can reach, or four of which no pocket can block two, which covers every way of
+  placing three pockets. Generated ewes are also played to 100.
+- Proved: the check that has Morag speak of gas is true exactly when the image is live, before the
+  call, and has a hidden spot in an unswept cell. What she then says is only tested.
+- Only tested: how many pockets each ewe has, that they say nothing about her lambs, how gas looks,
+  the drawings of the wool and the pockets, and that pins and labels can be read.
 
 **The marks are fair.**
 - Proved: every mark is as given above, rounded down and never below 0. A ewe earns 100 exactly when
   the call is right, the whole region is swept, every lamb is tagged, and no tag is a repeat or a
   stray. A wrong call earns at most 50, and any call on a partial sweep at most 80. The call, the
-  tags and the sweep can't change after the call, and the vet's advice on later ewes doesn't depend
-  on what's in them.
+  tags and the sweep can't change after the call, and the vet's advice on later ewes depends only
+  on their kind, the probe, the tags, the sweep and whether the image is frozen.
 - Proved: the vet has a question exactly when the sweep is under 100% or the number of tags doesn't
   match the call. It's made from just the call, that percentage and that number. That the page gives
   her the right ones, and asks her question, is only tested.
-- Proved: a lesson records only the first call on each ewe, keeps the best total when it begins
-  again, and reads back the same from the JSON that it's saved as.
+- Proved: a lesson records only the first call on each ewe, keeps each kind's best total when it
+  begins again, and reads back the same from the JSON that it's saved as. That an older save reads
+  as clipped is only tested.
 - Only tested: that the page shows and saves those marks, the lesson's total, the browser's storage,
   and that a later ewe's lambs are neither coloured nor named before the call. So is that the vet
   calls it lucky when a pregnant ewe's partial sweep is the only thing wrong.
@@ -122,10 +142,11 @@ page tests need Chromium.
 | In site/src | What it has |
 |-|-|
 | rules/ | The anatomy, the probe, the sweep, tags and marks, with most of the claims. Start at exam.stet. Finding a slice's cells runs as Wasm. |
-| pictures/ | Plain functions that make an image, which run as Wasm, and those that flatten the model |
+| pictures/ | Plain functions that make an image, which run as Wasm, and those that flatten the model and find room for pins and labels |
 | session.stet | The state of the lesson and of the ewe in the cradle |
 | vet.stet, coaching.stet | What Morag says |
 | slips.tests | Double clicks on the buttons, held keys and reloads |
+| hill.tests | A hill flock on the page |
 | views/ | The views, each with its styles. student.tests has the steps that their tests share. |
 
 The page uses Stet's look, icons, dialog, shortcuts, data_table and gestures. It leaves out
