@@ -36,6 +36,23 @@ and a partial sweep earns at most 24. A pregnant ewe loses 20 if any of the regi
 call, which the debrief shows on a line of its own. Each repeat or stray tag costs 10, calling a
 pregnant ewe empty earns nothing at all, and the marks never go below 0.
 
+## Where each ewe starts
+
+A ewe begins with the probe at (0, 0) and 12 cm deep, until the student presses **Start here**. That
+keeps the place, depth, tilt and turn of the image that's on the screen as his start, whether it's
+live or frozen, before the call or in the debrief. It changes nothing about the ewe in the cradle.
+
+- **Every ewe after that** begins live at his start, with just her own first image swept. So does
+  one who begins again after a reload. She isn't half scanned until he tags her or sweeps more.
+- **A start that a ewe doesn't allow** is stopped at her limit: the edge of a hill ewe's wool, or a
+  clipped ewe's 30° of tilt. His start stays as it was, for the next ewe who does allow it.
+- **Only a press changes his start.** It's saved apart from the lesson, so it outlasts reloads, new
+  flocks and a lesson that can't be read. All his tabs share it. If it can't be read itself, ewes
+  begin as if he had never pressed the button.
+- **"Each ewe will start here."** shows from the press until the probe next moves, the next ewe
+  comes in, or another tab keeps a different start. If the probe is still gliding at the press, it's
+  that moment's image that's kept, and the probe carries on.
+
 ## Hill flocks
 
 The first lesson is with a clipped flock, and each summary offers a hill flock or a clipped one. A
