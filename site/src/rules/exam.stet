@@ -37,16 +37,20 @@ pub type Exam {
     }
   }
 
-pub fn Exam.new(take ewe: Ewe) -> Exam {
+// The start may have been chosen on another kind of ewe, so it's only taken as far as she allows.
+pub fn Exam.new(take ewe: Ewe, start: Probe = Probe {}) -> Exam {
   claim identical(result.ewe, old ewe) and result.tags.is_empty() and result.call is none
+  claim result.probe == result.ewe.kind.limit(start) and not result.is_frozen
+  claim not result.is_under_way()
   claim every cell: Cell {
     result.sweep.has(cell) == shows(result.probe, result.ewe.pockets, cell)
   }
 
   // The first slice is on the screen before the student has done anything.
+  probe = ewe.kind.limit(start)
   var sweep = Sweep()
-  sweep.add(Probe {}, ewe.pockets)
-  Exam { ewe, probe: Probe {}, is_frozen: false, sweep, tags: [], call: none, opening_sweep: sweep }
+  sweep.add(probe, ewe.pockets)
+  Exam { ewe, probe, is_frozen: false, sweep, tags: [], call: none, opening_sweep: sweep }
 }
 
 // The student has tagged or swept something, and hasn't called her yet.

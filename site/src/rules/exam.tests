@@ -1,6 +1,7 @@
 import ./ewe { Plan }
 import ./flock { demonstration }
 import ./gas { Pocket }
+import ./kind { Kind }
 import ./probe { beams }
 
 fn single() -> Exam { Exam(Ewe(Plan { seed: 1, level: :easy, lamb_count: 1 })) }
@@ -153,4 +154,38 @@ test "a scan isn't under way just because gas hides some of its first slice" {
   expect exam.sweep != single().sweep and not exam.is_under_way()
   follow(edit exam, [])
   expect exam.is_under_way()
+}
+
+fn empty_ewe(kind: Kind, pockets: List<Pocket> = []) -> Ewe {
+  Ewe(Plan { seed: 1, level: :easy, lamb_count: 0, kind, pockets })
+}
+
+fn cells_swept(exam: Exam) -> Int { 1344 - exam.sweep.missed().size }
+
+test "a ewe begins live at the start, with just that image swept, and isn't under way" {
+  (start, cells) = each(
+    (Probe {}, 62),
+    (Probe { x: -45, depth: 160 }, 77),
+    (Probe { x: 30, y: 60, tilt: 20, turn: 15, depth: 180 }, 137),
+    (Probe { x: -52, y: 127, depth: 160 }, 75),
+  )
+
+  exam = Exam(empty_ewe(:clipped), start: start)
+  expect exam.probe == start and cells_swept(exam) == cells
+  expect not exam.is_frozen and not exam.is_under_way()
+}
+
+test "a ewe's own gas hides some of her first image" {
+  start = Probe { x: -45, y: 45, depth: 200 }
+  gassy = Exam(empty_ewe(:hill, pockets: [left_pocket]), start: start)
+  expect cells_swept(gassy) == 30 and gassy.is_gas_in_the_way() and not gassy.is_under_way()
+  expect cells_swept(Exam(empty_ewe(:hill), start: start)) == 83
+}
+
+test "a start that a ewe doesn't allow is stopped at her limit, and sweeps only from there" {
+  start = Probe { x: 30, y: 180, tilt: -60, turn: 15, depth: 200 }
+  (kind, stopped) =
+    each((Kind.hill, Probe { ..start, y: 90 }), (Kind.clipped, Probe { ..start, tilt: -30 }))
+  exam = Exam(empty_ewe(kind), start: start)
+  expect exam.probe == stopped and exam.sweep == Exam(empty_ewe(kind), start: stopped).sweep
 }
