@@ -38,7 +38,7 @@ svg:focus:not(:focus-visible) { outline: none }
   box-shadow: 0 8px 24px rgb(20 30 30 / 0.25);
 }
 
-.panel { display: flex; align-items: center; gap: 20px; padding: 0 6px 2px }
+.panel { display: flex; flex-wrap: wrap; align-items: center; gap: 4px 20px; padding: 0 6px }
 
 .sheet {
   display: grid;
@@ -62,7 +62,7 @@ svg:focus:not(:focus-visible) { outline: none }
   .debriefing .scanner { grid-template-columns: 2.3fr 1fr; align-items: center }
 
   .debriefing .panel {
-    flex-direction: column;
+    flex-flow: column;
     align-items: stretch;
     gap: 8px;
     --slider-columns: 1;
@@ -116,7 +116,7 @@ blockquote {
   .workspace { display: flex; flex-direction: column; align-items: stretch; gap: 10px }
   .bench { display: contents }
   .scanner { order: 1; gap: 8px; padding: 8px }
-  .panel { gap: 12px; padding: 0 2px; font-size: 0.8rem; --slider-gap: 10px }
+  .panel { gap: 4px 12px; padding: 0 2px; font-size: 0.8rem; --slider-gap: 10px }
   .cradle { order: 2; grid-template-columns: 1.25fr 1fr; align-items: center }
   .stills { order: 3 }
   .notes { order: 4 }

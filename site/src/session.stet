@@ -13,6 +13,9 @@ import ./rules/tags { Tag }
 live saved = storage.slot("lesson", Lesson {}, on.outside_change: catch_up())
 pub live lesson = @saved.value
 
+// Where each ewe begins. It has its own slot, so that nothing that befalls a lesson can change it.
+live start = storage.slot("start", Probe {})
+
 // The ewe in the cradle. During her debrief, the lesson has already moved on to the next.
 pub var turn = @lesson.turn()
 pub var exam = exam_for(@turn)
@@ -25,11 +28,11 @@ fn member_for(turn: Turn) -> Member {
   members(turn.flock, turn.kind)[min(turn.position, flock_size - 1)]
 }
 
-fn exam_for(turn: Turn) -> Exam { Exam(Ewe(member_for(turn).plan)) }
+fn exam_for(turn: Turn) -> Exam { Exam(Ewe(member_for(turn).plan), start: @start.value) }
 
 // Where the student has asked the probe to go. It gets there a frame at a time, so that every slice
 // that counts as swept has been drawn.
-pub var goal = Probe {}
+pub var goal = @exam.probe
 
 pub live kind = @exam.ewe.kind
 pub live anatomy = @exam.ewe.anatomy
@@ -67,7 +70,7 @@ task glide {
   }
 }
 
-// Only calls are saved, so a ewe that's half scanned would start again.
+// A scan isn't saved until its call, so a ewe that's half scanned would start again.
 task ask_before_losing_scan {
   run while @exam.is_under_way()
 
@@ -89,6 +92,9 @@ pub fn freeze() {
 pub fn toggle_freeze() {
   if @exam.is_frozen { @exam.apply(:unfreeze) } else { freeze() }
 }
+
+// This keeps the image that's on the screen, and not the goal that the probe may be gliding to.
+pub fn keep_start() { @start.set(@exam.probe) }
 
 pub fn add_tag(spot: Spot) { @exam.apply(:tag(spot)) }
 

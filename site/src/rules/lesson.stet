@@ -1,4 +1,4 @@
-// How far the student has got. This is all that's saved.
+// How far the student has got. This and his start are all that's saved.
 import json { Json }
 import ./flock { first_flock, flock_size }
 import ./kind { Kind }

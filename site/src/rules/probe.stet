@@ -1,4 +1,5 @@
 // Where the probe is, and the fan of points that it looks at.
+import json { Json }
 import ./space { Point, point }
 
 // No ewe allows more than these, and each kind of ewe has a tighter limit of its own.
@@ -18,6 +19,12 @@ pub type Depth = Int where least_depth <= it <= most_depth
 // Lengths are in millimetres and angles in degrees. Unturned, the fan lies across the ewe, and a
 // positive tilt leans it toward her head.
 pub data Probe { x: Across = 0, y: Along = 0, tilt: Tilt = 0, turn: Turn = 0, depth: Depth = 120 }
+pub Probe is Json
+
+// The student's start is a saved probe, and is what comes back after a reload.
+pub proof fn probe_reads_back(probe: Probe) {
+  claim json.decode<Probe>(json.encode(probe)) == probe
+}
 
 // Returns the probe with each setting changed by this much, or as far as it goes.
 pub fn Probe.nudged(

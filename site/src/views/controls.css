@@ -21,6 +21,8 @@ input { width: 100%; min-width: 0 }
 
 .freeze.frozen { background: #2fd39a }
 
+.start { display: flex; align-items: center; width: 100% }
+
 @media (max-width: 700px) {
   label { font-size: 0.75rem }
   .freeze { min-width: 4.5rem; padding: 0 }

@@ -1,4 +1,4 @@
-// The scanner's sliders, and its button.
+// The scanner's sliders, and its buttons.
 import icons { Icon }
 import ../rules/probe { Probe, least_depth, most_depth, most_turn }
 import ../session
@@ -42,6 +42,12 @@ pub view Controls() {
       "Freeze"
     }
   </button>
+  <div class="start">
+    <button class="small" on.click={session.keep_start()}>
+      <Icon name={icons.map_pin}/>
+      "Start here"
+    </button>
+  </div>
 }
 
 // A slider that has the focus keeps the arrow keys, which would otherwise slide the probe.
