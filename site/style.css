@@ -67,6 +67,8 @@ svg:focus:not(:focus-visible) { outline: none }
     gap: 8px;
     --slider-columns: 1;
     --slider-gap: 4px;
+    --start-direction: column;
+    --message-height: 2lh;
   }
 }
 
@@ -116,7 +118,7 @@ blockquote {
   .workspace { display: flex; flex-direction: column; align-items: stretch; gap: 10px }
   .bench { display: contents }
   .scanner { order: 1; gap: 8px; padding: 8px }
-  .panel { gap: 4px 12px; padding: 0 2px; font-size: 0.8rem; --slider-gap: 10px }
+  .panel { gap: 10px 12px; padding: 0 2px; font-size: 0.8rem; --slider-gap: 10px }
   .cradle { order: 2; grid-template-columns: 1.25fr 1fr; align-items: center }
   .stills { order: 3 }
   .notes { order: 4 }

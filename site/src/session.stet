@@ -77,6 +77,16 @@ task ask_before_losing_scan {
   await router.ask_before_leaving("Leave, and lose your tags and your sweep of this ewe?")
 }
 
+// He has pressed "Start here" on this ewe, and the probe is still at his start.
+pub var is_start_just_kept = false
+
+// They part when the probe moves, or when another tab keeps a different start.
+task notice_leaving_start {
+  run while @is_start_just_kept and @probe != @start.value
+
+  @is_start_just_kept = false
+}
+
 pub fn aim(probe: Probe) {
   @goal = @kind.limit(probe)
   @exam.apply(:unfreeze)
@@ -94,7 +104,10 @@ pub fn toggle_freeze() {
 }
 
 // This keeps the image that's on the screen, and not the goal that the probe may be gliding to.
-pub fn keep_start() { @start.set(@exam.probe) }
+pub fn keep_start() {
+  @start.set(@exam.probe)
+  @is_start_just_kept = true
+}
 
 pub fn add_tag(spot: Spot) { @exam.apply(:tag(spot)) }
 
@@ -117,6 +130,7 @@ pub fn bring_next_ewe() {
   @turn = @lesson.turn()
   @exam = exam_for(@turn)
   @goal = @exam.probe
+  @is_start_just_kept = false
 }
 
 pub fn bring_new_flock(chosen: Kind) {

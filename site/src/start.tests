@@ -11,6 +11,7 @@ import ./student {
 with test_tabs
 
 const left_corner = Probe { x: -45, depth: 160 }
+const message = "Each ewe will start here."
 
 fn go_to(tab: BrowserTab, probe: Probe) {
   tab.type("Depth", "{probe.depth}")
@@ -59,7 +60,9 @@ test "each later ewe begins at his start, and can be swept from there" {
   set_time_limit(3m)
   tab = open_tab("/")
   start_at(tab, left_corner)
+  expect tab.is_visible(message)
   slide_to(tab, 30.0, 150.0)
+  expect not tab.is_visible(message)
   pass_on(tab)
   expect_to_begin_at(tab, left_corner)
   expect patient(tab) == "Kirsty" and percent_swept(tab) == "5%"
@@ -229,4 +232,96 @@ test "a start that can't be saved is still used for the next ewe" {
   start_at(tab, left_corner)
   pass_on(tab)
   expect_to_begin_at(tab, left_corner)
+}
+
+type Deed =
+  | freeze_and_tag
+  | call
+  | press_again
+  | push_at_the_edge
+  | slide_and_return
+  | deepen
+  | tilt
+  | turn
+  | show_tag
+  | next_ewe
+  | other_tab_presses
+
+test "the message stays until the probe moves, the next ewe comes in, or it's no longer true" {
+  set_time_limit(3m)
+  deed = each(Deed.all)
+  tab = open_tab("/")
+  tag_below(tab, 60.0)
+  slide_to(tab, -12.0, 0.0)
+  expect not tab.is_visible(message)
+  tab.click("Start here")
+  expect tab.texts(css(".start [role=status]")) == [message]
+  match deed {
+    :freeze_and_tag => tag_below(tab, 60.0)
+    :call => guess(tab, "Twins")
+    :press_again => tab.click("Start here")
+    :push_at_the_edge => tab.press("down")
+    :slide_and_return => for x in [-13.0, -12.0] { slide_to(tab, x, 0.0) }
+    :deepen => tab.press("e")
+    :tilt => tab.press("w")
+    :turn => tab.press("a")
+    :show_tag => tab.click("Show tag 1")
+    :next_ewe => pass_on(tab)
+    :other_tab_presses => start_at(open_tab("/"), left_corner)
+  }
+
+  wait(1s)
+  expect tab.is_visible(message)
+    == (deed is :freeze_and_tag | :call | :press_again | :push_at_the_edge)
+}
+
+test "a press adds the message to the page, and changes nothing else" {
+  set_time_limit(2m)
+  (is_frozen, is_called) = (each(false, true), each(false, true))
+  tab = open_tab("/")
+  tag_below(tab, 60.0)
+  slide_to(tab, -8.0, 68.0)
+  if is_called { guess(tab, "Single") }
+  if is_frozen { tab.click("Freeze") }
+  tab.hover("Start here")
+  (before, place) = (tab.screen(), probe_place(tab))
+  tab.click("Start here")
+  wait(1s)
+  expect tab.is_visible(message) and probe_place(tab) == place
+  expect tab.screen().replace("\n{message}", "") == before
+}
+
+test "the button comes after Freeze for the keyboard, and Enter or Space presses it" {
+  tab = open_tab("/")
+  tab.press_in("Freeze", "tab")
+  expect tab.is_focused("Start here")
+  tab.press(each("enter", "space"))
+  expect tab.is_visible(message) and tab.is_visible("LIVE")
+}
+
+test "at 1366 by 800, the screen, its controls and the message fit without scrolling" {
+  set_time_limit(2m)
+  tab = if each(false, true) { open_hill_flock(empty_hill_flock) } else { open_tab("/") }
+  tab.resize(1366, 800)
+  if each(false, true) { guess(tab, "Twins") }
+  tab.click("Start here")
+  (page, scanner) = (tab.bounding_box(css(".shed")), tab.bounding_box(css(".scanner")))
+  expect tab.is_visible(message) and page.y == 0.0 and scanner.y + scanner.height <= 800.0
+}
+
+test "a finger can press it at any width, and the message moves nothing and doesn't spill over" {
+  set_time_limit(3m)
+  tab = open_blank_tab()
+  tab.add_touch_screen()
+  tab.resize(each(320, 701, 1001), 1600)
+  tab.visit("/")
+  if each(false, true) { guess(tab, "Twins") }
+  wait(600ms)
+
+  // The button shrinks while it's pressed, so this measures the row that it begins.
+  parts = css(".scanner, .freeze, .start, .belly")
+  before = tab.bounding_boxes(parts)
+  tab.tap("Start here")
+  expect tab.is_visible(message) and tab.bounding_boxes(parts) == before
+  expect not tab.overflows_horizontally(css(".scanner"))
 }

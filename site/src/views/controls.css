@@ -21,7 +21,24 @@ input { width: 100%; min-width: 0 }
 
 .freeze.frozen { background: #2fd39a }
 
-.start { display: flex; align-items: center; width: 100% }
+.start {
+  display: flex;
+  flex-direction: var(--start-direction, row);
+  gap: 4px 12px;
+  width: 100%;
+}
+
+.start button { flex: none; background: rgb(143 212 255 / 0.2) }
+
+/* The message's room is kept for it, so that nothing moves under the pointer when it comes. */
+.start p {
+  align-self: center;
+  min-height: var(--message-height, 1lh);
+  margin: 0;
+  font-size: 0.85rem;
+  line-height: 1.2;
+  color: #2fd39a;
+}
 
 @media (max-width: 700px) {
   label { font-size: 0.75rem }
