@@ -135,6 +135,16 @@ cell between them.
 - Only tested: how many pockets each ewe has, that they say nothing about her lambs, how gas looks,
   the drawings of the wool and the pockets, and that pins and labels can be read.
 
+**Each ewe begins at his start, which only he changes.**
+- Proved: an exam begins at the start that it's given, as far as her kind allows. It's live, has no
+  tags, isn't half scanned, and has swept exactly what her own first image shows. A start reads back
+  the same from the JSON that it's saved as.
+- Proved: the function that keeps a start makes no move in the exam and begins no new one, and
+  nothing but the scanner's controls calls it. Those rely on Stet's experimental model of a page.
+- Only tested: that it's just the button which does so, that it keeps the image on the screen, that
+  nothing else writes the saved start, and that each ewe is given it. So are the message, the
+  sliders and maps, when a reload asks, and that the button fits and can be reached.
+
 **The marks are fair.**
 - Proved: every mark is as given above, rounded down and never below 0. A ewe earns 100 exactly when
   the call is right, the whole region is swept, every lamb is tagged, and no tag is a repeat or a
@@ -160,10 +170,11 @@ page tests need Chromium.
 |-|-|
 | rules/ | The anatomy, the probe, the sweep, tags and marks, with most of the claims. Start at exam.stet. Finding a slice's cells runs as Wasm. |
 | pictures/ | Plain functions that make an image, which run as Wasm, and those that flatten the model and find room for pins and labels |
-| session.stet | The state of the lesson and of the ewe in the cradle |
+| session.stet | The state of the lesson, of his start and of the ewe in the cradle |
 | vet.stet, coaching.stet | What Morag says |
 | slips.tests | Double clicks on the buttons, held keys and reloads |
 | hill.tests | A hill flock on the page |
+| start.tests | "Start here" on the page |
 | views/ | The views, each with its styles. student.tests has the steps that their tests share. |
 
 The page uses Stet's look, icons, dialog, shortcuts, data_table and gestures. It leaves out

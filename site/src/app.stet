@@ -3,6 +3,7 @@ import site
 import widgets/dialog
 import ./session
 import ./views/banner { Banner }
+import ./views/controls
 import ./views/keyboard
 import ./views/summary { Summary }
 import ./views/workspace { Workspace }
@@ -11,6 +12,9 @@ const config = site.Config {
   base: "./",
   wasm: ["site/src/pictures/scanner", "site/src/rules/sweep"],
 }
+
+// Only the scanner's controls keep a start, and never a call, a new ewe or a new flock.
+claim never uses session.keep_start except [controls.Controls]
 
 view Page() {
   <div class="shed" on.keydown={keyboard.handle(event)}>

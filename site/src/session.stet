@@ -105,6 +105,9 @@ pub fn toggle_freeze() {
 
 // This keeps the image that's on the screen, and not the goal that the probe may be gliding to.
 pub fn keep_start() {
+  // The ewe in the cradle is left as she was.
+  claim Exam.apply never called and Exam.new never called
+
   @start.set(@exam.probe)
   @is_start_just_kept = true
 }

@@ -47,7 +47,9 @@ pub view Controls() {
       <Icon name={icons.map_pin}/>
       "Start here"
     </button>
-    <p role="status">if session.is_start_just_kept { "Each ewe will start here." }</p>
+    <p role="status">
+      if session.is_start_just_kept { "Each ewe will start here." }
+    </p>
   </div>
 }
 
