@@ -325,3 +325,18 @@ test "a finger can press it at any width, and the message moves nothing and does
   expect tab.is_visible(message) and tab.bounding_boxes(parts) == before
   expect not tab.overflows_horizontally(css(".scanner"))
 }
+
+test "a ewe can begin at the ends of every control, and be called with nothing swept" {
+  set_time_limit(2m)
+  (tab, start) = if each(false, true) {
+    (open_hill_flock(empty_hill_flock), Probe { x: -105, tilt: -70, depth: 240 })
+  } else {
+    (open_tab("/"), Probe { x: 105, y: 210, tilt: -30, turn: 90, depth: 80 })
+  }
+
+  start_at(tab, start)
+  tab.reload()
+  expect_to_begin_at(tab, start)
+  expect percent_swept(tab) == "0%" and cells_swept_at_call(tab) == 0
+  expect tab.count(css(".model .fan")) == 1 and marks(tab).last() is not none
+}
