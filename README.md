@@ -78,88 +78,88 @@ With either kind, pins that are close lean apart so that each number can be read
 
 ## The rules that it keeps
 
-**Every image is a slice of the same hidden anatomy.** A slice is a fan of 192 by 208 spots.
-- Proved: every spot of a slice holds what the anatomy has at that spot's place, and nothing that's
-  done during an exam changes the anatomy. Every painted pixel is shaded from the slice that judges
-  that image's tags. It has a lamb's tint just when the lambs are coloured in and a tag at its spot
-  would be on that lamb. The function that draws a canvas shows no picture but its own probe's.
-- Only tested: that the places make a flat fan where the probe is, and the sums that give the grain,
-  dark fluid and shadows. So is which spot a pixel belongs to, and which pixels are left clear,
-  though every pixel is tried. So is that the screen and the stills are given the right ewe and
-  probe, for which their pixels are read back.
+The proofs are about the rules behind the page. That the page hands them the right ewe, probe and
+click, and then draws, says and saves what they answer, is only tested, except where a line below
+says more. Proofs about the page itself rely on Stet's experimental model of a page. REVIEWS.md lists
+the known bugs.
+
+**Every image is a slice of the same hidden anatomy.** A slice is a fan of 192 by 208 points, called
+spots.
+- Proved: every spot holds what the anatomy has at its place, and nothing that's done to a ewe
+  changes her anatomy. An image is painted from the same slice that judges its tags. A pixel has a
+  lamb's colour just when the lambs are coloured in and a tag at its spot would be on that lamb. An
+  image shows no slice but the one that it's given.
+- Only tested: that the spots make a flat fan where the probe is, which spot each pixel shows, and
+  that the whole fan is painted. So is how bright each spot is, which gives the grain, the dark fluid
+  and the shadows.
 
 **Each tag is matched to one lamb or to none, and repeats are identified exactly.**
 - Proved: a tag is judged by just what the slice had at its spot, so there's no margin round a lamb.
   It's a repeat exactly when an earlier tag is on the same lamb, and it then names the first such
   tag. No lamb is counted twice, and no tag can be on a lamb that the right call leaves out.
-- Proved: a tag is made exactly when the image is frozen, the ewe hasn't been called, there's room,
-  and no tag on that image is within two spots. It's at the spot that was asked for, and stays until
-  it's removed. No two tags are alike.
-- Only tested: that each lamb in the right call is really there to be found, as one animal. So is
-  that a click asks for the spot under the pointer, that no double click, double tap or held key
-  makes or removes a tag that one press wouldn't, and what the debrief draws and says.
-- Only tested: that lambs don't overlap. The balls that make up their rooms are proved to be apart
-  and in the region, but that a lamb is inside its room is only tested.
+- Proved: asking for a tag makes one exactly when the image is frozen, the ewe hasn't been called,
+  there's room, and no tag on that image is within two spots. It stays until it's removed, and
+  removing it takes no other.
+- Proved: the spaces that are set aside for her lambs are apart, and inside the region.
+- Only tested: that each lamb in the right call is really there, as one animal, and inside its own
+  space. So is that no double click, double tap or held key makes or removes a tag that one press
+  wouldn't.
 
 **An empty call earns full credit only after the required region has been swept.** The region is a
 box of 1,344 cells, each 15 mm across. A cell is swept once any spot of a slice has been in it, even
 in a lamb's shadow, but not if gas hid that spot. Spots are up to 2.2 mm apart, so a fan can graze a
 cell between them.
 - Proved: an empty call gets 100 only if she's empty and every cell is swept, and gets under 75
-  while any is left. Until the call, placing the probe sweeps exactly the cells that its slice has a
-  spot in that isn't hidden, and nothing else sweeps any. A spot's cell is the one that it's in, to
-  within rounding. The figure is the share of cells that are swept, rounded down, so it says 100%
-  only when they all are.
-- Proved: the task that glides the probe takes at most one small step for each frame, and a tag's
-  image has nothing left to sweep, so jumping back to it gains nothing. The first of those relies on
-  Stet's experimental model of a page.
+  while any is left.
+- Proved: until the call, each slice sweeps exactly those cells, and nothing else sweeps any. Going
+  back to a tag's image sweeps nothing new. The percentage is rounded down, so it says 100% only when
+  every cell is swept.
+- Proved: a gliding probe takes at most one small step for each frame.
 - Only tested: that nothing else makes the probe jump, that it waits while a dialog covers the
-  screen, and that each slice that's swept is really drawn. That's checked at every frame of a
-  slide, a tilt, a turn and a change of depth.
-- Only tested: the maps, and that a fan which gets 1.3 mm into a cell has a spot there. So is the
-  reason that a full sweep is enough: every lamb fills a whole cell, and no shadow of the ewe's
-  rumen or pelvis falls on the region. Those two are tried on generated ewes.
+  screen, and that each slice that's swept is really drawn. So is that a fan which gets 1.3 mm into a
+  cell has a spot there.
+- Only tested: that a full sweep can't miss a lamb. Every lamb fills a whole cell, and no shadow of
+  the ewe's rumen or pelvis falls on the region.
 
 **A hill ewe is scanned from her bare skin, and can always earn 100.**
 - Proved: on a hill ewe the probe is never more than 90 mm along, before the call or after it, and
   on a clipped one it never tilts past 30°. Apart from that it goes just where it's put.
-- Proved: whatever is inside one of her pockets is gas. Their shapes, and that there's no gas in
-  her gut anywhere else, are only tested.
-- Checked on every call: Look's view of a hill ewe is from the bare skin, and has a spot in the
-  lamb's trunk that isn't hidden. That it always finds such a view is only tested.
-- Only tested: that every cell can be swept and every lamb tagged. For each cell, a test finds a beam
-  that no pocket can reach, or four of which no pocket can block two, which covers every way of
-  placing three pockets. Generated ewes are also played to 100.
-- Proved: the check that has Morag speak of gas is true exactly when the image is live, before the
-  call, and has a hidden spot in an unswept cell. What she then says is only tested.
-- Only tested: how many pockets each ewe has, that they say nothing about her lambs, how gas looks,
-  the drawings of the wool and the pockets, and that pins and labels can be read.
+- Proved: whatever is inside one of her pockets is gas.
+- Proved: the check for gas in the way is true exactly when, before the call, gas hides a spot of
+  the live image in an unswept cell. That Morag then speaks of it is only tested.
+- Checked each time Look is pressed: its view of a hill ewe is from the bare skin, and has at least
+  one spot of the lamb's trunk that isn't hidden. That it always finds such a view is only tested.
+- Only tested: that she can earn 100. One test shows that no three pockets can hide any cell from
+  all of the bare skin, and another plays generated ewes to 100.
+- Only tested: the pockets' number, shape and look, that they say nothing about her lambs, and that
+  her gut has no other gas.
 
 **Each ewe begins at his start, which only he changes.**
-- Proved: an exam begins at the start that it's given, as far as her kind allows. It's live, has no
-  tags, isn't half scanned, and has swept exactly what her own first image shows. A start reads back
-  the same from the JSON that it's saved as.
-- Proved: the function that keeps a start makes no move in the exam and begins no new one, and
-  nothing but the scanner's controls calls it. Those rely on Stet's experimental model of a page.
-- Only tested: that it's just the button which does so, that it keeps the image on the screen, that
-  nothing else writes the saved start, and that each ewe is given it. So are the message, the
-  sliders and maps, when a reload asks, and that the button fits and can be reached.
+- Proved: a ewe who's given a start begins there, as far as her kind allows. Her image is live, she
+  has no tags, and she has swept exactly what that first image shows. A start reads back the same
+  from the text that it's saved as.
+- Proved: keeping a start doesn't itself tag, freeze, sweep, call or replace the ewe in the cradle.
+  That it doesn't set her probe gliding, or change a saved mark, is only tested.
+- Only tested: that the button keeps the image that's on the screen, that each ewe is given that
+  start, and that nothing else changes it. So are the message, and that a reload doesn't ask about a
+  ewe he hasn't touched.
 
 **The marks are fair.**
 - Proved: every mark is as given above, rounded down and never below 0. A ewe earns 100 exactly when
   the call is right, the whole region is swept, every lamb is tagged, and no tag is a repeat or a
   stray. A wrong call earns at most 50, and any call on a partial sweep at most 80. The call, the
-  tags and the sweep can't change after the call, and the vet's advice on later ewes depends only
-  on their kind, the probe, the tags, the sweep and whether the image is frozen.
-- Proved: the vet has a question exactly when the sweep is under 100% or the number of tags doesn't
-  match the call. It's made from just the call, that percentage and that number. That the page gives
-  her the right ones, and asks her question, is only tested.
-- Proved: a lesson records only the first call on each ewe, keeps each kind's best total when it
-  begins again, and reads back the same from the JSON that it's saved as. That an older save reads
-  as clipped is only tested.
-- Only tested: that the page shows and saves those marks, the lesson's total, the browser's storage,
-  and that a later ewe's lambs are neither coloured nor named before the call. So is that the vet
-  calls it lucky when a pregnant ewe's partial sweep is the only thing wrong.
+  tags and the sweep can't change after the call.
+- Proved: Morag has a question exactly when the sweep is under 100% or the number of tags doesn't
+  match the call. It's made from just the call, that percentage and that number.
+- Proved: her ordinary advice depends only on what the student can see: the kind of ewe, the probe,
+  the tags, the sweep and whether the image is frozen. Nothing proves that it's good advice.
+- Only tested: that her hints about the lambs, and their colours and names, are kept to the very
+  first ewe and to debriefs.
+- Proved: a lesson records a call only for the ewe whose turn it is, and that changes no earlier
+  mark. A new lesson keeps each kind's best total. A lesson reads back the same from the text that
+  it's saved as.
+- Only tested: that the turn then moves on, so that each ewe's first call stands. So are the sum
+  that gives a lesson's total, and that an older save reads as clipped.
 
 `stet prove --thorough` checks the proofs, and `stet test --thorough --scripts` runs the tests. The
 page tests need Chromium.
