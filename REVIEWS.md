@@ -58,3 +58,62 @@ I tried each of these. They look deliberate, but could hurt a student.
   went on to the next ewe without a word, though a reload would have asked. Should he be told?
 - **A damaged lesson starts again in silence, and takes his best totals with it.** One mark of 101 in
   the save turned a best of 550 into 0. Should he be told, or keep the bests?
+
+## 2027-01-09, again, at 7e7cc56
+
+Three more bugs. None loses saved work or breaks a rule of the marks, and no proved rule failed. The
+code hasn't changed since the review above, so its bugs still stand.
+
+I drove the released page in Chromium, looking where that review didn't: short windows, phones on
+their sides, freezing while a slider is held, and other ways to follow Morag on a hill ewe. These
+were sound:
+
+- Blocked storage, of which the page warns, a site in a subfolder, dark mode, sorting the summary,
+  and a new flock that's begun in one tab while another is in its last debrief.
+- Double presses on Remove and "Finish the lesson", and Enter held on Remove or a call.
+- 8,400 images over seven ewes, with no lamb coloured in early and under 7 MB of script heap. With
+  the processor slowed sixfold, a slide still drew an image for each step.
+- At 900 pixels on the edges of Peigi's lambs, in three window sizes, the colour matched the name
+  under the pointer. In 8,970 sets of twins and triplets, I found no two lambs within 2 mm.
+- A search of a separate model, for tags and a fan that leave the labels no room, found none.
+
+### Bugs, worst first
+
+1. **On a small phone that's on its side, he can't see the image while he drags the probe.**
+   - Input: on a touch screen of 667 by 375, set Kirsty's depth to 16 cm. Scroll just far enough to
+     reach the probe, and drag it up one side and down the other.
+   - Right: the image and the probe are in view together, as they are at 375 by 553 and 844 by 340.
+     The lesson is to watch one while sliding the other, and README.md has the probe wait even for a
+     dialog that covers the screen.
+   - Seen: the whole image is over 100 px above the window throughout. The sweep reaches 100%, Empty
+     earns 100, and Morag says "you looked everywhere". No scrolling shows both the image and the
+     probe at (0, 0).
+   - Also: 640 by 360 is as bad. In half of a laptop's screen, 683 by 650, at most the bottom 44% of
+     the image shows with the probe at (0, 0).
+
+2. **Morag's advice on a hill ewe can't finish the sweep if he keeps to the region's sides.**
+   - Input: on hill flock 133113's first ewe, set 20 cm, and slide up the dashed line at −90 to the
+     wool. Do as she says: tilt to 70° and back at (−90, 90), and then at (90, 90). Do it twice more.
+   - Right: advice that adds something. Doing it again can't, so she should send him nearer the
+     middle, or to the squares that are left, as she does when he tilts at ±45 or ±75.
+   - Seen: the sweep sticks at 86%, and she repeats "Tilt forward to 70° and back, on one side of her
+     and then on the other." After sliding round the bare skin and down its middle too, it's 99%, her
+     words are the same, and Empty earns 74. Unlike the first bug of the review above, it needs no
+     saved start.
+
+3. **An image that's frozen while a slider is held goes live again at the least tremor.**
+   - Input: at 1366 by 800, drag Tilt to 14° with the mouse. Press F while still holding it, and move
+     one pixel to the right while letting go.
+   - Right: it stays frozen at 14°. Freezing in the middle of a drag on the belly lets go of the
+     probe for just this reason, and on a hill ewe it's the Tilt slider that he scans with.
+   - Seen: FROZEN at 14°, and then LIVE at 15°. Turn does the same.
+
+### For the owner to decide
+
+- **The arrows don't always move the crosshair on a frozen image, though the sheet of keys says so.**
+  Set Depth to 16 cm with the arrows, press T to freeze, and press Down. The slider still has the
+  focus, so the image goes live at 15 cm. Should freezing give the arrows to the crosshair?
+- **On a phone, the debrief opens with its model out of sight.** At 390 by 750 or 390 by 664, a call
+  leaves the whole model above the window and "Next ewe" in view, and nothing points to it. It's the
+  same at 960 by 650. He could finish a lesson without seeing the volume that he swept. At 844 by
+  340, Look also shows its lamb on an image that's above the window. Should they scroll into view?
