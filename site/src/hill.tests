@@ -153,6 +153,19 @@ test "a tag on gas is a stray, one in its shadow finds the lamb, and Look goes r
   }
 }
 
+test "a pocket's shadow is dark to the image's last row, live or frozen, under its bright edge" {
+  set_time_limit(2m)
+  tab = open_hill_flock(empty_hill_flock)
+  tab.type("Depth", "200")
+  slide_to(tab, -45.0, 45.0)
+  if each(false, true) { tab.click("Freeze") }
+  greens = List.filled_by(408, row => image_color(tab, ".screen", 320.5, F64(row) + 0.5).g)
+  expect greens[50..60] == [130, 164, 227, 255, 255, 255, 255, 155, 25, 7]
+
+  // Row 130 is 6 cm down.
+  expect greens[130..].filter(green => green > 10) == []
+}
+
 test "the pockets are drawn on the belly and in the model, but only after the call" {
   tab = open_hill_flock(twin_hill_flock, called: 4)
   expect tab.count(css(".gas, .key-gas")) == 0
