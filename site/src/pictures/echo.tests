@@ -1,4 +1,5 @@
 import ../rules/anatomy { Anatomy, Part }
+import ../rules/probe { Spot }
 import ../rules/shape { Shape }
 import ../rules/slice { cut }
 import ../rules/space { point }
@@ -56,11 +57,47 @@ test "a pocket of gas has a bright edge, and nothing shows behind even one spot 
   image = brightness(slice, probe)
   for beam in 0..beams {
     expect image[beam * steps + 50] > 0.8
-
-    // Every image has a bright rim, where a beam's last spot is blurred with the next one's first.
-    expect image[beam * steps..][52..steps - 1].all(level => level < 0.07)
+    expect image[beam * steps..][52..steps].all(level => level < 0.07)
   }
 
   for edit beam in slice { beam[60] = Matter { tissue: :bone, lamb: 0 } }
   expect brightness(slice, probe) == image
+}
+
+fn filled_with(tissue: Tissue) -> Slice {
+  List.filled(beams, List.filled(steps, Matter { tissue }))
+}
+
+test "a thing shows only where it is, and in the shadow behind it" (
+  probe: Probe,
+  tissue: Tissue,
+  anywhere: Spot,
+) {
+  set_time_limit(2m)
+  plain = brightness(filled_with(:gut), probe)
+  for spot in [anywhere, Spot { ..anywhere, step: 0 }, Spot { ..anywhere, step: steps - 1 }] {
+    var slice = filled_with(:gut)
+    slice[spot.beam][spot.step] = Matter { tissue }
+    for i, level in brightness(slice, probe) {
+      is_reached = (i / steps - spot.beam).abs() <= 2 and i % steps >= spot.step - 1
+      if not is_reached { expect level == plain[i] }
+    }
+  }
+}
+
+// The womb takes nothing out of the beam, and the grain evens out over many slices.
+test "even tissue is as bright along each edge of the fan as it is just inside" {
+  set_time_limit(2m)
+  depth = each(80, 160, 240)
+  var by_beam = List.filled(beams, 0.0), by_step = List.filled(steps, 0.0)
+  for y in 0..=210 by 2 {
+    for i, level in brightness(filled_with(:womb), Probe { y, depth }) {
+      by_beam[i / steps] += level
+      by_step[i % steps] += level
+    }
+  }
+
+  for inward in [by_beam, by_beam.reversed(), by_step.reversed()] {
+    for level in inward[..3] { expect (level / mean(inward[3..8])).is_near(1.0, 0.03) }
+  }
 }
