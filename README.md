@@ -91,7 +91,8 @@ spots.
   image shows no slice but the one that it's given.
 - Only tested: that the spots make a flat fan where the probe is, which spot each pixel shows, and
   that the whole fan is painted. So is how bright each spot is, which gives the grain, the dark fluid
-  and the shadows.
+  and the shadows. A pocket's shadow is dark right to the far edge, and no image has a rim that the
+  anatomy doesn't.
 
 **Each tag is matched to one lamb or to none, and repeats are identified exactly.**
 - Proved: a tag is judged by just what the slice had at its spot, so there's no margin round a lamb.

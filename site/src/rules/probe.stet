@@ -99,10 +99,11 @@ pub fn Probe.fan(self) -> Fan {
   }
 }
 
-pub fn angle_of(beam: Beam) -> F64 { ((F64(beam) + 0.5) / F64(beams) * 2.0 - 1.0) * half_angle }
+// A beam or a step may be beyond the fan's edges, here and in `Ray.at`.
+pub fn angle_of(beam: Int) -> F64 { ((F64(beam) + 0.5) / F64(beams) * 2.0 - 1.0) * half_angle }
 
 // How far along its beam a step is, as a share of the depth.
-pub fn range_of(step: Step) -> F64 { (F64(step) + 0.5) / F64(steps) }
+pub fn range_of(step: Int) -> F64 { (F64(step) + 0.5) / F64(steps) }
 
 // A straight line from the probe to the fan's far edge.
 pub data Ray { from: Point, span: Point }
@@ -111,7 +112,7 @@ pub fn Fan.ray(self, angle: F64) -> Ray {
   Ray { from: @apex, span: (@right * angle.sin() + @down * angle.cos()) * @depth }
 }
 
-pub fn Ray.at(self, step: Step) -> Point { @from + @span * range_of(step) }
+pub fn Ray.at(self, step: Int) -> Point { @from + @span * range_of(step) }
 
 // The place in the ewe that a spot of the image shows.
 pub fn Probe.point_at(self, spot: Spot) -> Point { @fan().ray(angle_of(spot.beam)).at(spot.step) }
