@@ -4,33 +4,14 @@ import ./rules/ewe { Ewe }
 import ./rules/flock { first_flock, members }
 import ./rules/probe { Probe }
 import ./student {
-  empty_hill_flock, guess, numbers_in, open_hill_flock, percent_swept, point_at_belly, probe_place,
-  shows_slice, slide_to, tag_below, tilt_to,
+  empty_hill_flock, go_to, guess, numbers_in, open_hill_flock, pass_on, percent_swept, point_at_belly, probe_place,
+  shows_slice, slide_to, start_at, tag_below,
 }
 
 with test_tabs
 
 const left_corner = Probe { x: -45, depth: 160 }
 const message = "Each ewe will start here."
-
-fn go_to(tab: BrowserTab, probe: Probe) {
-  tab.type("Depth", "{probe.depth}")
-  tab.type("Turn", "{probe.turn}")
-  tilt_to(tab, probe.tilt)
-  slide_to(tab, F64(probe.x), F64(probe.y))
-}
-
-fn start_at(tab: BrowserTab, probe: Probe) {
-  go_to(tab, probe)
-  tab.click("Start here")
-}
-
-fn pass_on(tab: BrowserTab, ewes: Int = 1) {
-  for _ in 0..ewes {
-    guess(tab, "Twins")
-    tab.click(css(".report .primary"))
-  }
-}
 
 // The sliders and both maps have the probe here, and it stays here, on a live image with no tags.
 fn expect_to_begin_at(tab: BrowserTab, probe: Probe) {

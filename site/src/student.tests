@@ -136,3 +136,22 @@ pub fn sweep_under_the_wool(tab: BrowserTab) {
   tilt_to(tab, 0)
   slide_to(tab, 45.0, 0.0)
 }
+
+pub fn go_to(tab: BrowserTab, probe: Probe) {
+  tab.type("Depth", "{probe.depth}")
+  tab.type("Turn", "{probe.turn}")
+  tilt_to(tab, probe.tilt)
+  slide_to(tab, F64(probe.x), F64(probe.y))
+}
+
+pub fn start_at(tab: BrowserTab, probe: Probe) {
+  go_to(tab, probe)
+  tab.click("Start here")
+}
+
+pub fn pass_on(tab: BrowserTab, ewes: Int = 1) {
+  for _ in 0..ewes {
+    guess(tab, "Twins")
+    tab.click(css(".report .primary"))
+  }
+}

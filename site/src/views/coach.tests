@@ -1,6 +1,8 @@
 import test_tabs { BrowserTab, css, open_tab, wait }
+import ../rules/probe { Probe }
 import ../student {
-  empty_hill_flock, guess, open_hill_flock, slide_to, sweep_the_region, tag_below, tag_lamb_b,
+  empty_hill_flock, guess, open_hill_flock, pass_on, percent_swept, slide_to, start_at,
+  sweep_the_region, tag_below, tag_lamb_a, tag_lamb_b, tilt_to,
 }
 
 with test_tabs
@@ -54,4 +56,52 @@ test "on a hill ewe she asks for 20 cm, for a look under the gas, and for a tilt
   expect says(tab, "Look under it from one side")
   slide_to(tab, -45.0, 180.0)
   expect says(tab, "That's the edge of the wool. Tilt forward")
+}
+
+fn open_kirsty_at(start: Probe) -> BrowserTab {
+  tab = open_tab("/")
+  start_at(tab, start)
+  pass_on(tab)
+  tab
+}
+
+test "she asks for a tilt or a turn to be set to 0° until it is, and then her passes earn 100" {
+  set_time_limit(3m)
+  (start, slider, request, other, stuck_at) = each(
+    (Probe { x: -45, depth: 160, tilt: 20 }, "Tilt", "Set the tilt to 0°", "turn", "89%"),
+    (Probe { x: -45, depth: 160, turn: 90 }, "Turn", "Set the turn to 0°", "tilt", "43%"),
+  )
+
+  tab = open_kirsty_at(start)
+  expect says(tab, request) and not says(tab, other)
+  for (x, y) in [(-45.0, 205.0), (45.0, 205.0), (45.0, 0.0)] { slide_to(tab, x, y) }
+  expect percent_swept(tab) == stuck_at and says(tab, request)
+  tab.type(slider, "0")
+  wait(1s)
+  expect says(tab, "Slide up one side") and not says(tab, "0°")
+  for (x, y) in [(45.0, 205.0), (-45.0, 205.0), (-45.0, 0.0)] { slide_to(tab, x, y) }
+  tab.click("Empty")
+  expect tab.is_visible("100 / 100")
+}
+
+test "she names both the tilt and the turn, but asks for the depth first" {
+  set_time_limit(2m)
+  depth = each(180, 120)
+  tab = open_kirsty_at(Probe { x: 30, y: 60, tilt: 20, turn: 15, depth })
+  expect says(tab, "Set the tilt and the turn to 0°") == (depth == 180)
+  expect says(tab, "Set the depth to 16 cm") == (depth == 120)
+}
+
+test "once the first ewe's lambs are tagged, she asks for the depth, the tilt and then the passes" {
+  set_time_limit(2m)
+  tab = open_tab("/")
+  tag_lamb_a(tab)
+  tag_lamb_b(tab)
+  tilt_to(tab, 20)
+  expect says(tab, "Set the depth to 16 cm") and not says(tab, "tilt")
+  tab.type("Depth", "160")
+  wait(200ms)
+  expect tab.is_visible("LIVE") and says(tab, "Set the tilt to 0°")
+  tilt_to(tab, 0)
+  expect says(tab, "up one side and down the other") and not says(tab, "tilt")
 }
