@@ -1,6 +1,8 @@
-import ./rules/exam { follow, hill_exam, left_pocket, tilting_route }
+import ./rules/ewe { Ewe, Plan }
+import ./rules/exam { follow, glide, hill_exam, left_pocket, tilting_route }
+import ./rules/flock
 import ./rules/gas { Pocket }
-import ./rules/probe { Probe }
+import ./rules/probe { Probe, Spot }
 
 fn is_told_of_gas(exam: Exam) -> Bool { advice(exam).contains("under it from one side") }
 
@@ -55,4 +57,51 @@ test "wherever the gas is, doing as she says at the edge of the wool is enough t
   ])
   expect exam.sweep.missed().all(cell => cell.row < 7)
   expect not advice(exam).contains("edge of the wool")
+}
+
+// A student who does just what the words say, and nothing that they leave out.
+fn obey(edit exam: Exam, words: Str) {
+  var goal = copy exam.probe
+  if words.contains("depth to 16 cm") { goal.depth = 160 }
+  if words.contains("to 0°") and words.contains("the tilt") { goal.tilt = 0 }
+  if words.contains("to 0°") and words.contains("the turn") { goal.turn = 0 }
+  glide(edit exam, goal)
+
+  if words.contains("up one side and down the other") {
+    for (x, y) in [(-45, 0), (-45, 205), (45, 205), (45, 0)] {
+      glide(edit exam, goal.nudged(x: x - goal.x, y: y - goal.y))
+    }
+  }
+}
+
+// The first ewe, with a tag on each of her lambs.
+fn tagged_twins() -> Exam {
+  var exam = Exam(Ewe(flock.demonstration))
+  for (y, step) in [(68, 116), (158, 142)] {
+    exam.apply(:place(Probe { x: -8, y }))
+    exam.apply(:freeze)
+    exam.apply(:tag(Spot { beam: 96, step }))
+  }
+
+  exam
+}
+
+test "from any start, doing each thing that she says once finishes a clipped ewe's sweep" (
+  start: Probe,
+  is_first_ewe: Bool,
+) {
+  set_time_limit(3m)
+  var exam = Exam(Ewe(Plan { seed: 1, level: :easy, lamb_count: 0 }), start: start)
+  if is_first_ewe {
+    exam = tagged_twins()
+    exam.apply(:place(start))
+  }
+
+  var heard = List<Text>()
+  while not exam.sweep.is_complete() {
+    words = if is_first_ewe { demonstration(exam) } else { Text(advice(exam)) }
+    expect not heard.has(words)
+    obey(edit exam, words)
+    heard.push(words)
+  }
 }
