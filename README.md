@@ -36,6 +36,12 @@ and a partial sweep earns at most 24. A pregnant ewe loses 20 if any of the regi
 call, which the debrief shows on a line of its own. Each repeat or stray tag costs 10, calling a
 pregnant ewe empty earns nothing at all, and the marks never go below 0.
 
+## Morag's advice
+
+On a clipped ewe she asks for a depth of 16 cm or more. Then she asks for the tilt and the turn to be
+set to 0°, naming whichever is off, and only then for the two passes. The very first ewe gets the
+same advice once both her lambs are tagged. Following it finishes the sweep from any start.
+
 ## Where each ewe starts
 
 A ewe begins with the probe at (0, 0) and 12 cm deep, until the student presses **Start here**. That

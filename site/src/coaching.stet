@@ -1,6 +1,7 @@
 // What Morag, the vet, says while a ewe is being scanned.
 import ./pictures/sector { locate }
 import ./rules/exam { Exam }
+import ./rules/probe { Probe }
 import ./rules/tags { Finding, judge, tags_on }
 
 // At this depth two straight passes cover the region, even if they're not quite in the best place.
@@ -23,7 +24,18 @@ pub fn advice(exam: Exam) -> Str {
   } else if exam.probe.depth < sweeping_depth {
     "A lamb can lie 15 cm down. Set the depth to 16 cm or more, or you'll sweep over the top of it."
   } else {
-    "Slide up one side and down the other, until every square is green. If two shapes join up as you slide, they're one lamb."
+    on_straightening(exam.probe)
+      else "Slide up one side and down the other, until every square is green. If two shapes join up as you slide, they're one lamb."
+  }
+}
+
+// Two passes only cover a clipped ewe's region if the fan hangs straight down and lies across her.
+fn on_straightening(probe: Probe) -> Str? {
+  match (probe.tilt, probe.turn) {
+    (0, 0) => none
+    (_, 0) => "Set the tilt to 0°, or your passes will miss some of the region."
+    (0, _) => "Set the turn to 0°, or your passes will miss some of the region."
+    else => "Set the tilt and the turn to 0°, or your passes will miss some of the region."
   }
 }
 
@@ -75,8 +87,12 @@ pub fn demonstration(exam: Exam) -> Text {
     "That's one. Keep sliding, for there may be another."
   } else if exam.sweep.is_complete() {
     "There's nowhere left for a third to hide. Make your call."
+  } else if exam.probe.depth < sweeping_depth {
+    "That's two, but is there a third? Set the depth to 16 cm, so that you can sweep the whole region."
   } else {
-    "That's two, but is there a third? Set the depth to 16 cm, and slide up one side and down the other until every square is green."
+    next = on_straightening(exam.probe)
+      else "Slide up one side and down the other, until every square is green."
+    "That's two, but is there a third? {next}"
   }
 }
 
