@@ -59,6 +59,46 @@ test "wherever the gas is, doing as she says at the edge of the wool is enough t
   expect not advice(exam).contains("edge of the wool")
 }
 
+const halfway = "halfway between the midline and the dashed line"
+
+fn cells_swept(exam: Exam) -> Int { 1344 - exam.sweep.missed().size }
+
+fn clipped_exam(start: Probe) -> Exam {
+  Exam(Ewe(Plan { seed: 1, level: :easy, lamb_count: 0 }), start: start)
+}
+
+// Goes up her left side and down her right, this far from the midline.
+fn make_passes(edit exam: Exam, out: Int) {
+  for (x, y) in [(-out, 0), (-out, 205), (out, 205), (out, 0)] {
+    glide(edit exam, Probe { ..exam.probe, x: 0, y: 0 }.nudged(x: x, y: y))
+  }
+}
+
+test "after passes that are tilted, turned or on the dashed line, she says what to change" {
+  (start, out, swept, words) = each(
+    (Probe { x: -45, tilt: 20, depth: 160 }, 45, 1200, "Set the tilt to 0°"),
+    (Probe { x: -45, turn: 90, depth: 160 }, 45, 579, "Set the turn to 0°"),
+    (Probe { depth: 160 }, 90, 1272, "Slide up one side and down the other, {halfway}"),
+  )
+
+  var exam = clipped_exam(start)
+  make_passes(edit exam, out)
+  expect cells_swept(exam) == swept and advice(exam).starts_with(words)
+  glide(edit exam, Probe { ..exam.probe, tilt: 0, turn: 0 })
+  make_passes(edit exam, 45)
+  expect exam.sweep.is_complete()
+}
+
+test "after tilts on a hill ewe's dashed lines, she says to tilt halfway in, which moves her on" {
+  var exam = hill_exam([left_pocket])
+  follow(edit exam, [(-90, 0, 0)])
+  for x in [-90, 90] { follow(edit exam, [(x, 90, 0), (x, 90, 70), (x, 90, 0)]) }
+  expect cells_swept(exam) == 1167
+  expect advice(exam).contains("Tilt forward to 70°") and advice(exam).contains(halfway)
+  for x in [45, -45] { follow(edit exam, [(x, 90, 0), (x, 90, 70), (x, 90, 0)]) }
+  expect cells_swept(exam) == 1171 and advice(exam).contains("Aim at each square that isn't green")
+}
+
 // A student who does just what the words say, and nothing that they leave out.
 fn obey(edit exam: Exam, words: Str) {
   var goal = copy exam.probe
@@ -67,11 +107,7 @@ fn obey(edit exam: Exam, words: Str) {
   if words.contains("to 0°") and words.contains("the turn") { goal.turn = 0 }
   glide(edit exam, goal)
 
-  if words.contains("up one side and down the other") {
-    for (x, y) in [(-45, 0), (-45, 205), (45, 205), (45, 0)] {
-      glide(edit exam, goal.nudged(x: x - goal.x, y: y - goal.y))
-    }
-  }
+  if words.contains("up one side and down the other") { make_passes(edit exam, 45) }
 }
 
 // The first ewe, with a tag on each of her lambs.
@@ -91,7 +127,7 @@ test "from any start, doing each thing that she says once finishes a clipped ewe
   is_first_ewe: Bool,
 ) {
   set_time_limit(3m)
-  var exam = Exam(Ewe(Plan { seed: 1, level: :easy, lamb_count: 0 }), start: start)
+  var exam = clipped_exam(start)
   if is_first_ewe {
     exam = tagged_twins()
     exam.apply(:place(start))

@@ -104,4 +104,5 @@ test "once the first ewe's lambs are tagged, she asks for the depth, the tilt an
   expect tab.is_visible("LIVE") and says(tab, "Set the tilt to 0°")
   tilt_to(tab, 0)
   expect says(tab, "up one side and down the other") and not says(tab, "tilt")
+  expect says(tab, "halfway between the midline and the dashed line")
 }
