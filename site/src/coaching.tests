@@ -2,7 +2,7 @@ import ./rules/ewe { Ewe, Plan }
 import ./rules/exam { follow, glide, hill_exam, left_pocket, tilting_route }
 import ./rules/flock
 import ./rules/gas { Pocket }
-import ./rules/probe { Probe, Spot }
+import ./rules/probe { Across, Probe, Spot }
 
 fn is_told_of_gas(exam: Exam) -> Bool { advice(exam).contains("under it from one side") }
 
@@ -99,15 +99,31 @@ test "after tilts on a hill ewe's dashed lines, she says to tilt halfway in, whi
   expect cells_swept(exam) == 1171 and advice(exam).contains("Aim at each square that isn't green")
 }
 
-// A student who does just what the words say, and nothing that they leave out.
-fn obey(edit exam: Exam, words: Str) {
+// How far out a student judges halfway to be, by eye.
+type Halfway = Int where 35 <= it <= 55
+
+// A student who does just what the words say, and nothing that they leave out. Unless he's told
+// otherwise, he takes a side to be the dashed line.
+fn obey(edit exam: Exam, words: Str, by_eye: Halfway) {
   var goal = copy exam.probe
   if words.contains("depth to 16 cm") { goal.depth = 160 }
+  if words.contains("depth to 20 cm") { goal.depth = 200 }
   if words.contains("to 0°") and words.contains("the tilt") { goal.tilt = 0 }
   if words.contains("to 0°") and words.contains("the turn") { goal.turn = 0 }
   glide(edit exam, goal)
 
-  if words.contains("up one side and down the other") { make_passes(edit exam, 45) }
+  out = if words.contains(halfway) { by_eye } else { 90 }
+  if words.contains("up one side and down the other") {
+    make_passes(edit exam, out)
+  } else if words.contains("Slide up one side") {
+    tilt_at_the_wool(edit exam, -out)
+  } else if words.contains("Tilt forward to 70° and back") {
+    for x in [-out, out] { tilt_at_the_wool(edit exam, x) }
+  }
+}
+
+fn tilt_at_the_wool(edit exam: Exam, x: Across) {
+  for tilt in [0, 70, 0] { glide(edit exam, Probe { ..exam.probe, x, y: 90, tilt }) }
 }
 
 // The first ewe, with a tag on each of her lambs.
@@ -125,6 +141,7 @@ fn tagged_twins() -> Exam {
 test "from any start, doing each thing that she says once finishes a clipped ewe's sweep" (
   start: Probe,
   is_first_ewe: Bool,
+  by_eye: Halfway,
 ) {
   set_time_limit(3m)
   var exam = clipped_exam(start)
@@ -137,7 +154,29 @@ test "from any start, doing each thing that she says once finishes a clipped ewe
   while not exam.sweep.is_complete() {
     words = if is_first_ewe { demonstration(exam) } else { Text(advice(exam)) }
     expect not heard.has(words)
-    obey(edit exam, words)
+    obey(edit exam, words, by_eye)
     heard.push(words)
   }
+}
+
+test "from any start, doing each thing that she says once sweeps all of a hill ewe beyond 105 mm" (
+  start: Probe,
+  pockets: [Pocket; 3],
+  by_eye: Halfway,
+) {
+  set_time_limit(3m)
+  var exam = Exam(hill_exam(pockets).ewe, start: start), heard = List<Text>()
+  while exam.sweep.missed().any(cell => cell.center().y > 105.0) {
+    // She plans no route round gas, so he only gets clear of it.
+    if is_told_of_gas(exam) {
+      glide(edit exam, Probe { ..exam.probe, y: 90, tilt: 30, turn: 0 })
+    }
+
+    words = Text(advice(exam))
+    expect not heard.has(words)
+    obey(edit exam, words, by_eye)
+    heard.push(words)
+  }
+
+  expect not advice(exam).contains("edge of the wool")
 }
