@@ -12,8 +12,8 @@ is simplified, so this practises sweeping and counting, and is no substitute for
 ## How to use it
 
 1. **Drag the probe** over the ewe's belly, and set its depth, tilt and turn under the screen. Two
-   maps show what you've swept. On a clipped ewe, two straight passes at 16 cm, one up each side,
-   cover the region.
+   maps show what you've swept. On a clipped ewe, two straight passes at 16 cm, each halfway out
+   from the midline, cover the region.
 2. **Click the image** to freeze it, and **click a lamb** to tag it. Each tag says "here is another
    lamb". There's room for six, and they can be removed. A double click or a double tap counts as
    one. With the focus on the image, Enter or Space freezes it, and then tags at the crosshair.
@@ -38,9 +38,15 @@ pregnant ewe empty earns nothing at all, and the marks never go below 0.
 
 ## Morag's advice
 
-On a clipped ewe she asks for a depth of 16 cm or more. Then she asks for the tilt and the turn to be
-set to 0°, naming whichever is off, and only then for the two passes. The very first ewe gets the
-same advice once both her lambs are tagged. Following it finishes the sweep from any start.
+Whenever she sends him up a side, or to tilt on each side, she says where: halfway between the
+midline and the dashed line. It's enough to judge that to within 10 mm.
+
+- **On a clipped ewe** she asks for a depth of 16 cm or more. Then she asks for the tilt and the turn
+  to be set to 0°, naming whichever is off, and only then for the two passes. The very first ewe gets
+  this too, once both her lambs are tagged. Following it finishes the sweep from any start.
+- **On a hill ewe** it takes him only part of the way. Her tilts at the edge of the wool sweep all of
+  the region that's more than 105 mm along. She then sends him to the squares that are left, and he
+  has to find his own way to them, and round any gas.
 
 ## Where each ewe starts
 
@@ -159,7 +165,9 @@ cell between them.
 - Proved: Morag has a question exactly when the sweep is under 100% or the number of tags doesn't
   match the call. It's made from just the call, that percentage and that number.
 - Proved: her ordinary advice depends only on what the student can see: the kind of ewe, the probe,
-  the tags, the sweep and whether the image is frozen. Nothing proves that it's good advice.
+  the tags, the sweep and whether the image is frozen.
+- Only tested: how far her advice takes him. A student who does just what her words say follows it
+  from generated starts, and never hears the same step twice.
 - Only tested: that her hints about the lambs, and their colours and names, are kept to the very
   first ewe and to debriefs.
 - Proved: a lesson records a call only for the ewe whose turn it is, and that changes no earlier

@@ -13,8 +13,13 @@ const hill_depth = 200
 // An upright probe at the edge of the wool is in the row before this one.
 const first_row_to_tilt_for = 7
 
+// Where a side is. From the dashed line itself, the top of the fan is too narrow to reach the middle.
+const halfway = "halfway between the midline and the dashed line"
+
+const two_passes = "Slide up one side and down the other, {halfway}, until every square is green."
+
 // This never looks at the anatomy, or at where any gas is, so it can't give the answer away.
-pub fn advice(exam: Exam) -> Str {
+pub fn advice(exam: Exam) -> Text {
   if exam.can_tag() {
     "Click a lamb to tag it, if it hasn't a tag already. Move the probe to carry on."
   } else if exam.sweep.is_complete() {
@@ -25,12 +30,12 @@ pub fn advice(exam: Exam) -> Str {
     "A lamb can lie 15 cm down. Set the depth to 16 cm or more, or you'll sweep over the top of it."
   } else {
     on_straightening(exam.probe)
-      else "Slide up one side and down the other, until every square is green. If two shapes join up as you slide, they're one lamb."
+      else "{two_passes} If two shapes join up as you slide, they're one lamb."
   }
 }
 
 // Two passes only cover a clipped ewe's region if the fan hangs straight down and lies across her.
-fn on_straightening(probe: Probe) -> Str? {
+fn on_straightening(probe: Probe) -> Text? {
   match (probe.tilt, probe.turn) {
     (0, 0) => none
     (_, 0) => "Set the tilt to 0°, or your passes will miss some of the region."
@@ -39,7 +44,7 @@ fn on_straightening(probe: Probe) -> Str? {
   }
 }
 
-fn on_sweeping_a_hill_ewe(exam: Exam) -> Str {
+fn on_sweeping_a_hill_ewe(exam: Exam) -> Text {
   is_shallow = exam.probe.depth < hill_depth
   if exam.is_gas_in_the_way() {
     if is_shallow {
@@ -54,9 +59,9 @@ fn on_sweeping_a_hill_ewe(exam: Exam) -> Str {
   } else if exam.probe.turn != 0 {
     "Set the turn to 0°, and tilt forward at the edge of the wool to see under it."
   } else if exam.probe.y < exam.ewe.kind.bare_to {
-    "Slide up one side, and tilt forward at the edge of the wool. If two shapes join up as you go, they're one lamb."
+    "Slide up one side, and tilt forward at the edge of the wool. Keep {halfway}. If two shapes join up as you go, they're one lamb."
   } else {
-    "That's the edge of the wool. Tilt forward to 70° and back, on one side of her and then on the other."
+    "That's the edge of the wool. Tilt forward to 70° and back, on one side of her and then on the other, {halfway}."
   }
 }
 
@@ -90,9 +95,7 @@ pub fn demonstration(exam: Exam) -> Text {
   } else if exam.probe.depth < sweeping_depth {
     "That's two, but is there a third? Set the depth to 16 cm, so that you can sweep the whole region."
   } else {
-    next = on_straightening(exam.probe)
-      else "Slide up one side and down the other, until every square is green."
-    "That's two, but is there a third? {next}"
+    "That's two, but is there a third? {on_straightening(exam.probe) else two_passes}"
   }
 }
 

@@ -59,7 +59,7 @@ test "wherever the gas is, doing as she says at the edge of the wool is enough t
   expect not advice(exam).contains("edge of the wool")
 }
 
-const halfway = "halfway between the midline and the dashed line"
+const halfway_in = "halfway between the midline and the dashed line"
 
 fn cells_swept(exam: Exam) -> Int { 1344 - exam.sweep.missed().size }
 
@@ -78,7 +78,7 @@ test "after passes that are tilted, turned or on the dashed line, she says what 
   (start, out, swept, words) = each(
     (Probe { x: -45, tilt: 20, depth: 160 }, 45, 1200, "Set the tilt to 0°"),
     (Probe { x: -45, turn: 90, depth: 160 }, 45, 579, "Set the turn to 0°"),
-    (Probe { depth: 160 }, 90, 1272, "Slide up one side and down the other, {halfway}"),
+    (Probe { depth: 160 }, 90, 1272, "Slide up one side and down the other, {halfway_in}"),
   )
 
   var exam = clipped_exam(start)
@@ -94,7 +94,7 @@ test "after tilts on a hill ewe's dashed lines, she says to tilt halfway in, whi
   follow(edit exam, [(-90, 0, 0)])
   for x in [-90, 90] { follow(edit exam, [(x, 90, 0), (x, 90, 70), (x, 90, 0)]) }
   expect cells_swept(exam) == 1167
-  expect advice(exam).contains("Tilt forward to 70°") and advice(exam).contains(halfway)
+  expect advice(exam).contains("Tilt forward to 70°") and advice(exam).contains(halfway_in)
   for x in [45, -45] { follow(edit exam, [(x, 90, 0), (x, 90, 70), (x, 90, 0)]) }
   expect cells_swept(exam) == 1171 and advice(exam).contains("Aim at each square that isn't green")
 }
@@ -112,7 +112,7 @@ fn obey(edit exam: Exam, words: Str, by_eye: Halfway) {
   if words.contains("to 0°") and words.contains("the turn") { goal.turn = 0 }
   glide(edit exam, goal)
 
-  out = if words.contains(halfway) { by_eye } else { 90 }
+  out = if words.contains(halfway_in) { by_eye } else { 90 }
   if words.contains("up one side and down the other") {
     make_passes(edit exam, out)
   } else if words.contains("Slide up one side") {
@@ -152,7 +152,7 @@ test "from any start, doing each thing that she says once finishes a clipped ewe
 
   var heard = List<Text>()
   while not exam.sweep.is_complete() {
-    words = if is_first_ewe { demonstration(exam) } else { Text(advice(exam)) }
+    words = if is_first_ewe { demonstration(exam) } else { advice(exam) }
     expect not heard.has(words)
     obey(edit exam, words, by_eye)
     heard.push(words)
@@ -172,7 +172,7 @@ test "from any start, doing each thing that she says once sweeps all of a hill e
       glide(edit exam, Probe { ..exam.probe, y: 90, tilt: 30, turn: 0 })
     }
 
-    words = Text(advice(exam))
+    words = advice(exam)
     expect not heard.has(words)
     obey(edit exam, words, by_eye)
     heard.push(words)

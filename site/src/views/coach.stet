@@ -6,7 +6,7 @@ pub view Coach() {
   live words = if session.is_demonstration {
     coaching.demonstration(session.exam)
   } else {
-    Text(coaching.advice(session.exam))
+    coaching.advice(session.exam)
   }
 
   <section class="coach" aria-label="Morag, the vet" tabindex="-1" autofocus>
