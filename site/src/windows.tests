@@ -1,6 +1,6 @@
 // He can watch the image while he drags the probe, in small windows as well as large ones.
 import test_tabs { BrowserTab, css, open_tab }
-import ./student { empty_hill_flock, open_hill_flock, pass_on, slide_to }
+import ./student { empty_hill_flock, guess, open_hill_flock, pass_on, slide_to }
 
 with test_tabs
 
@@ -33,4 +33,39 @@ test "one scroll position shows the whole image, and the probe at both ends of i
     expect is_in_view(tab, ".belly .handle", width, height)
     expect tab.bounding_box(css(".screen")) == image and not tab.overflows_horizontally(css("html"))
   }
+}
+
+// The height of all that he has to see: the image, and the probe wherever it goes. The
+// belly's drawing is 380 mm wide and starts 390 along, and the probe's halo is 30 in radius.
+fn height_needed(tab: BrowserTab) -> F64 {
+  (image, belly) = (tab.bounding_box(css(".screen")), tab.bounding_box(css(".belly")))
+  scale = belly.width / 380.0
+  (far, near) = (belly.y + (390.0 - 210.0 - 30.0) * scale, belly.y + (390.0 + 30.0) * scale)
+  max(image.y + image.height, near) - min(image.y, far)
+}
+
+// A layout is tightest just beside a size at which it changes, so those are here too.
+const widths =
+  List.filled_by(30, i => 360 + 40 * i) + [375, 559, 700, 701, 750, 1001, 1015, 1201, 2560]
+
+const heights = [320, 375, 450, 550, 620, 621, 700, 800, 801, 1000]
+
+test "every window from 560 by 320, or 360 by 550, has room for the image and the probe's reach" {
+  set_time_limit(5m)
+  tab = open_kirsty()
+  if each(false, true) { guess(tab, "Twins") }
+  var cramped = List<(Int, Int)>()
+  for width in widths {
+    for height in heights {
+      if width < 560 and height < 550 { continue }
+      tab.resize(width, height)
+      if height_needed(tab) > F64(height - 4)
+          or tab.bounding_box(css(".screen")).width < 300.0
+          or tab.overflows_horizontally(css("html")) {
+        cramped.push((width, height))
+      }
+    }
+  }
+
+  expect (cramped.size, cramped) == (0, [])
 }
