@@ -26,6 +26,10 @@ The very first ewe's lambs are coloured in. A flock's later ewes are fatter, wit
 lie closer together. Every flock needs all four calls, even though that sometimes gives the last ewe
 away. Press `?` for the keys.
 
+In any window of at least 560 by 320, or 360 by 550, the whole image can be in view together with
+every place that the probe can go, before the call and after it. The image is at least 300 px wide
+there, and nothing scrolls sideways.
+
 Calls and their marks are saved in the browser, and a saved mark is never worked out again. A
 debrief doesn't outlast a reload. Nor does a ewe that's half scanned, so the browser asks first. A
 saved lesson that can't be read starts again.
@@ -188,6 +192,7 @@ page tests need Chromium.
 | session.stet | The state of the lesson, of his start and of the ewe in the cradle |
 | vet.stet, coaching.stet | What Morag says |
 | slips.tests | Double clicks on the buttons, held keys and reloads |
+| windows.tests | The image and the probe, in windows of many sizes |
 | hill.tests | A hill flock on the page |
 | start.tests | "Start here" on the page |
 | views/ | The views, each with its styles. student.tests has the steps that their tests share. |

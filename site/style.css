@@ -57,8 +57,11 @@ svg:focus:not(:focus-visible) { outline: none }
 .lamb-2 { --lamb: rgb(255 140 196) }
 .stray { --lamb: #c9c9c4 }
 
-/* In the debrief the scanner shrinks, so that it and the model are in view together. */
-@media (min-width: 701px) {
+/* In the debrief the scanner shrinks, so that it and the model are in view together. In a narrower
+   bench than this, that would leave the image under 300px wide. */
+.bench { container-type: inline-size }
+
+@container (min-width: 470px) {
   .debriefing .scanner { grid-template-columns: 2.3fr 1fr; align-items: center }
 
   .debriefing .panel {
@@ -112,13 +115,32 @@ blockquote {
   .notes { grid-column: 1 / -1 }
 }
 
-/* On a phone, the ewe goes right under the screen, so that a thumb can slide while the eye watches. */
 @media (max-width: 700px) {
   .shed { padding: 0 10px 16px }
-  .workspace { display: flex; flex-direction: column; align-items: stretch; gap: 10px }
-  .bench { display: contents }
-  .scanner { order: 1; gap: 8px; padding: 8px }
+  .workspace { grid-template-columns: minmax(0, 1fr) minmax(0, 1.8fr); gap: 10px }
+  .scanner { gap: 8px; padding: 8px }
   .panel { gap: 10px 12px; padding: 0 2px; font-size: 0.8rem; --slider-gap: 10px }
+}
+
+/* In a short window the model pushes the image far down, so the ewe goes down beside it. */
+@media (min-width: 560px) and (max-height: 620px) {
+  .debriefing :is(.cradle, .bench) { align-self: end }
+  .debriefing .coverage { order: -1 }
+}
+
+/* On an upright phone, the ewe goes right under the screen, so that a thumb can slide while the eye
+   watches. From the image to the end of the probe's reach is then 1.27 widths and some 90px. */
+@media (width < 560px), (max-width: 700px) and (min-height: 801px) {
+  .workspace {
+    display: flex;
+    flex-direction: column;
+    align-items: stretch;
+    max-width: max(355px, (100svh - 98px) / 1.27);
+    margin-inline: auto;
+  }
+
+  .bench { display: contents }
+  .scanner { order: 1 }
   .cradle { order: 2; grid-template-columns: 1.25fr 1fr; align-items: center }
   .stills { order: 3 }
   .notes { order: 4 }

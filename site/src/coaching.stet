@@ -13,7 +13,8 @@ const hill_depth = 200
 // An upright probe at the edge of the wool is in the row before this one.
 const first_row_to_tilt_for = 7
 
-// Where a side is. From the dashed line itself, the top of the fan is too narrow to reach the middle.
+// Where a side is. From the dashed line itself, the top of the fan is too narrow to reach the
+// middle.
 const halfway = "halfway between the midline and the dashed line"
 
 const two_passes = "Slide up one side and down the other, {halfway}, until every square is green."

@@ -4,8 +4,8 @@ import ./rules/ewe { Ewe }
 import ./rules/flock { first_flock, members }
 import ./rules/probe { Probe }
 import ./student {
-  empty_hill_flock, go_to, guess, numbers_in, open_hill_flock, pass_on, percent_swept, point_at_belly, probe_place,
-  shows_slice, slide_to, start_at, tag_below,
+  empty_hill_flock, go_to, guess, numbers_in, open_hill_flock, pass_on, percent_swept,
+  point_at_belly, probe_place, shows_slice, slide_to, start_at, tag_below,
 }
 
 with test_tabs

@@ -155,3 +155,12 @@ pub fn pass_on(tab: BrowserTab, ewes: Int = 1) {
     tab.click(css(".report .primary"))
   }
 }
+
+// Puts the top of the window this far down the page. Pointing at a thing may scroll by itself, so
+// that's done before measuring.
+pub fn scroll_to(tab: BrowserTab, top: F64) {
+  page = css(".shed")
+  tab.hover(page)
+  tab.scroll_by(page, 0.0, top + tab.bounding_box(page).y)
+  expect tab.bounding_box(page).y.is_near(-top, 1.0)
+}

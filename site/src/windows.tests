@@ -1,6 +1,6 @@
 // He can watch the image while he drags the probe, in small windows as well as large ones.
 import test_tabs { BrowserTab, css, open_tab }
-import ./student { empty_hill_flock, guess, open_hill_flock, pass_on, slide_to }
+import ./student { empty_hill_flock, guess, open_hill_flock, pass_on, scroll_to, slide_to }
 
 with test_tabs
 
@@ -8,6 +8,11 @@ fn open_kirsty() -> BrowserTab {
   tab = open_tab("/")
   pass_on(tab)
   tab
+}
+
+// How far down the page something is.
+fn on_page(tab: BrowserTab, selector: Str) -> F64 {
+  tab.bounding_box(css(selector)).y - tab.bounding_box(css(".shed")).y
 }
 
 fn is_in_view(tab: BrowserTab, selector: Str, width: Int, height: Int) -> Bool {
@@ -23,15 +28,16 @@ test "one scroll position shows the whole image, and the probe at both ends of i
   ] {
     tab.resize(width, height)
     slide_to(tab, 105.0, 210.0)
-    top = min(tab.bounding_box(css(".screen")).y, tab.bounding_box(css(".belly .handle")).y)
-    tab.scroll_by(css(".belly"), 0.0, top.floor() - 1.0)
-    image = tab.bounding_box(css(".screen"))
-    expect is_in_view(tab, ".screen", width, height) and image.width >= 300.0
-    expect is_in_view(tab, ".belly .handle", width, height)
+    top = min(on_page(tab, ".screen"), on_page(tab, ".belly .handle")) - 1.0
+    for (x, y) in [(105.0, 210.0), (-105.0, 0.0)] {
+      slide_to(tab, x, y)
+      scroll_to(tab, top)
+      expect is_in_view(tab, ".screen", width, height)
+        and is_in_view(tab, ".belly .handle", width, height)
+    }
 
-    slide_to(tab, -105.0, 0.0)
-    expect is_in_view(tab, ".belly .handle", width, height)
-    expect tab.bounding_box(css(".screen")) == image and not tab.overflows_horizontally(css("html"))
+    expect tab.bounding_box(css(".screen")).width >= 300.0
+      and not tab.overflows_horizontally(css("html"))
   }
 }
 
@@ -68,4 +74,13 @@ test "every window from 560 by 320, or 360 by 550, has room for the image and th
   }
 
   expect (cramped.size, cramped) == (0, [])
+}
+
+test "the model's caption fits wherever a short window makes the model narrow" {
+  tab = open_hill_flock(empty_hill_flock)
+  guess(tab, "Twins")
+  for (width, height) in [(560, 320), (600, 320), (700, 320), (500, 550), (559, 650)] {
+    tab.resize(width, height)
+    expect not tab.overflows_horizontally(css(".model figcaption"))
+  }
 }

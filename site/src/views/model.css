@@ -4,6 +4,7 @@
   color: var(--foreground);
   background: radial-gradient(circle at 50% 40%, #1b3138, #0c171b);
   border-radius: 18px;
+  container-type: inline-size;
 }
 
 svg { display: block; width: 100%; cursor: grab; touch-action: pan-y; user-select: none }
@@ -53,10 +54,10 @@ figcaption span { white-space: nowrap }
 .key-missed:not(:has(+ .key-gas)), .key-gas { margin-right: auto }
 .hint { margin-right: -10px }
 
-@media (max-width: 460px) {
+@container (max-width: 440px) {
   .key-gas + .hint { display: none }
 }
 
-@media (max-width: 380px) {
+@container (max-width: 360px) {
   .hint { display: none }
 }
