@@ -1,7 +1,11 @@
 // A slip of the finger, such as a double click or a reload, never costs the student anything
 // unasked.
 import test_tabs { BrowserTab, css, open_blank_tab, open_tab, wait }
-import ./student { click_image, guess, slide_to, sweep_the_region, tag_below, tap_image }
+import ./rules/probe { Probe }
+import ./student {
+  click_image, guess, pass_on, percent_swept, probe_place, scroll_to, slide_to, start_at,
+  sweep_the_region, tag_below, tap_image,
+}
 
 with test_tabs
 
@@ -77,6 +81,81 @@ test "a double click or tap on the image does what one does, and a later one tag
   wait(600ms)
   if double == :click { click_image(tab, 320.0, 220.0) } else { tap_image(tab, 320.0, 220.0) }
   expect tab.count(css(".still")) == tags + 1
+}
+
+fn open_window(width: Int, height: Int) -> BrowserTab {
+  tab = open_blank_tab()
+  tab.add_touch_screen()
+  tab.resize(width, height)
+  tab.visit("/")
+  tab
+}
+
+// Scrolls just far enough for a button to be in the window.
+fn scroll_down_to(tab: BrowserTab, button: Str, height: F64) {
+  box = tab.bounding_box(button)
+  scroll_to(tab, max(0.0, box.y + box.height - tab.bounding_box(css(".shed")).y - height))
+}
+
+// Presses a button twice, this far from its top left corner, whatever is there the second time.
+fn press_twice(tab: BrowserTab, button: Str, x: F64, y: F64, double: Double) {
+  match double {
+    :click => {
+      tab.point_at(button, x, y)
+      tab.double_click(button)
+    }
+    :tap(drift) => {
+      box = tab.bounding_box(button)
+      tab.finger_down(button, x, y)
+      tab.finger_up()
+      wait(150ms)
+      page = tab.bounding_box(css("html"))
+      tab.finger_down(css("html"), box.x + x - page.x, box.y + y + drift - page.y)
+      tab.finger_up()
+    }
+  }
+
+  wait(1s)
+}
+
+test "a double click or tap on a new flock leaves her at his start, and a later press moves her probe" {
+  set_time_limit(3m)
+  (tab, button) = (open_window(390, 750), "Scan a hill flock")
+  start_at(tab, Probe { x: -45, depth: 160 })
+  pass_on(tab, ewes: 6)
+  scroll_down_to(tab, button, 750.0)
+  box = tab.bounding_box(button)
+  press_twice(tab, button, box.width / 2.0, box.height / 2.0, each(Double.click, :tap(0.0)))
+  expect probe_place(tab) == "translate(-45 0) rotate(0)" and percent_swept(tab) == "5%"
+  if each(false, true) {
+    tab.reload()
+    expect tab.browser_messages().is_empty() and percent_swept(tab) == "5%"
+  } else {
+    slide_to(tab, 30.0, 60.0)
+    expect probe_place(tab) == "translate(30 60) rotate(0)"
+  }
+}
+
+test "a double click on a new flock doesn't set the slider that comes up under it" {
+  set_time_limit(2m)
+  (tab, button) = (open_tab("/"), "Scan a hill flock")
+  tab.resize(1366, 800)
+  pass_on(tab, ewes: 6)
+  box = tab.bounding_box(button)
+  press_twice(tab, button, box.width / 2.0, box.height / 2.0 + 14.0, :click)
+  expect tab.value("Tilt") == "0" and not tab.is_focused("Tilt")
+}
+
+test "a double click or tap on Keep scanning keeps his frozen image" {
+  set_time_limit(2m)
+  tab = open_window(390, 750)
+  tab.click("Freeze")
+  scroll_down_to(tab, "Empty", 750.0)
+  tab.click("Empty")
+  wait(1s)
+  press_twice(tab, "Keep scanning", 20.0, 16.0, each(Double.click, :tap(0.0)))
+  expect tab.is_visible("FROZEN") and tab.count(css("dialog")) == 0
+  expect probe_place(tab) == "translate(0 0) rotate(0)" and percent_swept(tab) == "4%"
 }
 
 // The other keys move something, and are meant to repeat.
