@@ -30,8 +30,11 @@ fn buttons(tab: BrowserTab) -> List<Text> {
   tab.screen().split('[').list()[1..].map(piece => Text(piece.cut(']').0.cut(':').0))
 }
 
-// The tags, the marks, and how far the lesson has got.
-fn work(tab: BrowserTab) -> List<Text> { tab.texts(css(".belly .pin, header li, .patient, h2")) }
+// The probe, the image, the sweep, the tags, the marks, and how far the lesson has got.
+fn work(tab: BrowserTab) -> List<Text> {
+  tab.texts(css(".sliders b, .mode, .coverage b, .belly .pin, header li, .patient, h2"))
+    + [probe_place(tab)]
+}
 
 test "a double click on any button leaves the student's work as one click does" {
   set_time_limit(5m)
@@ -43,6 +46,7 @@ test "a double click on any button leaves the student's work as one click does" 
     wait(600ms)
     once.click(name)
     twice.double_click(name)
+    wait(1s)
     expect (name, work(twice)) == (name, work(once))
     once.close()
     twice.close()
@@ -57,7 +61,8 @@ test "a double click on a call that the vet doesn't question stops at its debrie
   expect tab.is_visible("She has twins") and tab.count(css(".belly .pin")) == 2
 }
 
-// A finger seldom comes down twice on the same place. `drift` is in the image's pixels.
+// A finger seldom comes down twice on the same place. `drift` is in pixels, which on the image are
+// its own.
 type Double = click | tap(drift: F64)
 
 test "a double click or tap on the image does what one does, and a later one tags" {
@@ -97,25 +102,40 @@ fn scroll_down_to(tab: BrowserTab, button: Str, height: F64) {
   scroll_to(tab, max(0.0, box.y + box.height - tab.bounding_box(css(".shed")).y - height))
 }
 
-// Presses a button twice, this far from its top left corner, whatever is there the second time.
-fn press_twice(tab: BrowserTab, button: Str, x: F64, y: F64, double: Double) {
+// Presses a button twice, this far from its top left corner, whatever is there the second time. The
+// second half may be held, and dragged to the right.
+fn press_twice(tab: BrowserTab, button: Str, x: F64, y: F64, double: Double, drag: F64 = 0.0) {
+  (box, page) = (tab.bounding_box(button), css("html"))
+  (across, down) = (box.x + x, box.y + y)
   match double {
-    :click => {
+    :click if drag == 0.0 => {
       tab.point_at(button, x, y)
       tab.double_click(button)
     }
+    :click => {
+      tab.point_at(button, x, y)
+      press_mouse(tab)
+      tab.pointer_down()
+      tab.point_at(page, across + drag, down - tab.bounding_box(page).y)
+      tab.pointer_up()
+    }
     :tap(drift) => {
-      box = tab.bounding_box(button)
       tab.finger_down(button, x, y)
       tab.finger_up()
       wait(150ms)
-      page = tab.bounding_box(css("html"))
-      tab.finger_down(css("html"), box.x + x - page.x, box.y + y + drift - page.y)
+      top = tab.bounding_box(page).y
+      tab.finger_down(page, across + drift, down - top)
+      if drag > 0.0 { tab.finger_move(page, across + drift + drag, down - top) }
       tab.finger_up()
     }
   }
 
   wait(1s)
+}
+
+fn press_mouse(tab: BrowserTab) {
+  tab.pointer_down()
+  tab.pointer_up()
 }
 
 test "a double click or tap on a new flock leaves her at his start, and a later press moves her probe" {
@@ -156,6 +176,85 @@ test "a double click or tap on Keep scanning keeps his frozen image" {
   press_twice(tab, "Keep scanning", 20.0, 16.0, each(Double.click, :tap(0.0)))
   expect tab.is_visible("FROZEN") and tab.count(css("dialog")) == 0
   expect probe_place(tab) == "translate(0 0) rotate(0)" and percent_swept(tab) == "4%"
+}
+
+// Asks about a call, with the page scrolled so that this part is behind "Keep scanning". Returns a
+// point of that button that's over the part.
+fn ask_over(tab: BrowserTab, part: Str) -> (F64, F64) {
+  tab.press_in("Empty", "enter")
+  wait(1s)
+  button = tab.bounding_box("Keep scanning")
+  tab.press("escape")
+  box = tab.bounding_box(part)
+  middle = box.y + box.height / 2.0 - tab.bounding_box(css(".shed")).y
+  scroll_to(tab, middle - button.y - button.height / 2.0)
+  tab.press("enter")
+  wait(1s)
+  (left, right) = (max(box.x, button.x), min(box.x + box.width, button.x + button.width))
+  (0.75 * left + 0.25 * right - button.x, button.height / 2.0)
+}
+
+test "the second half does nothing to whatever comes up under it, though a later press does" {
+  set_time_limit(5m)
+  part = each("The ewe's belly", "Tilt", "Turn", "The ultrasound image", "Show tag 2")
+  tab = open_window(390, 750)
+  for range in [40.0, 60.0] { tag_below(tab, range) }
+  tab.press_in("Depth", "right")
+  wait(1s)
+  tab.click("Freeze")
+  before = work(tab)
+
+  for double in [Double.click, :tap(0.0), :tap(20.0)] {
+    for drag in [0.0, 40.0] {
+      (x, y) = ask_over(tab, part)
+      press_twice(tab, "Keep scanning", x, y, double, drag: drag)
+      expect (double, drag, work(tab)) == (double, drag, before) and tab.is_focused("Empty")
+    }
+  }
+
+  (x, y) = ask_over(tab, part)
+  tab.point_at("Keep scanning", x, y)
+  press_mouse(tab)
+  wait(600ms)
+  press_mouse(tab)
+  wait(1s)
+  expect work(tab) != before
+}
+
+test "a double click outside the sheet of keys closes it, and leaves the belly behind it alone" {
+  tab = open_tab("/")
+  before = work(tab)
+  tab.point_at(css(".belly"), 30.0, -60.0)
+  tab.press("?")
+  wait(1s)
+  for _ in 0..2 { press_mouse(tab) }
+  wait(1s)
+  expect tab.count(css("dialog")) == 0 and work(tab) == before
+}
+
+test "a double tap on Freeze or Go live does what one tap does, and Enter still works after it" {
+  tab = open_window(390, 750)
+  for (button, mode) in [("Freeze", "FROZEN"), ("Go live", "LIVE")] {
+    press_twice(tab, button, 20.0, 20.0, :tap(20.0))
+    expect tab.is_visible(mode)
+  }
+
+  tab.press_in("Freeze", "enter")
+  expect tab.is_visible("FROZEN")
+}
+
+test "both halves count on a belly or a slider that was already there, even just after a button" {
+  tab = open_window(390, 750)
+  tab.tap("Start here")
+  for x in [30.0, 50.0] {
+    tab.finger_down(css(".belly"), x, -60.0)
+    tab.finger_up()
+    wait(150ms)
+  }
+
+  press_twice(tab, "Tilt", tab.bounding_box("Tilt").width / 2.0, 12.0, :tap(20.0))
+  expect probe_place(tab) == "translate(50 60) rotate(0)"
+    and (tab.value("Tilt").to_int() else 0) > 10
 }
 
 // The other keys move something, and are meant to repeat.
