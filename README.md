@@ -26,6 +26,10 @@ The very first ewe's lambs are coloured in. A flock's later ewes are fatter, wit
 lie closer together. Every flock needs all four calls, even though that sometimes gives the last ewe
 away. Press `?` for the keys.
 
+A double click or tap on a button leaves the probe, the image and the sweep as one press does, even
+on Freeze. Its second half does nothing to whatever has just come up under the pointer. That's a
+press in about the same place within half a second, and any other press counts as usual.
+
 In any window of at least 560 by 320, or 360 by 550, the whole image can be in view together with
 every place that the probe can go, before the call and after it. The image is at least 300 px wide
 there, and nothing scrolls sideways.
@@ -132,6 +136,7 @@ cell between them.
   back to a tag's image sweeps nothing new. The percentage is rounded down, so it says 100% only when
   every cell is swept.
 - Proved: a gliding probe takes at most one small step for each frame.
+- Only tested: that the second half of a double press on a button neither moves the probe nor sweeps.
 - Only tested: that nothing else makes the probe jump, that it waits while a dialog covers the
   screen, and that each slice that's swept is really drawn. So is that a fan which gets 1.3 mm into a
   cell has a spot there.
@@ -191,7 +196,7 @@ page tests need Chromium.
 | pictures/ | Plain functions that make an image, which run as Wasm, and those that flatten the model and find room for pins and labels |
 | session.stet | The state of the lesson, of his start and of the ewe in the cradle |
 | vet.stet, coaching.stet | What Morag says |
-| slips.tests | Double clicks on the buttons, held keys and reloads |
+| slips.tests | Double clicks and taps, held keys and reloads |
 | windows.tests | The image and the probe, in windows of many sizes |
 | hill.tests | A hill flock on the page |
 | start.tests | "Start here" on the page |

@@ -1,9 +1,11 @@
 // A lesson in scanning ewes for lambs. README.md says how the files fit together.
+import browser
 import site
 import widgets/dialog
 import ./session
 import ./views/banner { Banner }
 import ./views/controls
+import ./views/double_press
 import ./views/keyboard
 import ./views/summary { Summary }
 import ./views/workspace { Workspace }
@@ -17,7 +19,7 @@ const config = site.Config {
 claim never uses session.keep_start except [controls.Controls]
 
 view Page() {
-  <div class="shed" on.keydown={keyboard.handle(event)}>
+  <div class="shed" on.mount={double_press.watch(element)} on.keydown={keyboard.handle(event)}>
     <Banner/>
     if session.is_lesson_over {
       <Summary lesson={session.lesson}/>

@@ -179,7 +179,7 @@ test "a double click or tap on Keep scanning keeps his frozen image" {
 }
 
 // Asks about a call, with the page scrolled so that this part is behind "Keep scanning". Returns a
-// point of that button that's over the part.
+// point of that button that's over the part, and clear of a slider's thumb.
 fn ask_over(tab: BrowserTab, part: Str) -> (F64, F64) {
   tab.press_in("Empty", "enter")
   wait(1s)
@@ -190,8 +190,7 @@ fn ask_over(tab: BrowserTab, part: Str) -> (F64, F64) {
   scroll_to(tab, middle - button.y - button.height / 2.0)
   tab.press("enter")
   wait(1s)
-  (left, right) = (max(box.x, button.x), min(box.x + box.width, button.x + button.width))
-  (0.75 * left + 0.25 * right - button.x, button.height / 2.0)
+  (max(box.x - button.x, 0.0) + 4.0, button.height / 2.0)
 }
 
 test "the second half does nothing to whatever comes up under it, though a later press does" {
@@ -204,8 +203,10 @@ test "the second half does nothing to whatever comes up under it, though a later
   tab.click("Freeze")
   before = work(tab)
 
+  // A test's held press isn't counted as a second click, as a real mouse's is, and Stet goes by
+  // that count on a button. So the drag is long enough to leave one.
   for double in [Double.click, :tap(0.0), :tap(20.0)] {
-    for drag in [0.0, 40.0] {
+    for drag in [0.0, 120.0] {
       (x, y) = ask_over(tab, part)
       press_twice(tab, "Keep scanning", x, y, double, drag: drag)
       expect (double, drag, work(tab)) == (double, drag, before) and tab.is_focused("Empty")
