@@ -56,6 +56,8 @@ const widths =
 
 const heights = [320, 375, 450, 550, 620, 621, 700, 800, 801, 1000]
 
+// A test's window has no scroll bar. One would take the room at the page's sides, so the workspace
+// mustn't spill into that.
 test "every window from 560 by 320, or 360 by 550, has room for the image and the probe's reach" {
   set_time_limit(5m)
   tab = open_kirsty()
@@ -67,7 +69,7 @@ test "every window from 560 by 320, or 360 by 550, has room for the image and th
       tab.resize(width, height)
       if height_needed(tab) > F64(height - 4)
           or tab.bounding_box(css(".screen")).width < 300.0
-          or tab.overflows_horizontally(css("html")) {
+          or tab.overflows_horizontally(css("html, .workspace")) {
         cramped.push((width, height))
       }
     }
