@@ -5,7 +5,7 @@ li span { padding-left: 4px }
 p { margin: 0; color: var(--muted-foreground) }
 
 .none {
-  padding: 26px 16px;
+  padding: 16px;
   text-align: center;
   border: 1.5px dashed var(--input);
   border-radius: var(--radius);
