@@ -185,6 +185,9 @@ cell between them.
 - Only tested: that the turn then moves on, so that each ewe's first call stands. So are the sum
   that gives a lesson's total, and that an older save reads as clipped.
 
+**He can watch the image while he drags the probe.**
+- Only tested: in a grid of window sizes, from the smallest that are promised to 2,560 px wide.
+
 `stet prove --thorough` checks the proofs, and `stet test --thorough --scripts` runs the tests. The
 page tests need Chromium.
 
@@ -200,7 +203,7 @@ page tests need Chromium.
 | windows.tests | The image and the probe, in windows of many sizes |
 | hill.tests | A hill flock on the page |
 | start.tests | "Start here" on the page |
-| views/ | The views, each with its styles. student.tests has the steps that their tests share. |
+| views/ | The views, each with its styles. double_press.stet drops stray presses for them all. student.tests has the steps that their tests share. |
 
 The page uses Stet's look, icons, dialog, shortcuts, data_table and gestures. It leaves out
 extra/zoomable, because the depth slider is how a scanner zooms, and the model is turned and not

@@ -1,5 +1,8 @@
 # Reviews
 
+Of the six bugs below, only the last is still there: an image that's frozen while a slider is held
+goes live again. The questions for the owner are all still open.
+
 ## 2027-01-09, at 8c8b0ad
 
 Three bugs, none of which loses saved work or gives a wrong mark. No proved rule failed.

@@ -34,7 +34,11 @@ pub view Controls() {
       on.set={session.aim(session.goal.nudged(turn: value - session.goal.turn))}
     />
   </div>
-  <button class="freeze" class.frozen={session.is_frozen} on.click={if not double_press.is_repeat(event.click_count) { session.toggle_freeze() }}>
+  <button
+    class="freeze"
+    class.frozen={session.is_frozen}
+    on.click={if not double_press.is_repeat(event.click_count) { session.toggle_freeze() }}
+  >
     if session.is_frozen {
       <Icon name={icons.play}/>
       "Go live"

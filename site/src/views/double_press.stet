@@ -1,6 +1,7 @@
-// The second half of a double click or tap that began on a button or a dialog's backdrop. Stet drops
-// its click if it lands on another of those. This drops the whole press on all else, since the
-// belly and the sliders act as soon as they're pressed, and may just have come up under the pointer.
+// The second half of a double click or tap that began on a button or a dialog's backdrop. Stet
+// drops its click if it lands on another of those. This drops the whole press on all else, since
+// the belly and the sliders act as soon as they're pressed, and may just have come up under the
+// pointer.
 import browser
 
 const longest_pause = 500ms
@@ -36,8 +37,8 @@ pub fn is_repeat(click_count: Int) -> Bool {
 fn press(event: browser.PointerEvent) {
   @is_mouse = event.pointer_type == "mouse"
   drift = if @is_mouse { mouse_drift } else { finger_drift }
-  @is_second_half = @first_half is some((x, y))
-    and (event.client_x - x).hypot(event.client_y - y) <= drift
+  @is_second_half =
+    @first_half is some((x, y)) and (event.client_x - x).hypot(event.client_y - y) <= drift
 
   @is_stray = @is_second_half and not is_on_button_or_backdrop(event)
   drop_if_stray(event)
