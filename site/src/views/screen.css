@@ -1,6 +1,7 @@
 .screen { position: relative; background: #030607; border-radius: 8px; user-select: none }
 
-/* The image is at least 80px shorter than the window, since the probe beside it can go that far above it. */
+/* The image is at least 80px shorter than the window, since the probe beside it can go that far
+   above it. */
 .screen { width: min(100%, max(300px, (100svh - 80px) * 640 / 420)); margin-inline: auto }
 
 .screen :global(canvas) { display: block; width: 100% }
