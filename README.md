@@ -96,12 +96,23 @@ has its own best total. A lesson that was saved before there were kinds is clipp
 With either kind, pins that are close lean apart so that each number can be read, and the model's
 "udder" and "head" keep clear of the volume and the fan.
 
+## Known limits
+
+These stay as they were built.
+
+- An image that's frozen while a slider is held goes live if the mouse moves, and a slider with the
+  focus keeps the arrows on a frozen image.
+- In a small window, the debrief can open with its model out of sight, and Look's image can be out
+  of sight too.
+- A call in one tab drops another tab's scan of that ewe, and a damaged lesson loses the best
+  totals. Both happen without a word.
+- If Peigi begins far up her belly, Morag still speaks of the bladder.
+
 ## The rules that it keeps
 
 The proofs are about the rules behind the page. That the page hands them the right ewe, probe and
 click, and then draws, says and saves what they answer, is only tested, except where a line below
-says more. Proofs about the page itself rely on Stet's experimental model of a page. REVIEWS.md lists
-the known bugs.
+says more. Proofs about the page itself rely on Stet's experimental model of a page.
 
 **Every image is a slice of the same hidden anatomy.** A slice is a fan of 192 by 208 points, called
 spots.
