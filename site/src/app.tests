@@ -1,7 +1,7 @@
-import test_tabs { css, open_blank_tab, open_tab, wait }
+import test_tabs { css, open_tab, wait }
 import ./student {
-  guess, number_in, percent_swept, point_at_belly, probe_place, slide_to, sweep_the_region,
-  tap_image,
+  guess, number_in, open_touch_screen, percent_swept, point_at_belly, probe_place, slide_to,
+  sweep_the_region, tap_image,
 }
 
 with test_tabs
@@ -71,10 +71,7 @@ test "a pass up the left side is mapped on the left, and a shallow one near the 
 }
 
 test "on a phone, nothing spills over, and a finger can slide and tag" {
-  tab = open_blank_tab()
-  tab.add_touch_screen()
-  tab.resize(360, 740)
-  tab.visit("/")
+  tab = open_touch_screen(360, 740)
   expect not tab.overflows_horizontally(css("html"))
   (screen, belly) = (tab.bounding_box(css(".screen")), tab.bounding_box(css(".belly")))
   expect belly.y + belly.height - screen.y < 640.0

@@ -2,21 +2,19 @@
 import sim { always }
 import test_tabs { BrowserTab, css, open_tab, wait }
 import ./pictures/camera { Camera }
-import ./rules/ewe { Ewe }
+import ./rules/ewe
 import ./rules/flock { members }
 import ./rules/gas { Pocket }
 import ./rules/look { view_of }
 import ./rules/probe { Probe }
 import ./rules/space { point }
 import ./student {
-  empty_hill_flock, guess, image_color, number_in, numbers_in, open_hill_flock, percent_swept,
-  point_at_belly, probe_place, shows_slice, slide_to, sweep_under_the_wool, tag_below, tilt_to,
-  twin_hill_flock,
+  empty_hill_flock, ewe_of, findings, guess, image_color, marks_shown, number_in, numbers_in,
+  open_flock, percent_swept, point_at_belly, probe_place, shows_slice, slide_to,
+  sweep_under_the_wool, tag_below, tilt_to, twin_hill_flock,
 }
 
 with test_tabs
-
-fn marks(tab: BrowserTab) -> List<Text> { tab.texts(css(".marks dd")) }
 
 fn is_on_bare_skin(tab: BrowserTab) -> Bool {
   numbers_in(tab, css(".belly .handle"), "transform")[1] <= 90.0
@@ -30,7 +28,7 @@ test "the empty hill ewe that these tests use has her gas where they say" {
 test "a drag and the keys stop at the wool, and at the end of each kind's tilt" {
   set_time_limit(3m)
   (is_hill, is_called) = (each(true, false), each(false, true))
-  tab = if is_hill { open_hill_flock(empty_hill_flock) } else { open_tab("/") }
+  tab = if is_hill { open_flock(:hill, empty_hill_flock) } else { open_tab("/") }
   if is_called { guess(tab, "Twins") }
   slide_to(tab, 30.0, 180.0)
   expect probe_place(tab) == "translate(30 {if is_hill { 90 } else { 180 }}) rotate(0)"
@@ -54,7 +52,7 @@ test "a drag and the keys stop at the wool, and at the end of each kind's tilt" 
 }
 
 test "a drag over the wool still follows across" {
-  tab = open_hill_flock(empty_hill_flock)
+  tab = open_flock(:hill, empty_hill_flock)
   point_at_belly(tab, 30.0, 180.0)
   tab.pointer_down()
   wait(500ms)
@@ -65,7 +63,7 @@ test "a drag over the wool still follows across" {
 
 test "the maps and the model show the wool, and a fan that's tilted right under it" {
   set_time_limit(2m)
-  tab = open_hill_flock(empty_hill_flock)
+  tab = open_flock(:hill, empty_hill_flock)
   expect number_in(tab, ".belly .skin", "y") == -90.0
     and number_in(tab, ".belly .skin", "height") == 90.0
   expect numbers_in(tab, css(".side .wool"), "d")[0] == 90.0
@@ -89,7 +87,7 @@ test "the maps and the model show the wool, and a fan that's tilted right under 
 
 test "without tilting, less than half of a hill ewe is swept" {
   set_time_limit(2m)
-  tab = open_hill_flock(empty_hill_flock)
+  tab = open_flock(:hill, empty_hill_flock)
   tab.type("Depth", "200")
   wait(200ms)
   for (x, y) in [(-45.0, 0.0), (-45.0, 90.0), (45.0, 90.0), (45.0, 0.0)] { slide_to(tab, x, y) }
@@ -100,37 +98,37 @@ test "without tilting, less than half of a hill ewe is swept" {
 
 test "what's behind the gas is left unswept, and is questioned" {
   set_time_limit(3m)
-  tab = open_hill_flock(empty_hill_flock)
+  tab = open_flock(:hill, empty_hill_flock)
   for _ in 0..2 { sweep_under_the_wool(tab) }
   tab.click("Empty")
   expect tab.has_text(css("dialog"), "You've swept 98% of the region.")
   tab.click("Call it")
-  expect marks(tab) == ["50 / 50", "24 / 50", "74 / 100"]
+  expect marks_shown(tab) == ["50 / 50", "24 / 50", "74 / 100"]
   expect numbers_in(tab, css(".missed"), "d").size == 2 * 15
 }
 
 test "looking under the gas earns full marks, with no question" {
   set_time_limit(3m)
-  tab = open_hill_flock(empty_hill_flock)
+  tab = open_flock(:hill, empty_hill_flock)
   sweep_under_the_wool(tab)
   slide_to(tab, -45.0, 0.0)
   tilt_to(tab, 60)
   expect percent_swept(tab) == "100%"
   tab.click("Empty")
-  expect tab.count(css("dialog")) == 0 and marks(tab) == ["50 / 50", "50 / 50", "100 / 100"]
+  expect tab.count(css("dialog")) == 0 and marks_shown(tab) == ["50 / 50", "50 / 50", "100 / 100"]
 }
 
 test "a tag on gas is a stray, one in its shadow finds the lamb, and Look goes round both gas and wool" {
   set_time_limit(3m)
-  tab = open_hill_flock(twin_hill_flock)
-  ewe = Ewe(members(twin_hill_flock, :hill)[0].plan)
+  tab = open_flock(:hill, twin_hill_flock)
+  ewe = ewe_of(:hill, twin_hill_flock, 0)
   center = ewe.fetuses[0].center
   tab.type("Depth", "200")
   slide_to(tab, center.x - 0.5, center.y - 0.5)
   for range in [25.0, center.z] { tag_below(tab, range) }
   expect image_color(tab, ".screen", 320.5, 12.0 + 396.0 * center.z / 200.0).g < 20
   guess(tab, "Twins")
-  expect tab.texts(css(".findings small"))
+  expect findings(tab)
     == ["Tag 2 found it.", "You didn't tag this one.", "Tag 1 was on gas in the gut."]
 
   for lamb, letter in ["A", "B"] {
@@ -155,7 +153,7 @@ test "a tag on gas is a stray, one in its shadow finds the lamb, and Look goes r
 
 test "a pocket's shadow is dark to the image's last row, live or frozen, under its bright edge" {
   set_time_limit(2m)
-  tab = open_hill_flock(empty_hill_flock)
+  tab = open_flock(:hill, empty_hill_flock)
   tab.type("Depth", "200")
   slide_to(tab, -45.0, 45.0)
   if each(false, true) { tab.click("Freeze") }
@@ -167,7 +165,7 @@ test "a pocket's shadow is dark to the image's last row, live or frozen, under i
 }
 
 test "the pockets are drawn on the belly and in the model, but only after the call" {
-  tab = open_hill_flock(twin_hill_flock, called: 4)
+  tab = open_flock(:hill, twin_hill_flock, called: 4)
   expect tab.count(css(".gas, .key-gas")) == 0
   guess(tab, "Twins")
   expect tab.count(css(".belly .gas")) == 3 and tab.count(css(".model .gas")) == 3
@@ -183,18 +181,18 @@ test "the pockets are drawn on the belly and in the model, but only after the ca
 }
 
 test "What you'll see has a picture of gas just for a hill flock" {
-  expect open_hill_flock(empty_hill_flock).is_visible("Gas in the gut")
+  expect open_flock(:hill, empty_hill_flock).is_visible("Gas in the gut")
   expect not open_tab("/", browser: "clipped").is_visible("Gas in the gut")
 }
 
 test "no hill ewe is colored in, even in a flock with the first one's seed" {
-  tab = open_hill_flock(7)
+  tab = open_flock(:hill, 7)
   tab.point_at(css(".screen svg"), 320.0, 243.0)
   expect tab.count(css(".screen .name, .nudge")) == 0
-  expect shows_slice(tab, ".screen", Ewe(members(7, :hill)[0].plan).anatomy, Probe {})
+  expect shows_slice(tab, ".screen", ewe_of(:hill, 7, 0).anatomy, Probe {})
 }
 
 test "random use never breaks a hill flock's page" {
   set_time_limit(2m)
-  open_hill_flock(twin_hill_flock, called: 4).run_random_steps(60)
+  open_flock(:hill, twin_hill_flock, called: 4).run_random_steps(60)
 }

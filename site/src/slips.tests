@@ -1,10 +1,10 @@
 // A slip of the finger, such as a double click or a reload, never costs the student anything
 // unasked.
-import test_tabs { BrowserTab, css, open_blank_tab, open_tab, wait }
+import test_tabs { BrowserTab, css, open_tab, wait }
 import ./rules/probe { Probe }
 import ./student {
-  click_image, guess, pass_on, percent_swept, probe_place, scroll_to, slide_to, start_at,
-  sweep_the_region, tag_below, tap_image,
+  click_image, guess, open_touch_screen, pass_on, percent_swept, press_mouse, probe_place,
+  scroll_to, slide_to, start_at, sweep_the_region, tag_below, tap_image,
 }
 
 with test_tabs
@@ -68,9 +68,7 @@ type Double = click | tap(drift: F64)
 test "a double click or tap on the image does what one does, and a later one tags" {
   set_time_limit(3m)
   (double, is_frozen) = (each(Double.click, :tap(0.0), :tap(20.0)), each(false, true))
-  tab = open_blank_tab()
-  tab.add_touch_screen()
-  tab.visit("/")
+  tab = open_touch_screen(1280, 800)
   if is_frozen { tab.click("Freeze") }
   match double {
     :click => tab.double_click("The ultrasound image")
@@ -86,14 +84,6 @@ test "a double click or tap on the image does what one does, and a later one tag
   wait(600ms)
   if double == :click { click_image(tab, 320.0, 220.0) } else { tap_image(tab, 320.0, 220.0) }
   expect tab.count(css(".still")) == tags + 1
-}
-
-fn open_window(width: Int, height: Int) -> BrowserTab {
-  tab = open_blank_tab()
-  tab.add_touch_screen()
-  tab.resize(width, height)
-  tab.visit("/")
-  tab
 }
 
 // Scrolls just far enough for a button to be in the window.
@@ -133,14 +123,9 @@ fn press_twice(tab: BrowserTab, button: Str, x: F64, y: F64, double: Double, dra
   wait(1s)
 }
 
-fn press_mouse(tab: BrowserTab) {
-  tab.pointer_down()
-  tab.pointer_up()
-}
-
 test "a double click or tap on a new flock leaves her at his start, and a later press moves her probe" {
   set_time_limit(3m)
-  (tab, button) = (open_window(390, 750), "Scan a hill flock")
+  (tab, button) = (open_touch_screen(390, 750), "Scan a hill flock")
   start_at(tab, Probe { x: -45, depth: 160 })
   pass_on(tab, ewes: 6)
   scroll_down_to(tab, button, 750.0)
@@ -168,7 +153,7 @@ test "a double click on a new flock doesn't set the slider that comes up under i
 
 test "a double click or tap on Keep scanning keeps his frozen image" {
   set_time_limit(2m)
-  tab = open_window(390, 750)
+  tab = open_touch_screen(390, 750)
   tab.click("Freeze")
   scroll_down_to(tab, "Empty", 750.0)
   tab.click("Empty")
@@ -196,7 +181,7 @@ fn ask_over(tab: BrowserTab, part: Str) -> (F64, F64) {
 test "the second half does nothing to whatever comes up under it, though a later press does" {
   set_time_limit(5m)
   part = each("The ewe's belly", "Tilt", "Turn", "The ultrasound image", "Show tag 2")
-  tab = open_window(390, 750)
+  tab = open_touch_screen(390, 750)
   for range in [40.0, 60.0] { tag_below(tab, range) }
   tab.press_in("Depth", "right")
   wait(1s)
@@ -234,7 +219,7 @@ test "a double click outside the sheet of keys closes it, and leaves the belly b
 }
 
 test "a double tap on Freeze or Go live does what one tap does, and Enter still works after it" {
-  tab = open_window(390, 750)
+  tab = open_touch_screen(390, 750)
   for (button, mode) in [("Freeze", "FROZEN"), ("Go live", "LIVE")] {
     press_twice(tab, button, 20.0, 20.0, :tap(20.0))
     expect tab.is_visible(mode)
@@ -245,7 +230,7 @@ test "a double tap on Freeze or Go live does what one tap does, and Enter still 
 }
 
 test "both halves count on a belly or a slider that was already there, even just after a button" {
-  tab = open_window(390, 750)
+  tab = open_touch_screen(390, 750)
   tab.tap("Start here")
   for x in [30.0, 50.0] {
     tab.finger_down(css(".belly"), x, -60.0)

@@ -1,11 +1,11 @@
 // "Start here" on the page.
 import test_tabs { BrowserTab, css, open_blank_tab, open_tab, wait }
-import ./rules/ewe { Ewe }
-import ./rules/flock { first_flock, members }
+import ./rules/flock { first_flock }
 import ./rules/probe { Probe }
 import ./student {
-  empty_hill_flock, go_to, guess, numbers_in, open_hill_flock, pass_on, percent_swept,
-  point_at_belly, probe_place, shows_slice, slide_to, start_at, tag_below,
+  empty_hill_flock, ewe_of, go_to, guess, marks_shown, numbers_in, open_flock, open_kirsty,
+  open_touch_screen, pass_on, patient, percent_swept, point_at_belly, press_mouse, probe_place,
+  says, shows_slice, slide_to, start_at, tag_below,
 }
 
 with test_tabs
@@ -25,12 +25,6 @@ fn expect_to_begin_at(tab: BrowserTab, probe: Probe) {
   }
 }
 
-fn patient(tab: BrowserTab) -> Text { tab.texts(css(".patient")).join("") }
-
-fn marks(tab: BrowserTab) -> List<Text> { tab.texts(css(".marks dd")) }
-
-fn says(tab: BrowserTab, words: Str) -> Bool { tab.has_text(css(".coach blockquote"), words) }
-
 // Calls her, and counts what the debrief's model leaves unswept.
 fn cells_swept_at_call(tab: BrowserTab) -> Int {
   guess(tab, "Empty")
@@ -48,16 +42,11 @@ test "each later ewe begins at his start, and can be swept from there" {
   expect_to_begin_at(tab, left_corner)
   expect patient(tab) == "Kirsty" and percent_swept(tab) == "5%"
   expect says(tab, "Slide up one side") and not says(tab, "depth")
-  expect shows_slice(
-    tab,
-    ".screen",
-    Ewe(members(first_flock, :clipped)[1].plan).anatomy,
-    left_corner,
-  )
+  expect shows_slice(tab, ".screen", ewe_of(:clipped, first_flock, 1).anatomy, left_corner)
 
   for (x, y) in [(-45.0, 205.0), (45.0, 205.0), (45.0, 0.0)] { slide_to(tab, x, y) }
   tab.click("Empty")
-  expect marks(tab).last() == "100 / 100"
+  expect marks_shown(tab).last() == "100 / 100"
   tab.click("Next ewe")
   expect_to_begin_at(tab, left_corner)
   expect patient(tab) == "Bella" and cells_swept_at_call(tab) == 77
@@ -95,7 +84,7 @@ test "a frozen image is kept with its tilt and turn, and stays frozen with its t
   pass_on(tab)
   expect_to_begin_at(tab, start)
   expect percent_swept(tab) == "10%" and cells_swept_at_call(tab) == 137
-  expect marks(tab) == ["50 / 50", "2 / 50", "52 / 100"]
+  expect marks_shown(tab) == ["50 / 50", "2 / 50", "52 / 100"]
 }
 
 test "a press in the debrief replaces his start, and leaves her marks" {
@@ -104,7 +93,7 @@ test "a press in the debrief replaces his start, and leaves her marks" {
   start_at(tab, left_corner)
   guess(tab, "Twins")
   start_at(tab, later)
-  expect marks(tab).last() == "30 / 100" and tab.texts(css("header li b"))[0] == "30"
+  expect marks_shown(tab).last() == "30 / 100" and tab.texts(css("header li b"))[0] == "30"
   tab.click("Next ewe")
   expect_to_begin_at(tab, later)
   expect percent_swept(tab) == "5%" and cells_swept_at_call(tab) == 75
@@ -112,8 +101,7 @@ test "a press in the debrief replaces his start, and leaves her marks" {
 
 test "his start outlasts reloads and lessons, and an untouched ewe isn't asked about" {
   set_time_limit(3m)
-  tab = open_tab("/")
-  pass_on(tab)
+  tab = open_kirsty()
   start_at(tab, left_corner)
   slide_to(tab, -45.0, 205.0)
   for _ in 0..2 {
@@ -131,7 +119,7 @@ test "his start outlasts reloads and lessons, and an untouched ewe isn't asked a
 
 test "a hill ewe who begins over her gas has only what it leaves swept" {
   set_time_limit(2m)
-  (tab, start) = (open_hill_flock(empty_hill_flock), Probe { x: -45, y: 45, depth: 200 })
+  (tab, start) = (open_flock(:hill, empty_hill_flock), Probe { x: -45, y: 45, depth: 200 })
   start_at(tab, start)
   tab.reload()
   expect_to_begin_at(tab, start)
@@ -165,8 +153,7 @@ test "a press in the middle of a glide keeps that moment's image, and the probe 
   set_time_limit(2m)
   tab = open_tab("/")
   point_at_belly(tab, 0.0, 200.0)
-  tab.pointer_down()
-  tab.pointer_up()
+  press_mouse(tab)
   wait(300ms)
   tab.focus("Start here")
   at_press = probe_place(tab)
@@ -282,7 +269,7 @@ test "the button comes after Freeze for the keyboard, and Enter or Space presses
 
 test "at 1366 by 800, the screen, its controls and the message fit without scrolling" {
   set_time_limit(2m)
-  tab = if each(false, true) { open_hill_flock(empty_hill_flock) } else { open_tab("/") }
+  tab = if each(false, true) { open_flock(:hill, empty_hill_flock) } else { open_tab("/") }
   tab.resize(1366, 800)
   if each(false, true) { guess(tab, "Twins") }
   tab.click("Start here")
@@ -292,10 +279,7 @@ test "at 1366 by 800, the screen, its controls and the message fit without scrol
 
 test "a finger can press it at any width, and the message moves nothing and doesn't spill over" {
   set_time_limit(3m)
-  tab = open_blank_tab()
-  tab.add_touch_screen()
-  tab.resize(each(320, 701, 1001), 1600)
-  tab.visit("/")
+  tab = open_touch_screen(each(320, 701, 1001), 1600)
   if each(false, true) { guess(tab, "Twins") }
   wait(600ms)
 
@@ -310,7 +294,7 @@ test "a finger can press it at any width, and the message moves nothing and does
 test "a ewe can begin at the ends of every control, and be called with nothing swept" {
   set_time_limit(2m)
   (tab, start) = if each(false, true) {
-    (open_hill_flock(empty_hill_flock), Probe { x: -105, tilt: -70, depth: 240 })
+    (open_flock(:hill, empty_hill_flock), Probe { x: -105, tilt: -70, depth: 240 })
   } else {
     (open_tab("/"), Probe { x: 105, y: 210, tilt: -30, turn: 90, depth: 80 })
   }
@@ -319,5 +303,5 @@ test "a ewe can begin at the ends of every control, and be called with nothing s
   tab.reload()
   expect_to_begin_at(tab, start)
   expect percent_swept(tab) == "0%" and cells_swept_at_call(tab) == 0
-  expect tab.count(css(".model .fan")) == 1 and marks(tab).last() is not none
+  expect tab.count(css(".model .fan")) == 1 and marks_shown(tab).last() is not none
 }

@@ -1,14 +1,8 @@
 // He can watch the image while he drags the probe, in small windows as well as large ones.
-import test_tabs { BrowserTab, css, open_tab }
-import ./student { empty_hill_flock, guess, open_hill_flock, pass_on, scroll_to, slide_to }
+import test_tabs { BrowserTab, css }
+import ./student { empty_hill_flock, guess, open_flock, open_kirsty, scroll_to, slide_to }
 
 with test_tabs
-
-fn open_kirsty() -> BrowserTab {
-  tab = open_tab("/")
-  pass_on(tab)
-  tab
-}
 
 // How far down the page something is.
 fn on_page(tab: BrowserTab, selector: Str) -> F64 {
@@ -22,7 +16,7 @@ fn is_in_view(tab: BrowserTab, selector: Str, width: Int, height: Int) -> Bool {
 
 test "one scroll position shows the whole image, and the probe at both ends of its reach" {
   set_time_limit(5m)
-  tab = if each(false, true) { open_hill_flock(empty_hill_flock) } else { open_kirsty() }
+  tab = if each(false, true) { open_flock(:hill, empty_hill_flock) } else { open_kirsty() }
   for (width, height) in [
     (667, 375), (640, 360), (568, 320), (683, 650), (375, 553), (390, 750), (844, 340),
   ] {
@@ -79,7 +73,7 @@ test "every window from 560 by 320, or 360 by 550, has room for the image and th
 }
 
 test "the model's caption fits wherever a short window makes the model narrow" {
-  tab = open_hill_flock(empty_hill_flock)
+  tab = open_flock(:hill, empty_hill_flock)
   guess(tab, "Twins")
   for (width, height) in [(560, 320), (600, 320), (700, 320), (500, 550), (559, 650)] {
     tab.resize(width, height)

@@ -1,13 +1,11 @@
 import test_tabs { BrowserTab, css, open_tab, wait }
 import ../rules/probe { Probe }
 import ../student {
-  empty_hill_flock, guess, open_hill_flock, pass_on, percent_swept, slide_to, start_at,
-  sweep_the_region, tag_below, tag_lamb_a, tag_lamb_b, tilt_to,
+  empty_hill_flock, open_flock, open_kirsty, percent_swept, says, slide_to, sweep_the_region,
+  tag_below, tag_lamb_a, tag_lamb_b, tilt_to,
 }
 
 with test_tabs
-
-fn says(tab: BrowserTab, words: Str) -> Bool { tab.has_text(css(".coach blockquote"), words) }
 
 test "doing what the vet says with the first ewe earns full marks" {
   set_time_limit(2m)
@@ -36,9 +34,7 @@ test "doing what the vet says with the first ewe earns full marks" {
 }
 
 test "with later ewes she only gives advice" {
-  tab = open_tab("/")
-  guess(tab, "Twins")
-  tab.click("Next ewe")
+  tab = open_kirsty()
   expect says(tab, "Set the depth to 16 cm or more")
   tab.type("Depth", "160")
   wait(200ms)
@@ -49,20 +45,13 @@ test "with later ewes she only gives advice" {
 
 test "on a hill ewe she asks for 20 cm, for a look under the gas, and for a tilt at the wool" {
   set_time_limit(2m)
-  tab = open_hill_flock(empty_hill_flock)
+  tab = open_flock(:hill, empty_hill_flock)
   expect says(tab, "Set the depth to 20 cm")
   tab.type("Depth", "200")
   slide_to(tab, -45.0, 45.0)
   expect says(tab, "Look under it from one side")
   slide_to(tab, -45.0, 180.0)
   expect says(tab, "That's the edge of the wool. Tilt forward")
-}
-
-fn open_kirsty_at(start: Probe) -> BrowserTab {
-  tab = open_tab("/")
-  start_at(tab, start)
-  pass_on(tab)
-  tab
 }
 
 test "she asks for a tilt or a turn to be set to 0° until it is, and then her passes earn 100" {
@@ -72,7 +61,7 @@ test "she asks for a tilt or a turn to be set to 0° until it is, and then her p
     (Probe { x: -45, depth: 160, turn: 90 }, "Turn", "Set the turn to 0°", "tilt", "43%"),
   )
 
-  tab = open_kirsty_at(start)
+  tab = open_kirsty(start: start)
   expect says(tab, request) and not says(tab, other)
   for (x, y) in [(-45.0, 205.0), (45.0, 205.0), (45.0, 0.0)] { slide_to(tab, x, y) }
   expect percent_swept(tab) == stuck_at and says(tab, request)
@@ -87,7 +76,7 @@ test "she asks for a tilt or a turn to be set to 0° until it is, and then her p
 test "she names both the tilt and the turn, but asks for the depth first" {
   set_time_limit(2m)
   depth = each(180, 120)
-  tab = open_kirsty_at(Probe { x: 30, y: 60, tilt: 20, turn: 15, depth })
+  tab = open_kirsty(start: Probe { x: 30, y: 60, tilt: 20, turn: 15, depth })
   expect says(tab, "Set the tilt and the turn to 0°") == (depth == 180)
   expect says(tab, "Set the depth to 16 cm") == (depth == 120)
 }
@@ -121,9 +110,9 @@ fn scanner_tops(tab: BrowserTab) -> List<(Int, F64)> {
 test "her longest speeches don't move the scanner under the pointer" {
   set_time_limit(2m)
   (tab, depth) = if each(false, true) {
-    (open_hill_flock(empty_hill_flock), "200")
+    (open_flock(:hill, empty_hill_flock), "200")
   } else {
-    (open_kirsty_at(Probe {}), "160")
+    (open_kirsty(), "160")
   }
 
   tab.click("Freeze")

@@ -1,6 +1,6 @@
 import test_tabs { BrowserTab, css, open_tab, wait }
 import ../student {
-  guess, number_in, open_hill_flock, slide_to, tag_below, tag_lamb_a, tag_lamb_b, twin_hill_flock,
+  guess, number_in, open_flock, slide_to, tag_below, tag_lamb_a, tag_lamb_b, twin_hill_flock,
 }
 
 with test_tabs
@@ -15,8 +15,7 @@ test "the model shows the lambs and the unswept cells, but only after the call" 
   tab.type("Depth", "160")
   slide_to(tab, 0.0, 100.0)
   expect tab.count(css(".model")) == 0
-  tab.click("Twins")
-  tab.click("Call it")
+  guess(tab, "Twins")
   expect tab.texts(css(".model .letter")) == ["A", "B"]
   expect tab.count(css(".model .near-wall")) == 3 and tab.count(css(".model .link")) == 0
 
@@ -92,7 +91,7 @@ test "six tags in a huddle each have a number that can be read, in every drawing
 
 test "the udder and the head are labelled clear of the volume and the fan, on either kind of ewe" {
   set_time_limit(2m)
-  tab = if each(false, true) { open_hill_flock(twin_hill_flock) } else { open_tab("/") }
+  tab = if each(false, true) { open_flock(:hill, twin_hill_flock) } else { open_tab("/") }
   guess(tab, "Twins")
   tab.type("Depth", "200")
   wait(200ms)

@@ -1,17 +1,14 @@
-import test_tabs { BrowserTab, css, open_blank_tab, open_tab, wait }
+import test_tabs { BrowserTab, css, open_tab, wait }
 import ../pictures/camera { Camera }
 import ../rules/probe { Probe }
-import ../rules/ewe { Ewe }
-import ../rules/flock { first_flock, members }
+import ../rules/flock { first_flock }
 import ../student {
-  guess, is_colored, numbers_in, percent_swept, shows_slice, slide_to, sweep_the_region, tag_below,
-  tag_lamb_a, tag_lamb_b,
+  ewe_of, findings, guess, is_colored, marks_shown, numbers_in, open_flock, open_kirsty, pass_on,
+  percent_swept, shows_slice, slide_to, sweep_the_region, tag_below, tag_lamb_a, tag_lamb_b,
 }
 
 with test_tabs
 
-fn findings(tab: BrowserTab) -> List<Text> { tab.texts(css(".findings small")) }
-fn marks(tab: BrowserTab) -> List<Text> { tab.texts(css(".marks dd")) }
 fn mark_labels(tab: BrowserTab) -> List<Text> { tab.texts(css(".marks dt")) }
 fn is_called_lucky(tab: BrowserTab) -> Bool { tab.has_text(css(".report blockquote"), "lucky") }
 
@@ -25,7 +22,7 @@ test "twins that are each tagged once earn full marks after a full sweep" {
   tab.click("Twins")
   expect tab.is_visible("She has twins") and tab.is_visible("You called twins")
   expect findings(tab) == ["Tag 2 found it.", "Tag 1 found it."]
-  expect marks(tab) == ["50 / 50", "50 / 50", "100 / 100"]
+  expect marks_shown(tab) == ["50 / 50", "50 / 50", "100 / 100"]
   expect tab.texts(css(".belly .lamb-0 .pin")) == ["2"]
     and tab.texts(css(".belly .lamb-1 .pin")) == ["1"]
 }
@@ -43,7 +40,7 @@ test "the debrief names a lamb that was counted twice, one that was missed, and 
   tab.click("Call it")
   expect findings(tab)
     == ["Tags 1 and 3 were the same lamb.", "You didn't tag this one.", "Tag 2 was on the bladder."]
-  expect marks(tab) == ["50 / 50", "25 / 50", "−20", "−20", "35 / 100"]
+  expect marks_shown(tab) == ["50 / 50", "25 / 50", "−20", "−20", "35 / 100"]
   tab.reload()
   expect tab.texts(css("header li b"))[0] == "35"
 }
@@ -57,7 +54,7 @@ test "a hasty empty call is questioned, and can be taken back" {
   tab.click("Empty")
   tab.click("Call it")
   expect tab.is_visible("She has twins") and tab.is_visible("You called empty")
-  expect marks(tab) == ["0 / 50", "0 / 50", "−20", "0 / 100"]
+  expect marks_shown(tab) == ["0 / 50", "0 / 50", "−20", "0 / 100"]
 }
 
 test "the probe still moves in the debrief, but it neither sweeps nor tags" {
@@ -67,7 +64,7 @@ test "the probe still moves in the debrief, but it neither sweeps nor tags" {
   swept = percent_swept(tab)
   tag_lamb_b(tab)
   expect percent_swept(tab) == swept and tab.count(css(".belly .pin")) == 1
-  expect marks(tab) == ["0 / 50", "25 / 50", "−20", "5 / 100"]
+  expect marks_shown(tab) == ["0 / 50", "25 / 50", "−20", "5 / 100"]
   tab.click("Show tag 1")
   expect tab.texts(css(".screen .lamb-0 .pin")) == ["1"]
 }
@@ -83,13 +80,9 @@ test "the first ewe's lambs are colored in, and what's under the pointer is name
 }
 
 test "a later ewe's lamb is neither colored nor named until the call" {
-  tab = open_tab("/")
-  for call in ["Twins", "Empty"] {
-    guess(tab, call)
-    tab.click("Next ewe")
-  }
-
-  center = Ewe(members(first_flock, :clipped)[2].plan).fetuses[0].center
+  tab = open_kirsty()
+  pass_on(tab, call: "Empty")
+  center = ewe_of(:clipped, first_flock, 2).fetuses[0].center
   tab.type("Depth", "160")
   slide_to(tab, center.x, center.y)
   y = 12.0 + 396.0 * center.z / 160.0
@@ -112,32 +105,18 @@ test "Look takes the probe to a lamb that was missed" {
   expect tab.has_text(css(".screen .name"), "lamb B's")
 }
 
-// Opens the page with a saved lesson, in which `called` ewes of this flock have been called.
-fn resume(flock: u32, called: Size) -> BrowserTab {
-  outcomes = List.filled(called, Text(`{"call":"twins","score":0}`)).join(",")
-  tab = open_blank_tab()
-  tab.store(:local, "lesson", "\{\"flock\":{flock},\"outcomes\":[{outcomes}]}")
-  tab.visit("/")
-  tab
-}
-
 test "the first ewe of a later flock gives nothing away" {
-  tab = resume(first_flock + 1, 0)
+  tab = open_flock(:clipped, first_flock + 1)
   tab.point_at(css(".screen svg"), 320.0, 243.0)
   expect tab.count(css(".screen .name")) == 0
-  expect shows_slice(
-    tab,
-    ".screen",
-    Ewe(members(first_flock + 1, :clipped)[0].plan).anatomy,
-    Probe {},
-  )
+  expect shows_slice(tab, ".screen", ewe_of(:clipped, first_flock + 1, 0).anatomy, Probe {})
 }
 
 test "the vet's question is the same whatever is in the ewe, and whatever the tag is on" {
   set_time_limit(2m)
 
   // Kirsty is empty, Bella has a single under this tag, and Effie has triplets.
-  tab = resume(first_flock, each(1, 2, 3))
+  tab = open_flock(:clipped, first_flock, called: each(1, 2, 3))
   slide_to(tab, -52.0, 127.0)
   tag_below(tab, 67.0)
   for (call, more) in [
@@ -154,8 +133,8 @@ test "the vet's question is the same whatever is in the ewe, and whatever the ta
 
 test "triplets' tags are sorted by lamb, in the list and in the model" {
   set_time_limit(2m)
-  tab = resume(first_flock, 3)
-  fetuses = Ewe(members(first_flock, :clipped)[3].plan).fetuses
+  tab = open_flock(:clipped, first_flock, called: 3)
+  fetuses = ewe_of(:clipped, first_flock, 3).fetuses
   tab.type("Depth", "160")
   for (lamb, aside) in [(2, 0.0), (0, 0.0), (1, 0.0), (2, 4.0)] {
     center = fetuses[lamb].center
@@ -166,7 +145,7 @@ test "triplets' tags are sorted by lamb, in the list and in the model" {
   guess(tab, "Triplets")
   expect tab.texts(css(".findings b")) == ["Lamb A", "Lamb B", "Lamb C"]
   expect findings(tab) == ["Tag 2 found it.", "Tag 3 found it.", "Tags 1 and 4 were the same lamb."]
-  expect marks(tab) == ["50 / 50", "50 / 50", "−10", "−20", "70 / 100"]
+  expect marks_shown(tab) == ["50 / 50", "50 / 50", "−10", "−20", "70 / 100"]
   for lamb, numbers in ["2", "3", "1 4"] {
     expect tab.texts(css(".findings .lamb-{lamb} .tag")).join(" ") == numbers
     expect tab.texts(css(".model .lamb-{lamb} .pin")).join(" ") == numbers
@@ -184,7 +163,7 @@ test "triplets' tags are sorted by lamb, in the list and in the model" {
 
 // Slides straight to Bella's lamb, tags it and presses Single.
 fn stop_at_the_first_lamb() -> BrowserTab {
-  tab = resume(first_flock, 2)
+  tab = open_flock(:clipped, first_flock, called: 2)
   slide_to(tab, -52.0, 127.0)
   tag_below(tab, 67.0)
   tab.click("Single")
@@ -200,7 +179,7 @@ test "stopping at the first lamb is questioned, costs 20, and is called lucky" {
   // Looking at the rest afterward changes nothing.
   slide_to(tab, 45.0, 205.0)
   expect mark_labels(tab) == ["The call", "Lambs shown", "Only 35% swept", "Marks"]
-  expect marks(tab) == ["50 / 50", "50 / 50", "−20", "80 / 100"]
+  expect marks_shown(tab) == ["50 / 50", "50 / 50", "−20", "80 / 100"]
 }
 
 test "going back to sweep the rest earns full marks, with no second question" {
@@ -210,16 +189,16 @@ test "going back to sweep the rest earns full marks, with no second question" {
   sweep_the_region(tab)
   tab.click("Single")
   expect tab.count(css("dialog")) == 0 and not is_called_lucky(tab)
-  expect marks(tab) == ["50 / 50", "50 / 50", "100 / 100"]
+  expect marks_shown(tab) == ["50 / 50", "50 / 50", "100 / 100"]
 }
 
 test "a wrong call loses the 20 too, unless the sweep is full" {
   set_time_limit(2m)
   (is_swept, expected) =
     each((false, "0 / 50, 33 / 50, −20, 13 / 100"), (true, "0 / 50, 33 / 50, 33 / 100"))
-  tab = resume(first_flock, 3)
+  tab = open_flock(:clipped, first_flock, called: 3)
   tab.type("Depth", "160")
-  for fetus in Ewe(members(first_flock, :clipped)[3].plan).fetuses[..2] {
+  for fetus in ewe_of(:clipped, first_flock, 3).fetuses[..2] {
     slide_to(tab, fetus.center.x, fetus.center.y)
     tag_below(tab, fetus.center.z)
   }
@@ -227,7 +206,7 @@ test "a wrong call loses the 20 too, unless the sweep is full" {
   if is_swept { sweep_the_region(tab) }
   tab.click("Twins")
   if not is_swept { tab.click("Call it") }
-  expect marks(tab).join(", ") == expected and not is_called_lucky(tab)
+  expect marks_shown(tab).join(", ") == expected and not is_called_lucky(tab)
 }
 
 test "the first ewe gets one question about both the sweep and the tags, and loses for both" {
@@ -239,15 +218,16 @@ test "the first ewe gets one question about both the sweep and the tags, and los
   expect tab.has_text(css("dialog"), "You've swept {percent_swept(tab)} of the region.")
   expect tab.has_text(css("dialog"), "You have 3 tags")
   tab.click("Call it")
-  expect marks(tab) == ["50 / 50", "50 / 50", "−10", "−20", "70 / 100"] and not is_called_lucky(tab)
+  expect marks_shown(tab) == ["50 / 50", "50 / 50", "−10", "−20", "70 / 100"]
+    and not is_called_lucky(tab)
 }
 
 test "without a sweep, an empty ewe has no line for a loss, and a pregnant one stops at 0" {
-  tab = resume(first_flock, 1)
+  tab = open_flock(:clipped, first_flock, called: 1)
   guess(tab, "Empty")
-  expect marks(tab) == ["50 / 50", "1 / 50", "51 / 100"]
+  expect marks_shown(tab) == ["50 / 50", "1 / 50", "51 / 100"]
   tab.click("Next ewe")
   guess(tab, "Twins")
   expect mark_labels(tab) == ["The call", "Lambs shown", "Only 4% swept", "Marks"]
-  expect marks(tab) == ["0 / 50", "0 / 50", "−20", "0 / 100"]
+  expect marks_shown(tab) == ["0 / 50", "0 / 50", "−20", "0 / 100"]
 }

@@ -2,22 +2,15 @@ import sim { always }
 import test_tabs { BrowserTab, css, open_tab, wait }
 import ../rules/anatomy { Anatomy }
 import ../rules/ewe { Ewe }
-import ../rules/flock { demonstration, first_flock, members }
+import ../rules/flock { demonstration, first_flock }
 import ../rules/probe { Probe }
 import ../rules/sweep { Sweep }
 import ../student {
-  click_image, guess, is_colored, percent_swept, point_at_belly, probe_place, shows_slice, slide_to,
-  tag_below,
+  click_image, ewe_of, findings, guess, open_kirsty, percent_swept, point_at_belly, press_mouse,
+  probe_place, shows_slice, slide_to, tag_below,
 }
 
 with test_tabs
-
-// Brings in the second ewe, who isn't colored in, and returns her anatomy.
-fn second_ewe(tab: BrowserTab) -> Anatomy {
-  guess(tab, "Twins")
-  tab.click("Next ewe")
-  Ewe(members(first_flock, :clipped)[1].plan).anatomy
-}
 
 // The tilt that the side map shows, for a probe that isn't turned as well.
 fn drawn_tilt(tab: BrowserTab) -> Int {
@@ -46,14 +39,13 @@ fn is_on_the_way(tab: BrowserTab, anatomy: Anatomy, goal: Probe) -> Bool {
 
 test "at every frame of a slide, the screen shows the slice that's being swept" {
   set_time_limit(2m)
-  tab = open_tab("/")
-  anatomy = second_ewe(tab)
+  tab = open_kirsty()
+  anatomy = ewe_of(:clipped, first_flock, 1).anatomy
   always(
     () => is_on_the_way(tab, anatomy, Probe { x: 30, y: 70 }),
     () => {
       point_at_belly(tab, 30.0, 70.0)
-      tab.pointer_down()
-      tab.pointer_up()
+      press_mouse(tab)
       wait(300ms)
     },
   )
@@ -68,8 +60,8 @@ test "the screen also keeps up as the probe tilts, turns or goes deeper" {
     ("Turn", "-40", Probe { turn: -40 }),
     ("Depth", "240", Probe { depth: 240 }),
   )
-  tab = open_tab("/")
-  anatomy = second_ewe(tab)
+  tab = open_kirsty()
+  anatomy = ewe_of(:clipped, first_flock, 1).anatomy
   always(
     () => is_on_the_way(tab, anatomy, goal),
     () => {
@@ -84,8 +76,7 @@ test "the screen also keeps up as the probe tilts, turns or goes deeper" {
 test "a hidden tab draws nothing, so it sweeps nothing" {
   tab = open_tab("/")
   point_at_belly(tab, 0.0, 200.0)
-  tab.pointer_down()
-  tab.pointer_up()
+  press_mouse(tab)
   tab.hide()
   (place, swept) = (probe_place(tab), percent_swept(tab))
   wait(5s)
@@ -116,12 +107,12 @@ test "a tag on a tilted image is judged by the slice that was shown" {
   }
 
   guess(tab, "Twins")
-  expect tab.texts(css(".findings small")) == ["Tag 1 found it.", "Tag 2 found it."]
+  expect findings(tab) == ["Tag 1 found it.", "Tag 2 found it."]
 }
 
 test "when a tag is removed, the next one's still takes its place" {
-  tab = open_tab("/")
-  anatomy = second_ewe(tab)
+  tab = open_kirsty()
+  anatomy = ewe_of(:clipped, first_flock, 1).anatomy
   tag_below(tab, 60.0)
   slide_to(tab, 20.0, 40.0)
   tag_below(tab, 60.0)
@@ -131,8 +122,8 @@ test "when a tag is removed, the next one's still takes its place" {
 
 test "Show tag brings back that tag's very image, before the call and after it" {
   set_time_limit(2m)
-  tab = open_tab("/")
-  anatomy = second_ewe(tab)
+  tab = open_kirsty()
+  anatomy = ewe_of(:clipped, first_flock, 1).anatomy
   oblique = Probe { x: 20, y: 40, tilt: -12, turn: 35, depth: 150 }
   tag_below(tab, 60.0)
   for (slider, setting) in [("Tilt", "-12"), ("Turn", "35"), ("Depth", "150")] {

@@ -1,7 +1,7 @@
 import test_tabs { BrowserTab, css, open_tab, wait }
 import ../student {
-  click_image, image_color, is_colored, point_at_belly, probe_place, slide_to, tag_below,
-  tag_lamb_a,
+  click_image, image_color, is_colored, point_at_belly, press_mouse, probe_place, slide_to,
+  tag_below, tag_lamb_a,
 }
 
 with test_tabs
@@ -48,8 +48,7 @@ test "a tag leaves the screen when the probe moves on, and its still brings the 
 test "freezing stops a probe that's on its way" {
   tab = open_tab("/")
   point_at_belly(tab, 0.0, 200.0)
-  tab.pointer_down()
-  tab.pointer_up()
+  press_mouse(tab)
   wait(200ms)
   tab.click("Freeze")
   frozen_at = probe_place(tab)

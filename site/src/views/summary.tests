@@ -4,22 +4,19 @@ import ../rules/flock { members }
 import ../rules/marks { right_call }
 import ../rules/space { point }
 import ../student {
-  guess, numbers_in, percent_swept, point_at_belly, probe_place, slide_to, sweep_the_region,
+  guess, marks_shown, numbers_in, open_flock, open_kirsty, pass_on, patient, percent_swept,
+  point_at_belly, press_mouse, probe_place, saved_outcomes, scores, slide_to, sweep_the_region,
   tag_lamb_a,
 }
 
 with test_tabs
-
-fn scores(tab: BrowserTab) -> Text { tab.texts(css("header li b")).join(" ") }
-fn patient(tab: BrowserTab) -> Text { tab.texts(css(".patient")).join("") }
 
 test "the next ewe starts afresh, and a full sweep earns her empty call full marks" {
   set_time_limit(2m)
   tab = open_tab("/")
   expect patient(tab) == "Peigi" and tab.is_visible("6 ewes to scan before the vet's ferry comes.")
   tag_lamb_a(tab)
-  guess(tab, "Single")
-  tab.click("Next ewe")
+  pass_on(tab, call: "Single")
   expect patient(tab) == "Kirsty" and percent_swept(tab) == "4%" and tab.is_visible("LIVE")
   expect probe_place(tab) == "translate(0 0) rotate(0)" and tab.count(css(".pin")) == 0
 
@@ -30,22 +27,18 @@ test "the next ewe starts afresh, and a full sweep earns her empty call full mar
 }
 
 test "an empty call that's right but early falls short" {
-  tab = open_tab("/")
-  guess(tab, "Twins")
-  tab.click("Next ewe")
+  tab = open_kirsty()
   tab.type("Depth", "160")
   slide_to(tab, 0.0, 100.0)
   guess(tab, "Empty")
 
   // The sweep is 46% done, and earns a quarter of that.
-  expect tab.texts(css(".marks dd")) == ["50 / 50", "11 / 50", "61 / 100"]
+  expect marks_shown(tab) == ["50 / 50", "11 / 50", "61 / 100"]
 }
 
 test "an empty call at 99% is questioned and falls short, and the drawings show what's left" {
   set_time_limit(2m)
-  tab = open_tab("/")
-  guess(tab, "Twins")
-  tab.click("Next ewe")
+  tab = open_kirsty()
   tab.type("Depth", "160")
 
   // From 20 mm left of the midline, the fan misses the top left cell of each row but the first.
@@ -57,7 +50,7 @@ test "an empty call at 99% is questioned and falls short, and the drawings show 
   tab.click("Empty")
   expect tab.has_text(css("dialog"), "You've swept 99% of the region.")
   tab.click("Call it")
-  expect tab.texts(css(".marks dd")) == ["50 / 50", "24 / 50", "74 / 100"]
+  expect marks_shown(tab) == ["50 / 50", "24 / 50", "74 / 100"]
 
   dots = numbers_in(tab, css(".missed"), "d")
   expect dots.size == 2 * 13
@@ -70,11 +63,7 @@ test "an empty call at 99% is questioned and falls short, and the drawings show 
 test "a lesson ends with a list of its calls, and the next remembers its total" {
   set_time_limit(2m)
   tab = open_tab("/")
-  for call in ["Twins", "Empty", "Twins", "Empty", "Twins"] {
-    guess(tab, call)
-    tab.click("Next ewe")
-  }
-
+  for call in ["Twins", "Empty", "Twins", "Empty", "Twins"] { pass_on(tab, call: call) }
   expect tab.is_visible("1 ewe to scan before the vet's ferry comes.")
   guess(tab, "Single")
   tab.click("Finish the lesson")
@@ -86,11 +75,7 @@ test "a lesson ends with a list of its calls, and the next remembers its total" 
 
   tab.click("Scan a clipped flock")
   expect scores(tab) == "– – – – – –"
-  for _ in 0..6 {
-    guess(tab, "Single")
-    tab.click(css(".report .primary"))
-  }
-
+  pass_on(tab, ewes: 6, call: "Single")
   expect tab.has_text(css(".summary p"), "Your best before this was 141.")
 }
 
@@ -115,10 +100,7 @@ test "two tabs that call the same ewe at once record one call" {
 test "the lesson goes on when it can't be saved" {
   tab = open_tab("/")
   tab.set_storage_full(true)
-  guess(tab, "Twins")
-  tab.click("Next ewe")
-  guess(tab, "Empty")
-  tab.click("Next ewe")
+  for call in ["Twins", "Empty"] { pass_on(tab, call: call) }
   expect patient(tab) == "Bella" and scores(tab) == "30 51 – – – –"
 }
 
@@ -134,11 +116,7 @@ test "saved marks and the best total stay as they were" {
   tab.store(:local, "lesson", `{"flock":7,"outcomes":[{"call":"twins","score":100}],"best":600}`)
   tab.reload()
   expect patient(tab) == "Kirsty" and scores(tab) == "100 – – – – –"
-  for _ in 0..5 {
-    guess(tab, "Single")
-    tab.click(css(".report .primary"))
-  }
-
+  pass_on(tab, ewes: 5, call: "Single")
   expect scores(tab) == "100 1 30 0 0 30" and tab.is_visible("161 out of 600")
   expect tab.has_text(css(".summary p"), "Your best before this was 600.")
 }
@@ -153,53 +131,48 @@ test "clearing the saved lesson during a debrief doesn't leave the student stuck
 
 test "an empty call in the middle of the last pass is marked on the sweep that the vet quoted" {
   set_time_limit(2m)
-  tab = open_tab("/")
-  guess(tab, "Twins")
-  tab.click("Next ewe")
+  tab = open_kirsty()
   tab.type("Depth", "160")
   for (x, y) in [(-45.0, 0.0), (-45.0, 205.0), (45.0, 205.0)] { slide_to(tab, x, y) }
   point_at_belly(tab, 45.0, 0.0)
-  tab.pointer_down()
-  tab.pointer_up()
+  press_mouse(tab)
   tab.click("Empty")
   wait(2s)
   expect tab.has_text(css("dialog"), "You've swept 84% of the region.")
   tab.click("Call it")
-  expect tab.texts(css(".marks dd")) == ["50 / 50", "21 / 50", "71 / 100"]
+  expect marks_shown(tab) == ["50 / 50", "21 / 50", "71 / 100"]
 }
 
 test "a double click on the live image only freezes it, and costs an empty call nothing" {
   set_time_limit(2m)
-  tab = open_tab("/")
-  guess(tab, "Twins")
-  tab.click("Next ewe")
+  tab = open_kirsty()
   sweep_the_region(tab)
   tab.double_click("The ultrasound image")
   expect tab.is_visible("FROZEN") and tab.count(css(".still")) == 0
   tab.click("Empty")
   expect tab.count(css("dialog")) == 0
-  expect tab.texts(css(".marks dd")) == ["50 / 50", "50 / 50", "100 / 100"]
+  expect marks_shown(tab) == ["50 / 50", "50 / 50", "100 / 100"]
 }
 
 fn kind_shown(tab: BrowserTab) -> Text { tab.texts(css("header .kind")).join("") }
 
-fn outcomes(marks: [Int]) -> Text {
-  "\"outcomes\":[" + marks.map(score => "\{\"call\":\"twins\",\"score\":{score}}").join(",") + "]"
-}
-
 // A lesson with a total of 293, as it was saved before there were kinds.
 fn open_old_summary() -> BrowserTab {
   tab = open_tab("/")
-  tab.store(:local, "lesson", "\{\"flock\":7,{outcomes([100, 100, 93, 0, 0, 0])},\"best\":480}")
+  tab.store(
+    :local,
+    "lesson",
+    "\{\"flock\":7,{saved_outcomes([100, 100, 93, 0, 0, 0])},\"best\":480}",
+  )
   tab.reload()
   tab
 }
 
 // Gives the lesson these marks, and leaves the rest of what the page saved as it is.
-fn finish_with(tab: BrowserTab, marks: [Int]) {
+fn finish_with(tab: BrowserTab, earned: [Int]) {
   (before, after) = (tab.stored(:local, "lesson") else "").cut_text(`"outcomes":[`)
   rest = (after else panic("no lesson was saved")).cut(']').1 else ""
-  tab.store(:local, "lesson", "{before}{outcomes(marks)}{rest}")
+  tab.store(:local, "lesson", "{before}{saved_outcomes(earned)}{rest}")
   tab.reload()
 }
 
@@ -228,9 +201,7 @@ test "an old lesson is clipped, the choice of flock outlasts a reload, and each 
 }
 
 test "a hill flock's summary lists that flock's ewes" {
-  tab = open_tab("/")
-  tab.store(:local, "lesson", "\{\"flock\":7,\"kind\":\"hill\",{outcomes([0; 6])}}")
-  tab.reload()
+  tab = open_flock(:hill, 7, called: 6)
   expect tab.texts(css("tbody td")).chunks(4).map(row => "{row[0]} {row[1]}")
     == members(7, :hill).map(it => "{it.name} {right_call(it.plan.lamb_count).label}")
 }
