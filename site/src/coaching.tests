@@ -1,5 +1,5 @@
-import ./rules/ewe { Ewe, Plan }
-import ./rules/exam { follow, glide, hill_exam, left_pocket, tilting_route }
+import ./rules/ewe { Ewe }
+import ./rules/exam { cells_swept, empty_ewe, follow, glide, hill_exam, left_pocket, tilting_route }
 import ./rules/flock
 import ./rules/gas { Pocket }
 import ./rules/probe { Across, Probe, Spot }
@@ -61,12 +61,6 @@ test "wherever the gas is, doing as she says at the edge of the wool is enough t
 
 const halfway_in = "halfway between the midline and the dashed line"
 
-fn cells_swept(exam: Exam) -> Int { 1344 - exam.sweep.missed().size }
-
-fn clipped_exam(start: Probe) -> Exam {
-  Exam(Ewe(Plan { seed: 1, level: :easy, lamb_count: 0 }), start: start)
-}
-
 // Goes up her left side and down her right, this far from the midline.
 fn make_passes(edit exam: Exam, out: Int) {
   for (x, y) in [(-out, 0), (-out, 205), (out, 205), (out, 0)] {
@@ -81,7 +75,7 @@ test "after passes that are tilted, turned or on the dashed line, she says what 
     (Probe { depth: 160 }, 90, 1272, "Slide up one side and down the other, {halfway_in}"),
   )
 
-  var exam = clipped_exam(start)
+  var exam = Exam(empty_ewe(:clipped), start: start)
   make_passes(edit exam, out)
   expect cells_swept(exam) == swept and advice(exam).starts_with(words)
   glide(edit exam, Probe { ..exam.probe, tilt: 0, turn: 0 })
@@ -144,7 +138,7 @@ test "from any start, doing each thing that she says once finishes a clipped ewe
   by_eye: Halfway,
 ) {
   set_time_limit(3m)
-  var exam = clipped_exam(start)
+  var exam = Exam(empty_ewe(:clipped), start: start)
   if is_first_ewe {
     exam = tagged_twins()
     exam.apply(:place(start))

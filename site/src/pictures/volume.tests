@@ -1,14 +1,9 @@
-import ../rules/probe { Probe }
+import ../rules/sweep { swept_along }
 
 expect surface(Sweep()).all(facing => facing.squares.is_empty())
 
 test "half a sweep is a box of 12 by 7 by 8 cells, with no squares inside it" {
-  var sweep = Sweep()
-  for x in [-45, 45] {
-    for y in 0..=104 by 4 { sweep.add(Probe { x, y, depth: 160 }, []) }
-  }
-
-  facings = surface(sweep)
+  facings = surface(swept_along([-45, 45], 160, up_to: 104))
   expect facings.map(facing => facing.squares.size) == [56, 56, 96, 96, 84, 84]
   expect facings[2].squares.all(square => square.all(corner => corner.y == 105.0))
   expect facings[5].squares[0].has(point(-90.0, 0.0, 30.0))

@@ -72,6 +72,12 @@ test "the probe can't be put on a hill ewe's wool, before the call or after it" 
 
 expect after([:place(Probe { y: 180, tilt: 70 })]).probe == Probe { y: 180, tilt: 30 }
 
+pub fn empty_ewe(kind: Kind, pockets: List<Pocket> = []) -> Ewe {
+  Ewe(Plan { seed: 1, level: :easy, lamb_count: 0, kind, pockets })
+}
+
+pub fn cells_swept(exam: Exam) -> Int { 1344 - exam.sweep.missed().size }
+
 pub fn hill_exam(
   pockets: List<Pocket>,
   lambs: Plan = Plan { seed: 1, level: :easy, lamb_count: 0 },
@@ -105,8 +111,8 @@ test "without tilting, about half of a hill ewe is swept, less what's behind her
   route = [(-45, 0, 0), (-45, 90, 0), (45, 90, 0), (45, 0, 0)]
   follow(edit gassy, route)
   follow(edit clear, route)
-  expect 1344 - gassy.sweep.missed().size == 657 and gassy.sweep.percent() == 48
-  expect 1344 - clear.sweep.missed().size == 672
+  expect cells_swept(gassy) == 657 and gassy.sweep.percent() == 48
+  expect cells_swept(clear) == 672
 }
 
 test "tilting at the wool leaves only what's behind the gas, however often it's repeated" {
@@ -155,12 +161,6 @@ test "a scan isn't under way just because gas hides some of its first slice" {
   follow(edit exam, [])
   expect exam.is_under_way()
 }
-
-fn empty_ewe(kind: Kind, pockets: List<Pocket> = []) -> Ewe {
-  Ewe(Plan { seed: 1, level: :easy, lamb_count: 0, kind, pockets })
-}
-
-fn cells_swept(exam: Exam) -> Int { 1344 - exam.sweep.missed().size }
 
 test "a ewe begins live at the start, with just that image swept, and isn't under way" {
   (start, cells) = each(

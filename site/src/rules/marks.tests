@@ -1,25 +1,17 @@
-import ./probe { Probe }
+import ./sweep { swept_along }
 
-fn swept_up_to(last: Int) -> Sweep {
-  var sweep = Sweep()
-  for x in [-45, 45] {
-    for y in 0..=last by 4 { sweep.add(Probe { x, y, depth: 160 }, []) }
-  }
-
-  sweep
-}
-
-pub fn full_sweep() -> Sweep { swept_up_to(196) }
+pub fn full_sweep() -> Sweep { swept_along([-45, 45], 160, up_to: 196) }
 
 test "an empty call earns full marks only after a full sweep" {
   expect mark(:empty, 0, [], Sweep()).total() == 50
-  expect mark(:empty, 0, [], swept_up_to(104)).total() == 62
-  expect mark(:empty, 0, [], swept_up_to(192)).total() == 73
-  expect mark(:empty, 0, [], swept_up_to(196)).total() == 100
+  expect mark(:empty, 0, [], swept_along([-45, 45], 160, up_to: 104)).total() == 62
+  expect mark(:empty, 0, [], swept_along([-45, 45], 160, up_to: 192)).total() == 73
+  expect mark(:empty, 0, [], swept_along([-45, 45], 160, up_to: 196)).total() == 100
 }
 
 test "a pregnant ewe loses 20 for any unswept cell, but never goes below 0" {
-  (sweep, lost) = each((full_sweep(), 0), (swept_up_to(192), 20), (Sweep(), 20))
+  (sweep, lost) =
+    each((full_sweep(), 0), (swept_along([-45, 45], 160, up_to: 192), 20), (Sweep(), 20))
   expect mark(:twins, 2, [:first(1), :first(0)], sweep).total() == 100 - lost
   expect mark(:twins, 2, [], sweep).total() == 50 - lost
   expect mark(:twins, 3, [:first(2), :first(0)], sweep).total() == 33 - lost
