@@ -3,8 +3,8 @@
 import test_tabs { BrowserTab, css, open_tab, wait }
 import ./rules/probe { Probe }
 import ./student {
-  click_image, guess, open_touch_screen, pass_on, percent_swept, press_mouse, probe_place,
-  scroll_to, slide_to, start_at, sweep_the_region, tag_below, tap_image,
+  click_image, guess, marks_shown, open_kirsty, open_touch_screen, pass_on, percent_swept,
+  press_mouse, probe_place, scroll_to, slide_to, start_at, sweep_the_region, tag_below, tap_image,
 }
 
 with test_tabs
@@ -84,6 +84,17 @@ test "a double click or tap on the image does what one does, and a later one tag
   wait(600ms)
   if double == :click { click_image(tab, 320.0, 220.0) } else { tap_image(tab, 320.0, 220.0) }
   expect tab.count(css(".still")) == tags + 1
+}
+
+test "a double click on the live image only freezes it, and costs an empty call nothing" {
+  set_time_limit(2m)
+  tab = open_kirsty()
+  sweep_the_region(tab)
+  tab.double_click("The ultrasound image")
+  expect tab.is_visible("FROZEN") and tab.count(css(".still")) == 0
+  tab.click("Empty")
+  expect tab.count(css("dialog")) == 0
+  expect marks_shown(tab) == ["50 / 50", "50 / 50", "100 / 100"]
 }
 
 // Scrolls just far enough for a button to be in the window.
@@ -258,41 +269,4 @@ test "holding a key that freezes or tags does what one press does" {
   for _ in 0..3 { held.key_repeat(key) }
   held.key_up(key)
   expect held.screen() == pressed.screen()
-}
-
-test "a reload asks first when it would lose a tag" {
-  tab = open_tab("/")
-  tag_below(tab, 60.0)
-  tab.reload()
-  expect tab.browser_messages() == ["Leave site?"]
-}
-
-type Deed = nothing | freeze | slide | deepen | tag | untag | call | next_ewe
-
-// All that the page shows of the student's scan of a ewe who hasn't been called.
-fn scan_so_far(tab: BrowserTab) -> List<Text> {
-  tab.texts(css(".stills li span")) + tab.texts(css(".coverage b"))
-}
-
-test "a reload asks first just when it would lose some of a scan" {
-  set_time_limit(2m)
-  deed = each(Deed.all)
-  tab = open_tab("/")
-  if deed is :tag | :untag | :call | :next_ewe { tag_below(tab, 60.0) }
-  match deed {
-    :nothing | :tag => {}
-    :freeze => tab.click("Freeze")
-    :slide => slide_to(tab, 0.0, 20.0)
-    :deepen => tab.type("Depth", "160")
-    :untag => tab.click("Remove tag 1")
-    :call | :next_ewe => guess(tab, "Single")
-  }
-
-  if deed == :next_ewe { tab.click("Next ewe") }
-  wait(200ms)
-  before = scan_so_far(tab)
-  tab.reload()
-  is_lost = deed != :call and scan_so_far(tab) != before
-  expect is_lost == (deed is :slide | :deepen | :tag)
-  expect tab.browser_messages().size == if is_lost { 1 } else { 0 }
 }

@@ -45,18 +45,6 @@ test "the debrief names a lamb that was counted twice, one that was missed, and 
   expect tab.texts(css("header li b"))[0] == "35"
 }
 
-test "a hasty empty call is questioned, and can be taken back" {
-  tab = open_tab("/")
-  tab.click("Empty")
-  expect tab.is_visible("You've swept 4% of the region. Full marks need all of it.")
-  tab.click("Keep scanning")
-  expect tab.is_visible("Make your call")
-  tab.click("Empty")
-  tab.click("Call it")
-  expect tab.is_visible("She has twins") and tab.is_visible("You called empty")
-  expect marks_shown(tab) == ["0 / 50", "0 / 50", "−20", "0 / 100"]
-}
-
 test "the probe still moves in the debrief, but it neither sweeps nor tags" {
   tab = open_tab("/")
   tag_lamb_a(tab)
@@ -110,25 +98,6 @@ test "the first ewe of a later flock gives nothing away" {
   tab.point_at(css(".screen svg"), 320.0, 243.0)
   expect tab.count(css(".screen .name")) == 0
   expect shows_slice(tab, ".screen", ewe_of(:clipped, first_flock + 1, 0).anatomy, Probe {})
-}
-
-test "the vet's question is the same whatever is in the ewe, and whatever the tag is on" {
-  set_time_limit(2m)
-
-  // Kirsty is empty, Bella has a single under this tag, and Effie has triplets.
-  tab = open_flock(:clipped, first_flock, called: each(1, 2, 3))
-  slide_to(tab, -52.0, 127.0)
-  tag_below(tab, 67.0)
-  for (call, more) in [
-    ("Empty", " You have 1 tag, and that call means 0 lambs."),
-    ("Single", ""),
-    ("Twins", " You have 1 tag, and that call means 2 lambs."),
-    ("Triplets", " You have 1 tag, and that call means 3 lambs."),
-  ] {
-    tab.click(call)
-    expect tab.is_visible("You've swept 35% of the region. Full marks need all of it.{more}")
-    tab.click("Keep scanning")
-  }
 }
 
 test "triplets' tags are sorted by lamb, in the list and in the model" {
