@@ -59,6 +59,23 @@ test "holding Enter on a live image freezes it, and doesn't go on to tag it" {
   expect tab.count(css(".still")) == 1
 }
 
+// The other keys move something, and are meant to repeat.
+test "holding a key that freezes or tags does what one press does" {
+  set_time_limit(2m)
+  (key, is_frozen) = (each("enter", "space", "f", "t"), each(false, true))
+  (pressed, held) = (open_tab("/", browser: "pressed"), open_tab("/", browser: "held"))
+  for tab in [pressed, held] {
+    if is_frozen { tab.click("Freeze") }
+    tab.focus("The ultrasound image")
+  }
+
+  pressed.press(key)
+  held.key_down(key)
+  for _ in 0..3 { held.key_repeat(key) }
+  held.key_up(key)
+  expect held.screen() == pressed.screen()
+}
+
 test "in the debrief, the arrows can point at a frozen image to have things named" {
   tab = open_tab("/")
   guess(tab, "Twins")

@@ -97,11 +97,3 @@ test "a heart flickers in a live image, and is still in a frozen one" {
   tab.click("Freeze")
   expect flicker(tab) == 0
 }
-
-test "a double click on Remove takes off just that tag" {
-  tab = open_tab("/")
-  for range in [40.0, 60.0, 80.0] { tag_below(tab, range) }
-  tab.double_click("Remove tag 1")
-  expect tab.texts(css(".stills li span")) == ["Tag 1", "Tag 2"]
-  expect tab.attribute(css(".side .pin", text: "1"), "transform") == "translate(0 60) scale(1.15)"
-}

@@ -1,8 +1,7 @@
-// A slip of the finger, such as a double click or a reload, never costs the student anything
-// unasked.
+// A double click or tap never costs the student anything unasked.
 import test_tabs { BrowserTab, css, open_tab, wait }
-import ./rules/probe { Probe }
-import ./student {
+import ../rules/probe { Probe }
+import ../student {
   click_image, guess, marks_shown, open_kirsty, open_touch_screen, pass_on, percent_swept,
   press_mouse, probe_place, scroll_to, slide_to, start_at, sweep_the_region, tag_below, tap_image,
 }
@@ -59,6 +58,14 @@ test "a double click on a call that the vet doesn't question stops at its debrie
   sweep_the_region(tab)
   tab.double_click("Twins")
   expect tab.is_visible("She has twins") and tab.count(css(".belly .pin")) == 2
+}
+
+test "a double click on Remove takes off just that tag" {
+  tab = open_tab("/")
+  for range in [40.0, 60.0, 80.0] { tag_below(tab, range) }
+  tab.double_click("Remove tag 1")
+  expect tab.texts(css(".stills li span")) == ["Tag 1", "Tag 2"]
+  expect tab.attribute(css(".side .pin", text: "1"), "transform") == "translate(0 60) scale(1.15)"
 }
 
 // A finger seldom comes down twice on the same place. `drift` is in pixels, which on the image are
@@ -252,21 +259,4 @@ test "both halves count on a belly or a slider that was already there, even just
   press_twice(tab, "Tilt", tab.bounding_box("Tilt").width / 2.0, 12.0, :tap(20.0))
   expect probe_place(tab) == "translate(50 60) rotate(0)"
     and (tab.value("Tilt").to_int() else 0) > 10
-}
-
-// The other keys move something, and are meant to repeat.
-test "holding a key that freezes or tags does what one press does" {
-  set_time_limit(2m)
-  (key, is_frozen) = (each("enter", "space", "f", "t"), each(false, true))
-  (pressed, held) = (open_tab("/", browser: "pressed"), open_tab("/", browser: "held"))
-  for tab in [pressed, held] {
-    if is_frozen { tab.click("Freeze") }
-    tab.focus("The ultrasound image")
-  }
-
-  pressed.press(key)
-  held.key_down(key)
-  for _ in 0..3 { held.key_repeat(key) }
-  held.key_up(key)
-  expect held.screen() == pressed.screen()
 }
