@@ -3,9 +3,9 @@ import test_tabs { BrowserTab, css, open_blank_tab, open_tab, wait }
 import ./rules/flock { first_flock }
 import ./rules/probe { Probe }
 import ./student {
-  empty_hill_flock, ewe_of, go_to, guess, marks_shown, numbers_in, open_flock, open_kirsty,
-  open_touch_screen, pass_on, patient, percent_swept, point_at_belly, press_mouse, probe_place,
-  says, shows_slice, slide_to, start_at, tag_below,
+  empty_hill_flock, ewe_of, go_to, guess, marks_shown, numbers_in, open_flock, open_kirsty, pass_on,
+  patient, percent_swept, point_at_belly, press_mouse, probe_place, says, shows_slice, slide_to,
+  start_at, tag_below,
 }
 
 with test_tabs
@@ -265,30 +265,6 @@ test "the button comes after Freeze for the keyboard, and Enter or Space presses
   expect tab.is_focused("Start here")
   tab.press(each("enter", "space"))
   expect tab.is_visible(message) and tab.is_visible("LIVE")
-}
-
-test "at 1366 by 800, the screen, its controls and the message fit without scrolling" {
-  set_time_limit(2m)
-  tab = if each(false, true) { open_flock(:hill, empty_hill_flock) } else { open_tab("/") }
-  tab.resize(1366, 800)
-  if each(false, true) { guess(tab, "Twins") }
-  tab.click("Start here")
-  (page, scanner) = (tab.bounding_box(css(".shed")), tab.bounding_box(css(".scanner")))
-  expect tab.is_visible(message) and page.y == 0.0 and scanner.y + scanner.height <= 800.0
-}
-
-test "a finger can press it at any width, and the message moves nothing and doesn't spill over" {
-  set_time_limit(3m)
-  tab = open_touch_screen(each(320, 701, 1001), 1600)
-  if each(false, true) { guess(tab, "Twins") }
-  wait(600ms)
-
-  // The button shrinks while it's pressed, so this measures the row that it begins.
-  parts = css(".scanner, .freeze, .start, .belly")
-  before = tab.bounding_boxes(parts)
-  tab.tap("Start here")
-  expect tab.is_visible(message) and tab.bounding_boxes(parts) == before
-  expect not tab.overflows_horizontally(css(".scanner"))
 }
 
 test "a ewe can begin at the ends of every control, and be called with nothing swept" {

@@ -1,6 +1,9 @@
-// He can watch the image while he drags the probe, in small windows as well as large ones.
-import test_tabs { BrowserTab, css }
-import ./student { empty_hill_flock, guess, open_flock, open_kirsty, scroll_to, slide_to }
+// The layout, in windows of many sizes. Above all, he can watch the image while he drags the probe.
+import test_tabs { BrowserTab, css, open_tab, wait }
+import ./student {
+  empty_hill_flock, guess, open_flock, open_kirsty, open_touch_screen, says, scroll_to, slide_to,
+  tap_image,
+}
 
 with test_tabs
 
@@ -79,4 +82,78 @@ test "the model's caption fits wherever a short window makes the model narrow" {
     tab.resize(width, height)
     expect not tab.overflows_horizontally(css(".model figcaption"))
   }
+}
+
+test "on a phone, nothing spills over, and a finger can slide and tag" {
+  tab = open_touch_screen(360, 740)
+  expect not tab.overflows_horizontally(css("html"))
+  (screen, belly) = (tab.bounding_box(css(".screen")), tab.bounding_box(css(".belly")))
+  expect belly.y + belly.height - screen.y < 640.0
+
+  // A second finger that brushes the belly doesn't take the probe away from the first.
+  tab.finger_down(css(".belly"), 0.0, 0.0)
+  tab.finger_down(css(".belly"), 90.0, -200.0, finger: 2)
+  tab.finger_up(finger: 2)
+  tab.finger_move(css(".belly"), -8.0, -68.0)
+  tab.finger_up()
+  wait(1s)
+  for _ in 0..2 {
+    tap_image(tab, 320.0, 233.0)
+    wait(600ms)
+  }
+
+  guess(tab, "Single")
+  expect tab.is_visible("Tag 1 found it.") and not tab.overflows_horizontally(css("html"))
+}
+
+test "at 1366 by 800, the screen, its controls and Start here's message fit without scrolling" {
+  set_time_limit(2m)
+  tab = if each(false, true) { open_flock(:hill, empty_hill_flock) } else { open_tab("/") }
+  tab.resize(1366, 800)
+  if each(false, true) { guess(tab, "Twins") }
+  tab.click("Start here")
+  (page, scanner) = (tab.bounding_box(css(".shed")), tab.bounding_box(css(".scanner")))
+  expect tab.is_visible("Each ewe will start here.")
+    and page.y == 0.0
+    and scanner.y + scanner.height <= 800.0
+}
+
+test "a finger can press Start here at any width, and its message moves nothing and doesn't spill over" {
+  set_time_limit(3m)
+  tab = open_touch_screen(each(320, 701, 1001), 1600)
+  if each(false, true) { guess(tab, "Twins") }
+  wait(600ms)
+
+  // The button shrinks while it's pressed, so this measures the row that it begins.
+  parts = css(".scanner, .freeze, .start, .belly")
+  before = tab.bounding_boxes(parts)
+  tab.tap("Start here")
+  expect tab.is_visible("Each ewe will start here.") and tab.bounding_boxes(parts) == before
+  expect not tab.overflows_horizontally(css(".scanner"))
+}
+
+// Where the scanner is, in windows on both sides of each width at which the layout changes.
+fn scanner_tops(tab: BrowserTab) -> List<(Int, F64)> {
+  var tops = List<(Int, F64)>()
+  for width in [320, 360, 390, 559, 560, 700, 701, 844, 1000, 1001, 1200, 1201, 1366, 1600] {
+    tab.resize(width, 750)
+    tops.push((width, tab.bounding_box(css(".scanner")).y - tab.bounding_box(css(".coach")).y))
+  }
+
+  tops
+}
+
+test "Morag's longest speeches don't move the scanner under the pointer" {
+  set_time_limit(2m)
+  (tab, depth) = if each(false, true) {
+    (open_flock(:hill, empty_hill_flock), "200")
+  } else {
+    (open_kirsty(), "160")
+  }
+
+  tab.click("Freeze")
+  before = scanner_tops(tab)
+  tab.type("Depth", depth)
+  wait(200ms)
+  expect says(tab, "they're one lamb") and scanner_tops(tab) == before
 }

@@ -1,4 +1,4 @@
-import test_tabs { BrowserTab, css, open_tab, wait }
+import test_tabs { open_tab, wait }
 import ../rules/probe { Probe }
 import ../student {
   empty_hill_flock, open_flock, open_kirsty, percent_swept, says, slide_to, sweep_the_region,
@@ -94,30 +94,4 @@ test "once the first ewe's lambs are tagged, she asks for the depth, the tilt an
   tilt_to(tab, 0)
   expect says(tab, "up one side and down the other") and not says(tab, "tilt")
   expect says(tab, "halfway between the midline and the dashed line")
-}
-
-// Where the scanner is, in windows on both sides of each width at which the layout changes.
-fn scanner_tops(tab: BrowserTab) -> List<(Int, F64)> {
-  var tops = List<(Int, F64)>()
-  for width in [320, 360, 390, 559, 560, 700, 701, 844, 1000, 1001, 1200, 1201, 1366, 1600] {
-    tab.resize(width, 750)
-    tops.push((width, tab.bounding_box(css(".scanner")).y - tab.bounding_box(css(".coach")).y))
-  }
-
-  tops
-}
-
-test "her longest speeches don't move the scanner under the pointer" {
-  set_time_limit(2m)
-  (tab, depth) = if each(false, true) {
-    (open_flock(:hill, empty_hill_flock), "200")
-  } else {
-    (open_kirsty(), "160")
-  }
-
-  tab.click("Freeze")
-  before = scanner_tops(tab)
-  tab.type("Depth", depth)
-  wait(200ms)
-  expect says(tab, "they're one lamb") and scanner_tops(tab) == before
 }

@@ -6,8 +6,8 @@ import ../rules/flock { demonstration, first_flock }
 import ../rules/probe { Probe }
 import ../rules/sweep { Sweep }
 import ../student {
-  click_image, ewe_of, findings, guess, open_kirsty, percent_swept, point_at_belly, press_mouse,
-  probe_place, shows_slice, slide_to, tag_below,
+  click_image, ewe_of, findings, guess, image_color, open_kirsty, percent_swept, point_at_belly,
+  press_mouse, probe_place, shows_slice, slide_to, tag_below,
 }
 
 with test_tabs
@@ -170,4 +170,23 @@ test "nothing is swept while a dialog covers the screen" {
   tab.press("escape")
   slide_to(tab, 0.0, 200.0)
   expect probe_place(tab) == "translate(0 200) rotate(0)" and percent_swept(tab) != swept
+}
+
+// How much the pixel in the middle of lamb B's heart changes in half a second.
+fn flicker(tab: BrowserTab) -> Int {
+  var seen = List<Int>()
+  for _ in 0..5 {
+    seen.push(image_color(tab, ".screen", 326.0, 292.0).b)
+    wait(100ms)
+  }
+
+  (seen.max() else 0) - (seen.min() else 0)
+}
+
+test "a heart flickers in a live image, and is still in a frozen one" {
+  tab = open_tab("/")
+  slide_to(tab, 4.0, 158.0)
+  expect flicker(tab) > 60
+  tab.click("Freeze")
+  expect flicker(tab) == 0
 }

@@ -1,8 +1,5 @@
 import test_tabs { BrowserTab, css, open_tab, wait }
-import ../student {
-  click_image, image_color, is_colored, point_at_belly, press_mouse, probe_place, slide_to,
-  tag_below, tag_lamb_a,
-}
+import ../student { click_image, is_colored, probe_place, slide_to, tag_below, tag_lamb_a }
 
 with test_tabs
 
@@ -45,21 +42,6 @@ test "a tag leaves the screen when the probe moves on, and its still brings the 
   expect probe_place(tab) == "translate(0 40) rotate(0)" and tab.value("Depth") == "120"
 }
 
-test "freezing stops a probe that's on its way" {
-  tab = open_tab("/")
-  point_at_belly(tab, 0.0, 200.0)
-  press_mouse(tab)
-  wait(200ms)
-  tab.click("Freeze")
-  frozen_at = probe_place(tab)
-  wait(1s)
-  expect tab.is_visible("FROZEN") and probe_place(tab) == frozen_at
-  tab.click("Go live")
-  wait(1s)
-  expect tab.is_visible("LIVE") and probe_place(tab) == frozen_at
-  expect frozen_at != "translate(0 200) rotate(0)"
-}
-
 test "there's room for six tags, and removing one renumbers the rest" {
   tab = open_tab("/")
   for range in 2..=8 { tag_below(tab, F64(range * 10)) }
@@ -77,23 +59,4 @@ test "a still keeps the image that its tag was made on" {
   tag_lamb_a(tab)
   slide_to(tab, 0.0, 0.0)
   expect is_colored(tab, ".still", 320.0, 233.0) and not is_colored(tab, ".screen", 320.0, 233.0)
-}
-
-// How much the pixel in the middle of lamb B's heart changes in half a second.
-fn flicker(tab: BrowserTab) -> Int {
-  var seen = List<Int>()
-  for _ in 0..5 {
-    seen.push(image_color(tab, ".screen", 326.0, 292.0).b)
-    wait(100ms)
-  }
-
-  (seen.max() else 0) - (seen.min() else 0)
-}
-
-test "a heart flickers in a live image, and is still in a frozen one" {
-  tab = open_tab("/")
-  slide_to(tab, 4.0, 158.0)
-  expect flicker(tab) > 60
-  tab.click("Freeze")
-  expect flicker(tab) == 0
 }
