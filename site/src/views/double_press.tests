@@ -162,11 +162,14 @@ test "a double click or tap on a new flock leaves her at his start, and a later 
 test "a double click on a new flock doesn't set the slider that comes up under it" {
   set_time_limit(2m)
   (tab, button) = (open_tab("/"), "Scan a hill flock")
-  tab.resize(1366, 800)
+  tab.resize(1280, 800)
   pass_on(tab, ewes: 6)
-  box = tab.bounding_box(button)
-  press_twice(tab, button, box.width / 2.0, box.height / 2.0 + 14.0, :click)
+  press_twice(tab, button, 160.0, 26.0, :click)
   expect tab.value("Tilt") == "0" and not tab.is_focused("Tilt")
+
+  // The slider really is under the pointer, since a later press there sets it.
+  press_mouse(tab)
+  expect tab.value("Tilt") != "0" and tab.is_focused("Tilt")
 }
 
 test "a double click or tap on Keep scanning keeps his frozen image" {
