@@ -10,7 +10,7 @@ import ./rules/probe { Probe }
 import ./rules/space { point }
 import ./student {
   empty_hill_flock, ewe_of, findings, guess, image_color, marks_shown, number_in, numbers_in,
-  open_flock, percent_swept, point_at_belly, probe_place, shows_slice, slide_to,
+  open_flock, percent_swept, point_at_belly, probe_place, readings, shows_slice, slide_to,
   sweep_under_the_wool, tag_below, tilt_to, twin_hill_flock,
 }
 
@@ -46,7 +46,7 @@ test "a drag and the keys stop at the wool, and at the end of each kind's tilt" 
     for _ in 0..75 { tab.key_repeat(key) }
     tab.key_up(key)
     wait(1500ms)
-    expect tab.texts(css(".sliders b"))[1] == "{tilt}°" and tab.value("Tilt") == "{tilt}"
+    expect readings(tab)[1] == "{tilt}°" and tab.value("Tilt") == "{tilt}"
     expect numbers_in(tab, css(".side .handle"), "transform")[2].is_near(F64(-tilt), 0.01)
   }
 }

@@ -3,9 +3,9 @@ import test_tabs { BrowserTab, css, open_blank_tab, open_tab, wait }
 import ./rules/flock { first_flock }
 import ./rules/probe { Probe }
 import ./student {
-  empty_hill_flock, ewe_of, go_to, guess, marks_shown, numbers_in, open_flock, open_kirsty, pass_on,
-  patient, percent_swept, point_at_belly, press_mouse, probe_place, says, shows_slice, slide_to,
-  start_at, tag_below,
+  cells_swept_at_call, empty_hill_flock, ewe_of, go_to, guess, marks_shown, numbers_in, open_flock,
+  open_kirsty, pass_on, patient, percent_swept, point_at_belly, press_mouse, probe_place, says,
+  shows_slice, slide_to, start_at, tag_below,
 }
 
 with test_tabs
@@ -23,12 +23,6 @@ fn expect_to_begin_at(tab: BrowserTab, probe: Probe) {
     expect tab.is_visible("LIVE") and tab.count(css(".still")) == 0
     wait(200ms)
   }
-}
-
-// Calls her, and counts what the debrief's model leaves unswept.
-fn cells_swept_at_call(tab: BrowserTab) -> Int {
-  guess(tab, "Empty")
-  1344 - numbers_in(tab, css(".missed"), "d").size / 2
 }
 
 test "each later ewe begins at his start, and can be swept from there" {
@@ -147,6 +141,19 @@ test "a flock that doesn't allow his start stops at its limit, and the start is 
   }
 
   expect tab.browser_messages().is_empty()
+}
+
+test "after a reload, a hill ewe who stopped short of his start moves on from where she is" {
+  set_time_limit(2m)
+  tab = open_tab("/")
+  start_at(tab, Probe { x: 30, y: 180 })
+  pass_on(tab, ewes: 6)
+  tab.click("Scan a hill flock")
+  tab.reload()
+  expect_to_begin_at(tab, Probe { x: 30, y: 90 })
+  tab.press("down")
+  wait(100ms)
+  expect probe_place(tab) == "translate(30 87) rotate(0)"
 }
 
 test "a press in the middle of a glide keeps that moment's image, and the probe carries on" {

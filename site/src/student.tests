@@ -165,6 +165,9 @@ pub fn probe_place(tab: BrowserTab) -> Text {
   tab.attribute(css(".belly .handle"), "transform") else panic("the probe isn't drawn")
 }
 
+// The depth, the tilt and the turn, as their sliders give them.
+pub fn readings(tab: BrowserTab) -> List<Text> { tab.texts(css(".sliders b")) }
+
 pub fn percent_swept(tab: BrowserTab) -> Text { tab.texts(css(".coverage b")).join("") }
 
 pub fn says(tab: BrowserTab, words: Str) -> Bool { tab.has_text(css(".coach blockquote"), words) }
@@ -175,6 +178,12 @@ pub fn marks_shown(tab: BrowserTab) -> List<Text> { tab.texts(css(".marks dd")) 
 
 // The marks at the top of the page, with a dash for each ewe who is still to be called.
 pub fn scores(tab: BrowserTab) -> Text { tab.texts(css("header li b")).join(" ") }
+
+// Calls her empty, and counts what the debrief's model leaves unswept.
+pub fn cells_swept_at_call(tab: BrowserTab) -> Int {
+  guess(tab, "Empty")
+  1344 - numbers_in(tab, css(".missed"), "d").size / 2
+}
 
 pub fn number_in(tab: BrowserTab, selector: Str, attribute: Str) -> F64 {
   tab.attribute(css(selector), attribute)?.to_float() else panic("that attribute isn't a number")

@@ -4,9 +4,9 @@ import ../pictures/camera { Camera }
 import ../rules/flock { first_flock }
 import ../rules/space { point }
 import ../student {
-  guess, marks_shown, numbers_in, open_flock, open_kirsty, pass_on, patient, percent_swept,
-  point_at_belly, press_mouse, probe_place, scores, slide_to, sweep_the_region, tag_below,
-  tag_lamb_a,
+  cells_swept_at_call, findings, guess, marks_shown, numbers_in, open_flock, open_kirsty, pass_on,
+  patient, percent_swept, point_at_belly, press_mouse, probe_place, scores, slide_to,
+  sweep_the_region, tag_below, tag_lamb_a,
 }
 
 with test_tabs
@@ -103,4 +103,16 @@ test "an empty call in the middle of the last pass is marked on the sweep that t
   expect tab.has_text(css("dialog"), "You've swept 84% of the region.")
   tab.click("Call it")
   expect marks_shown(tab) == ["50 / 50", "21 / 50", "71 / 100"]
+}
+
+test "a tag on the rumen is a stray, and costs an empty call 10" {
+  set_time_limit(2m)
+  tab = open_kirsty()
+  tab.type("Depth", "200")
+  wait(200ms)
+  slide_to(tab, 95.0, 210.0)
+  tag_below(tab, 170.0)
+  expect percent_swept(tab) == "72%" and cells_swept_at_call(tab) == 981
+  expect findings(tab) == ["Tag 1 was on gas in the rumen."]
+  expect marks_shown(tab) == ["50 / 50", "18 / 50", "−10", "58 / 100"]
 }

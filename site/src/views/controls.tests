@@ -1,5 +1,5 @@
 import test_tabs { css, open_tab, wait }
-import ../student { number_in, point_at_belly, press_mouse, probe_place }
+import ../student { number_in, point_at_belly, press_mouse, probe_place, readings }
 
 with test_tabs
 
@@ -9,7 +9,7 @@ test "the sliders set the depth, the tilt and the turn" {
   tab.type("Depth", "200")
   tab.type("Tilt", "30")
   wait(500ms)
-  expect tab.texts(css(".sliders b")) == ["20 cm", "30°", "0°"]
+  expect readings(tab) == ["20 cm", "30°", "0°"]
   expect tab.texts(css(".ruler text")) == ["5", "10", "15", "20"]
 
   // The mark for 10 cm is half way down the left edge, with its label a little above.

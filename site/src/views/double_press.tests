@@ -1,5 +1,6 @@
 // A double click or tap never costs the student anything unasked.
 import test_tabs { BrowserTab, css, open_tab, wait }
+import ../pictures/camera { Camera }
 import ../rules/probe { Probe }
 import ../student {
   click_image, guess, marks_shown, open_kirsty, open_touch_screen, pass_on, percent_swept,
@@ -248,6 +249,63 @@ test "a double tap on Freeze or Go live does what one tap does, and Enter still 
 
   tab.press_in("Freeze", "enter")
   expect tab.is_visible("FROZEN")
+}
+
+// Taps the middle of something, and after a pause taps again, this many pixels away.
+fn tap_twice(tab: BrowserTab, target: Str, pause: Duration, right: F64 = 0.0, down: F64 = 0.0) {
+  box = tab.bounding_box(target)
+  tab.finger_down(target, box.width / 2.0, box.height / 2.0)
+  tab.finger_up()
+  wait(pause)
+  tab.finger_down(target, box.width / 2.0 + right, box.height / 2.0 + down)
+  tab.finger_up()
+}
+
+test "on the image, a second tap counts once it's 350 ms later or 24 px away" {
+  set_time_limit(2m)
+  (pause, down, tags) = each(
+    (400ms, 0.0, 1),
+    (150ms, 35.0, 1),
+    (360ms, 0.0, 1),
+    (340ms, 0.0, 0),
+    (150ms, 25.0, 1),
+    (150ms, 23.0, 0),
+  )
+
+  tab = open_touch_screen(1366, 800)
+  tap_twice(tab, css(".screen"), pause, down: down)
+  expect tab.is_visible("FROZEN") and tab.count(css(".still")) == tags
+}
+
+test "on Freeze, a second tap only counts once it's half a second later or 40 px away" {
+  set_time_limit(2m)
+  (pause, right, mode) = each(
+    (400ms, 0.0, "FROZEN"),
+    (150ms, 35.0, "FROZEN"),
+    (550ms, 0.0, "LIVE"),
+    (150ms, 42.0, "LIVE"),
+  )
+
+  tab = open_touch_screen(1366, 800)
+  tap_twice(tab, css(".freeze"), pause, right: right)
+  expect tab.is_visible(mode)
+}
+
+test "a double click on Turn the model turns it by 60°, as two separate clicks do" {
+  (tab, button) = (open_tab("/"), "Turn the model")
+  guess(tab, "Twins")
+  wait(600ms)
+  if each(false, true) {
+    tab.double_click(button)
+  } else {
+    for _ in 0..2 {
+      tab.click(button)
+      wait(600ms)
+    }
+  }
+
+  lens = Camera { yaw: Camera {}.yaw + 60.0 }.lens()
+  expect tab.attribute(css(".model .fan"), "points") == lens.trace(Probe {}.fan().outline())
 }
 
 test "both halves count on a belly or a slider that was already there, even just after a button" {

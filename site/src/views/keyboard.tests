@@ -1,5 +1,5 @@
 import test_tabs { BrowserTab, css, open_tab, wait }
-import ../student { guess, numbers_in, point_at_belly, probe_place, tag_below }
+import ../student { guess, numbers_in, point_at_belly, probe_place, readings, tag_below }
 
 with test_tabs
 
@@ -12,11 +12,31 @@ test "each key moves the probe the way that the sheet says" {
   tab = open_tab("/")
   press_each(tab, "up up up down right right left w w s a a d e e q")
   expect probe_place(tab) == "translate(3 6) rotate(5)"
-  expect tab.texts(css(".sliders b")) == ["13 cm", "2°", "5°"]
+  expect readings(tab) == ["13 cm", "2°", "5°"]
   tab.press("?")
   expect tab.is_visible("Tag at the crosshair")
   press_each(tab, "up escape")
   expect probe_place(tab) == "translate(3 6) rotate(5)" and tab.count(css("dialog")) == 0
+}
+
+test "a key stops at the end of its control, and the opposite key comes straight back" {
+  set_time_limit(2m)
+  tab = open_tab("/")
+  for (key, presses, depth, turn, x) in [
+    ("e", 15, 24, 0, 0),
+    ("q", 1, 23, 0, 0),
+    ("q", 20, 8, 0, 0),
+    ("e", 1, 9, 0, 0),
+    ("d", 20, 9, -90, 0),
+    ("a", 1, 9, -85, 0),
+    ("left", 40, 9, -85, -105),
+    ("right", 1, 9, -85, -102),
+  ] {
+    for _ in 0..presses { tab.press(key) }
+    wait(1s)
+    expect readings(tab) == ["{depth} cm", "0°", "{turn}°"]
+    expect probe_place(tab) == "translate({x} 0) rotate({turn})"
+  }
 }
 
 test "a lamb can be tagged without a pointer" {

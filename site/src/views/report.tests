@@ -1,10 +1,12 @@
 import test_tabs { BrowserTab, css, open_tab, wait }
 import ../pictures/camera { Camera }
-import ../rules/probe { Probe }
 import ../rules/flock { first_flock }
+import ../rules/kind { Kind }
+import ../rules/probe { Probe }
 import ../student {
   ewe_of, findings, guess, is_colored, marks_shown, numbers_in, open_flock, open_kirsty, pass_on,
-  percent_swept, shows_slice, slide_to, sweep_the_region, tag_below, tag_lamb_a, tag_lamb_b,
+  percent_swept, probe_place, readings, shows_slice, slide_to, sweep_the_region, tag_below,
+  tag_lamb_a, tag_lamb_b, twin_hill_flock,
 }
 
 with test_tabs
@@ -91,6 +93,33 @@ test "Look takes the probe to a lamb that was missed" {
   wait(1s)
   tab.point_at(css(".screen svg"), 320.0, 240.0)
   expect tab.has_text(css(".screen .name"), "lamb B's")
+}
+
+test "Look ends at just the same view of each twin, on a clipped ewe and on a hill ewe" {
+  set_time_limit(2m)
+  (kind, flock, lamb_a, lamb_b) = each(
+    (
+      Kind.clipped,
+      first_flock,
+      Probe { x: -17, y: 65, turn: 17, depth: 130 },
+      Probe { x: 4, y: 158, turn: 2, depth: 140 },
+    ),
+    (
+      Kind.hill,
+      twin_hill_flock,
+      Probe { x: 45, y: 30, tilt: 28, turn: 30, depth: 150 },
+      Probe { x: 45, y: 90, tilt: 30, turn: 30, depth: 170 },
+    ),
+  )
+
+  tab = open_flock(kind, flock)
+  guess(tab, "Twins")
+  for (letter, end) in [("A", lamb_a), ("B", lamb_b)] {
+    tab.click("Look at lamb {letter}")
+    wait(1s)
+    expect probe_place(tab) == "translate({end.x} {end.y}) rotate({end.turn})"
+    expect readings(tab) == ["{end.depth / 10} cm", "{end.tilt}°", "{end.turn}°"]
+  }
 }
 
 test "the first ewe of a later flock gives nothing away" {

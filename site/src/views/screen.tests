@@ -6,8 +6,8 @@ import ../rules/flock { demonstration, first_flock }
 import ../rules/probe { Probe }
 import ../rules/sweep { Sweep }
 import ../student {
-  click_image, ewe_of, findings, guess, image_color, open_kirsty, percent_swept, point_at_belly,
-  press_mouse, probe_place, shows_slice, slide_to, tag_below,
+  click_image, ewe_of, findings, guess, image_color, open_kirsty, pass_on, patient, percent_swept,
+  point_at_belly, press_mouse, probe_place, shows_slice, slide_to, tag_below,
 }
 
 with test_tabs
@@ -189,4 +189,15 @@ test "a heart flickers in a live image, and is still in a frozen one" {
   expect flicker(tab) > 60
   tab.click("Freeze")
   expect flicker(tab) == 0
+}
+
+test "the screen gives each ewe's name and day" {
+  set_time_limit(2m)
+  tab = open_tab("/")
+  for (name, day) in [
+    ("Peigi", 62), ("Kirsty", 62), ("Bella", 58), ("Effie", 58), ("Oighrig", 55), ("Una", 55),
+  ] {
+    expect patient(tab) == name and tab.is_visible("day {day}")
+    pass_on(tab)
+  }
 }

@@ -1,7 +1,7 @@
-import test_tabs { css, open_tab }
+import test_tabs { css, open_blank_tab, open_tab }
 import ../rules/flock { members }
 import ../rules/marks { right_call }
-import ../student { guess, open_flock, pass_on, scores }
+import ../student { guess, open_flock, pass_on, saved_outcomes, scores }
 
 with test_tabs
 
@@ -28,4 +28,19 @@ test "a hill flock's summary lists that flock's ewes" {
   tab = open_flock(:hill, 7, called: 6)
   expect tab.texts(css("tbody td")).chunks(4).map(row => "{row[0]} {row[1]}")
     == members(7, :hill).map(it => "{it.name} {right_call(it.plan.lamb_count).label}")
+}
+
+test "Morag's farewell changes at totals of 420 and 560, and the ferry is in" {
+  (earned, total, words) = each(
+    ([100, 100, 100, 100, 100, 60], 560, "Keep the scanner till I'm back"),
+    ([100, 100, 100, 100, 100, 59], 559, "You've a good eye"),
+    ([100, 100, 100, 100, 20, 0], 420, "You've a good eye"),
+    ([100, 100, 100, 100, 19, 0], 419, "Set the depth first"),
+  )
+
+  tab = open_blank_tab()
+  tab.store(:local, "lesson", "\{{saved_outcomes(earned)}}")
+  tab.visit("/")
+  expect tab.is_visible("{total} out of 600") and tab.is_visible("The ferry is in.")
+  expect tab.has_text(css(".summary blockquote"), words)
 }
