@@ -37,7 +37,7 @@ pub view Controls() {
   <button
     class="freeze"
     class.frozen={session.is_frozen}
-    on.click={if not double_press.is_repeat(event.click_count) { session.toggle_freeze() }}
+    on.click={if not double_press.is_repeat_on_button(event) { session.toggle_freeze() }}
   >
     if session.is_frozen {
       <Icon name={icons.play}/>

@@ -1,10 +1,10 @@
 // The scanner's screen: the image, and what's drawn over it.
 import vectors { vec2 }
-import extra/gestures
 import ../pictures/layout { Frame }
 import ../pictures/sector { Pixel, locate, polar, spot_at }
 import ../rules/probe { Depth, Spot, half_angle }
 import ../session
+import ./double_press
 import ./image { Image }
 import ./pins { Pins, letter_of, pins_for }
 
@@ -40,15 +40,13 @@ fn name_at(spot: Spot) -> Text {
 }
 
 pub view Screen() {
-  // A browser counts a mouse's clicks in a row, but can't be relied on to count taps.
-  var taps = gestures.Taps.new()
-  var is_second_tap = false
+  var presses = double_press.OnImage()
   live pins =
     pins_for(session.tags, at => locate(at, session.probe.fan()).map(it => vec2(it.x, it.y)))
 
   // The second half of a double click or tap would make a tag that wasn't asked for.
   fn click(event: PointerEvent) {
-    if event.click_count > 1 or @is_second_tap { return }
+    if @presses.is_repeat(event) { return }
     if @pointer is not none { press() }
   }
 
@@ -66,7 +64,7 @@ pub view Screen() {
       aria-label="The ultrasound image"
       on.pointerdown={@pointer = pixel_under(event)}
       on.pointermove={@pointer = pixel_under(event)}
-      on.pointerup={@is_second_tap = (event.touch or event.pen) and @taps.is_double(event)}
+      on.pointerup={@presses.lift(event)}
       on.pointerleave={if not event.touch and not event.pen { @pointer = none }}
       on.click={click(event)}
       on.keydown.enter={if not event.repeat { press() }}
