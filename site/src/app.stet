@@ -24,7 +24,8 @@ view Page() {
     if session.is_lesson_over {
       <Summary lesson={session.lesson}/>
     } else {
-      <Workspace key={"{session.turn.flock} {session.turn.kind.name} {session.turn.position}"}/>
+      ewe = session.ewe_id
+      <Workspace key={"{ewe.flock} {ewe.kind.name} {ewe.position}"}/>
     }
     <dialog.ConfirmDialog/>
   </div>

@@ -78,7 +78,7 @@ pub proof fn advice_gives_nothing_away(exam: Exam, other: Exam) {
 }
 
 // With the first ewe she looks over his shoulder, and talks him through each step.
-pub fn demonstration(exam: Exam) -> Text {
+pub fn walkthrough(exam: Exam) -> Text {
   findings = judge(exam.ewe.anatomy, exam.tags)
   if correction(findings) is some(words) { return words }
 

@@ -122,7 +122,7 @@ fn tilt_at_the_wool(edit exam: Exam, x: Across) {
 
 // The first ewe, with a tag on each of her lambs.
 fn tagged_twins() -> Exam {
-  var exam = Exam(Ewe(flock.demonstration))
+  var exam = Exam(Ewe(flock.demonstration_plan))
   for (y, step) in [(68, 116), (158, 142)] {
     exam.apply(:place(Probe { x: -8, y }))
     exam.apply(:freeze)
@@ -146,7 +146,7 @@ test "from any start, doing each thing that she says once finishes a clipped ewe
 
   var heard = List<Text>()
   while not exam.sweep.is_complete() {
-    words = if is_first_ewe { demonstration(exam) } else { advice(exam) }
+    words = if is_first_ewe { walkthrough(exam) } else { advice(exam) }
     expect not heard.has(words)
     obey(edit exam, words, by_eye)
     heard.push(words)

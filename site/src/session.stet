@@ -3,9 +3,9 @@ import router
 import storage
 import ./rules/ewe { Ewe }
 import ./rules/exam { Exam }
-import ./rules/flock { Member, demonstration, first_flock, flock_size, members }
+import ./rules/flock { Member, demonstration_plan, first_flock, flock_size, members }
 import ./rules/kind { Kind }
-import ./rules/lesson { Lesson, Outcome, Turn }
+import ./rules/lesson { EweId, Lesson, Outcome }
 import ./rules/marks { Call }
 import ./rules/probe { Probe, Spot }
 import ./rules/tags { Tag }
@@ -17,18 +17,18 @@ pub live lesson = @saved.value
 live start = storage.slot("start", Probe {})
 
 // The ewe in the cradle. During her debrief, the lesson has already moved on to the next.
-pub var turn = @lesson.turn()
-pub var exam = exam_for(@turn)
+pub var ewe_id = @lesson.ewe_due()
+pub var exam = exam_for(@ewe_id)
 
-pub live member = member_for(@turn)
-pub live is_lesson_over = @turn.position == flock_size
+pub live member = member_for(@ewe_id)
+pub live is_lesson_over = @ewe_id.position == flock_size
 
 // Once the lesson is over, the last ewe stays in the cradle, though she isn't shown.
-fn member_for(turn: Turn) -> Member {
-  members(turn.flock, turn.kind)[min(turn.position, flock_size - 1)]
+fn member_for(ewe_id: EweId) -> Member {
+  members(ewe_id.flock, ewe_id.kind)[min(ewe_id.position, flock_size - 1)]
 }
 
-fn exam_for(turn: Turn) -> Exam { Exam(Ewe(member_for(turn).plan), start: @start.value) }
+fn exam_for(ewe_id: EweId) -> Exam { Exam(Ewe(member_for(ewe_id).plan), start: @start.value) }
 
 // Where the student has asked the probe to go. It gets there a frame at a time, so that every slice
 // that counts as swept has been drawn.
@@ -45,7 +45,7 @@ pub live is_frozen = @exam.is_frozen
 pub live debrief = @exam.debrief()
 
 // The lambs are colored in, and things are named, only where that can't give an answer away.
-pub live is_demonstration = @member.plan == demonstration
+pub live is_demonstration = @member.plan == demonstration_plan
 pub live is_revealed = @is_demonstration or @debrief is not none
 
 // A dialog that's in front of the screen. The probe waits for it to go, or it would sweep slices
@@ -125,13 +125,13 @@ pub fn revisit(tag: Tag) {
 pub fn make_call(call: Call) {
   @exam.apply(:call(call))
   result = @debrief else return
-  (called, outcome) = (@turn, Outcome { call: result.call, score: result.marks.total() })
+  (called, outcome) = (@ewe_id, Outcome { call: result.call, score: result.marks.total() })
   @saved.change(it => it.record(called, outcome))
 }
 
 pub fn bring_next_ewe() {
-  @turn = @lesson.turn()
-  @exam = exam_for(@turn)
+  @ewe_id = @lesson.ewe_due()
+  @exam = exam_for(@ewe_id)
   @goal = @exam.probe
   @is_start_just_kept = false
 }
@@ -144,5 +144,5 @@ pub fn bring_new_flock(chosen: Kind) {
 
 // Another tab has moved the lesson on. This one follows, though it lets a debrief be finished.
 fn catch_up() {
-  if @debrief is none and @turn != @lesson.turn() { bring_next_ewe() }
+  if @debrief is none and @ewe_id != @lesson.ewe_due() { bring_next_ewe() }
 }

@@ -34,8 +34,8 @@ test "bone is bright where the sound meets it, and casts a shadow" {
   expect mean(patch(image, 96, 130)) < 0.2 * mean(patch(image, 30, 130))
 }
 
-test "gas casts a shadow too" {
-  image = image_of(:gas)
+test "the rumen casts a shadow too" {
+  image = image_of(:rumen)
   expect mean(patch(image, 96, 130)) < 0.2 * mean(patch(image, 30, 130))
 }
 

@@ -1,6 +1,6 @@
 import ../rules/anatomy { Matter, Part }
 import ../rules/ewe { Ewe }
-import ../rules/flock { demonstration }
+import ../rules/flock { demonstration_plan }
 import ../rules/probe { Spot }
 import ../rules/shape { Shape }
 import ../rules/tags { judge }
@@ -39,7 +39,7 @@ test "however the probe is held, a thing is drawn where a click tags it" (
 const oblique = Probe { x: -8, y: 90, tilt: -18, turn: 10, depth: 140 }
 
 test "until the lambs are colored in, the image doesn't say what belongs to one" {
-  twins = Ewe(demonstration).anatomy
+  twins = Ewe(demonstration_plan).anatomy
   unowned = Anatomy {
     lamb_count: 0,
     parts: twins.parts.map(part => Part { ..part, matter: Matter { tissue: part.matter.tissue } }),

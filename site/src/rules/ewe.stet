@@ -215,7 +215,7 @@ fn other_organs(edit rng: Rng) -> List<Part> {
     point(28.0, 34.0, 22.0) * between(edit rng, 0.8, 1.2),
   )
   var organs = lined(:bladder, [bladder], 2.0) + [
-    part(:gas, Shape(point(95.0, 215.0, 215.0), point(95.0, 120.0, 60.0))),
+    part(:rumen, Shape(point(95.0, 215.0, 215.0), point(95.0, 120.0, 60.0))),
     part(:pelvis, Shape.rod(point(-20.0, -70.0, 90.0), point(-125.0, 10.0, 215.0), 11.0)),
     part(:pelvis, Shape.rod(point(20.0, -70.0, 90.0), point(125.0, 10.0, 215.0), 11.0)),
   ]

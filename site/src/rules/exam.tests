@@ -1,5 +1,5 @@
 import ./ewe { Plan }
-import ./flock { demonstration }
+import ./flock { demonstration_plan }
 import ./gas { Pocket }
 import ./kind { Kind }
 import ./probe { beams }
@@ -137,7 +137,7 @@ test "looking under the gas finishes the sweep" {
 
 // Peigi's twins, with gas right over lamb A, and four tags on the image's middle line.
 pub fn tagged_through_gas() -> Exam {
-  var exam = hill_exam([Pocket { x: -8, y: 68, width: 40 }], lambs: demonstration)
+  var exam = hill_exam([Pocket { x: -8, y: 68, width: 40 }], lambs: demonstration_plan)
   for (y, tilt, range) in [(68, 0, 25), (68, 0, 67), (0, 45, 95), (76, 45, 116)] {
     follow(edit exam, [(-8, y, tilt)])
     exam.apply(:freeze)

@@ -11,7 +11,7 @@ pub const flock_size = 6
 pub const first_flock: u32 = 7
 
 // Her twins lie across her and well apart, so one slide up the middle shows each from head to tail.
-pub const demonstration = Plan { seed: 24, level: :easy, lamb_count: 2 }
+pub const demonstration_plan = Plan { seed: 24, level: :easy, lamb_count: 2 }
 
 const levels: List<Level> = [:easy, :easy, :middling, :middling, :hard, :hard]
 
@@ -41,7 +41,7 @@ pub fn members(seed: u32, kind: Kind) -> List<Member> {
       pockets,
     }
 
-    flock.push(Member { name, plan: if is_first and i == 0 { demonstration } else { plan } })
+    flock.push(Member { name, plan: if is_first and i == 0 { demonstration_plan } else { plan } })
   }
 
   flock
@@ -53,7 +53,7 @@ test "a flock has six ewes with different names, and needs every call" (seed: u3
   expect Set.of(flock.map(it => it.plan.lamb_count)).size == 4
 }
 
-expect members(first_flock, :clipped)[0].plan == demonstration
+expect members(first_flock, :clipped)[0].plan == demonstration_plan
 expect members(first_flock, :hill).all(it => it.plan.kind == :hill)
 
 test "a hill flock has the same levels, with more gas as they get harder" (seed: u32) {

@@ -33,7 +33,9 @@ fn are_apart(a: Pocket, b: Pocket) -> Bool {
   F64(a.x - b.x).hypot(F64(a.y - b.y)) > F64(a.width + b.width) / 2.0
 }
 
-pub fn is_gas(pockets: [Shape], at: Point) -> Bool { pockets.any(pocket => pocket.contains(at)) }
+pub fn is_in_pocket(pockets: [Shape], at: Point) -> Bool {
+  pockets.any(pocket => pocket.contains(at))
+}
 
 // An earlier spot on the same beam is in a pocket.
 pub spec fn is_hidden(pockets: [Shape], probe: Probe, spot: Spot) -> Bool {
@@ -49,7 +51,7 @@ pub fn hides(pockets: [Shape], probe: Probe, spot: Spot) -> Bool {
 
   ray = probe.fan().ray(angle_of(spot.beam))
   for step in 0..spot.step {
-    if is_gas(pockets, ray.at(step)) { return true }
+    if is_in_pocket(pockets, ray.at(step)) { return true }
   }
 
   false

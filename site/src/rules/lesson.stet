@@ -25,10 +25,11 @@ pub proof fn lesson_reads_back(lesson: Lesson) {
 }
 
 // One ewe of one flock.
-pub data Turn { flock: u32, kind: Kind, position: Size }
+pub data EweId { flock: u32, kind: Kind, position: Size }
 
-pub fn Lesson.turn(self) -> Turn {
-  Turn { flock: @flock, kind: @kind, position: @outcomes.size }
+// The ewe whose call the lesson is waiting for.
+pub fn Lesson.ewe_due(self) -> EweId {
+  EweId { flock: @flock, kind: @kind, position: @outcomes.size }
 }
 
 pub fn Lesson.is_over(self) -> Bool { @outcomes.size == flock_size }
@@ -40,8 +41,8 @@ pub fn Lesson.best(self, kind: Kind) -> u16 {
 }
 
 // The first call on a ewe stands, even if another tab still has her in the cradle.
-pub fn Lesson.record(edit self, turn: Turn, outcome: Outcome) {
-  claim if turn == old @turn() and not old @is_over() {
+pub fn Lesson.record(edit self, ewe: EweId, outcome: Outcome) {
+  claim if ewe == old @ewe_due() and not old @is_over() {
     @outcomes == old @outcomes + [outcome]
   } else {
     @outcomes == old @outcomes
@@ -49,7 +50,7 @@ pub fn Lesson.record(edit self, turn: Turn, outcome: Outcome) {
 
   claim self == Lesson { ..old self, outcomes: @outcomes }
 
-  if turn == @turn() and not @is_over() { @outcomes.push(outcome) }
+  if ewe == @ewe_due() and not @is_over() { @outcomes.push(outcome) }
 }
 
 // Does nothing unless the lesson is over, so that a second tab can't wipe out one that has begun.

@@ -1,7 +1,7 @@
 fn scoring(scores: [Score], best: u16 = 0) -> Lesson {
   var lesson = Lesson { clipped_best: best }
   for score in scores {
-    lesson.record(lesson.turn(), Outcome { call: :single, score })
+    lesson.record(lesson.ewe_due(), Outcome { call: :single, score })
   }
 
   lesson
@@ -10,15 +10,15 @@ fn scoring(scores: [Score], best: u16 = 0) -> Lesson {
 test "a second call on the same ewe, or one from another flock, isn't recorded" {
   var lesson = scoring([40])
   lesson.record(
-    Turn { flock: first_flock, kind: :clipped, position: 0 },
+    EweId { flock: first_flock, kind: :clipped, position: 0 },
     Outcome { call: :twins, score: 100 },
   )
   lesson.record(
-    Turn { flock: first_flock, kind: :hill, position: 1 },
+    EweId { flock: first_flock, kind: :hill, position: 1 },
     Outcome { call: :twins, score: 100 },
   )
   lesson.record(
-    Turn { flock: 9, kind: :clipped, position: 1 },
+    EweId { flock: 9, kind: :clipped, position: 1 },
     Outcome { call: :twins, score: 100 },
   )
   expect lesson == scoring([40])

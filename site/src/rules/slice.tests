@@ -21,7 +21,7 @@ test "no shadow of the ewe's rumen or pelvis falls on the region" (plan: Plan, p
   for beam in 0..beams by 16 {
     ray = probe.fan().ray(angle_of(beam))
     blocked =
-      trace_beam(inside, ray).find_where(matter => matter.tissue is :gas | :pelvis) else steps
+      trace_beam(inside, ray).find_where(matter => matter.tissue is :rumen | :pelvis) else steps
     for step in blocked..steps { expect region.cell_at(ray.at(step)) is none }
   }
 }

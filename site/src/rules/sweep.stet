@@ -1,5 +1,5 @@
 // Which cells of the region have been on the screen.
-import ./gas { is_gas, is_hidden }
+import ./gas { is_hidden, is_in_pocket }
 import ./probe { Probe, Spot, angle_of, beams, steps }
 import ./region { Cell, Column, Layer, Row, cell_at, cell_count }
 import ./shape { Shape }
@@ -62,7 +62,7 @@ export fn cells_shown_by(probe: Probe, pockets: [Shape]) -> List<Bool> {
         is_shown[cell.index()] = true
       }
 
-      if is_gas(pockets, at) { break }
+      if is_in_pocket(pockets, at) { break }
     }
   }
 

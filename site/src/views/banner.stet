@@ -17,7 +17,7 @@ pub view Banner() {
     <ol aria-label="The flock">
       for i, member in members(session.lesson.flock, session.lesson.kind) key i {
         outcome = session.lesson.outcomes.get(i)
-        <li class.done={outcome is not none} aria-current={i == session.turn.position}>
+        <li class.done={outcome is not none} aria-current={i == session.ewe_id.position}>
           <span>{member.name}</span>
           <b>
             if outcome is some(called) { "{called.score}" } else { "–" }

@@ -8,7 +8,7 @@ action call_her(call: Call) {
   skip if running
 
   if vet.doubt(call, session.tags.size, session.sweep.percent()) is some(doubt) {
-    asked_about = session.turn
+    asked_about = session.ewe_id
     session.cover_screen(:question)
     is_sure = await dialog.confirm(
       "Call her {call.name}?",
@@ -20,7 +20,7 @@ action call_her(call: Call) {
     session.uncover_screen()
 
     // Another tab may have brought in the next ewe while the question was open.
-    if not is_sure or session.turn != asked_about { return }
+    if not is_sure or session.ewe_id != asked_about { return }
   }
 
   session.make_call(call)

@@ -4,7 +4,7 @@ import ../session
 
 pub view Coach() {
   live words = if session.is_demonstration {
-    coaching.demonstration(session.exam)
+    coaching.walkthrough(session.exam)
   } else {
     coaching.advice(session.exam)
   }

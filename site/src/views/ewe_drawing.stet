@@ -1,5 +1,5 @@
-// A Blackface ewe on her back in the straw. Its units are millimetres, and its origin is where the
-// probe starts, just in front of the udder.
+// A Blackface ewe on her back in the straw. Its units are millimetres, and its origin is on her
+// midline, just in front of the udder.
 import math { tau }
 import ../rules/kind { Kind }
 

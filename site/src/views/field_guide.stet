@@ -1,7 +1,7 @@
 // What things look like on the screen. The pictures are real slices of the first ewe.
 import ../pictures/sector
 import ../rules/ewe { Ewe, Plan }
-import ../rules/flock { demonstration }
+import ../rules/flock { demonstration_plan }
 import ../rules/gas { Pocket }
 import ../rules/kind { Kind }
 import ../rules/probe { Probe }
@@ -48,7 +48,7 @@ const gas_specimen = Specimen {
 
 // The first ewe has no gas, so she's given a pocket for its picture, well away from the others.
 const with_gas = Plan {
-  ..demonstration,
+  ..demonstration_plan,
   kind: :hill,
   pockets: [Pocket { x: 60, y: 30, width: 30 }],
 }
@@ -57,7 +57,7 @@ const with_gas = Plan {
 const window = 180.0
 
 pub view FieldGuide(kind: Kind) {
-  live anatomy = Ewe(if kind == :hill { with_gas } else { demonstration }).anatomy
+  live anatomy = Ewe(if kind == :hill { with_gas } else { demonstration_plan }).anatomy
 
   <section class="sheet" aria-labelledby="field-guide">
     <h2 id="field-guide">"What you'll see"</h2>
@@ -82,7 +82,7 @@ pub view FieldGuide(kind: Kind) {
 }
 
 test "each picture is of what its title says" {
-  (plan, last) = each((demonstration, Tissue.gut), (with_gas, Tissue.gut_gas))
+  (plan, last) = each((demonstration_plan, Tissue.gut), (with_gas, Tissue.gut_gas))
   anatomy = Ewe(plan).anatomy
   found = (specimens + [gas_specimen]).map(specimen => {
     anatomy.matter_at(specimen.probe.fan().apex + space.point(0.0, 0.0, specimen.range)).tissue

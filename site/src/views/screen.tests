@@ -2,7 +2,7 @@ import sim { always }
 import test_tabs { BrowserTab, css, open_tab, wait }
 import ../rules/anatomy { Anatomy }
 import ../rules/ewe { Ewe }
-import ../rules/flock { demonstration, first_flock }
+import ../rules/flock { demonstration_plan, first_flock }
 import ../rules/probe { Probe }
 import ../rules/sweep { Sweep }
 import ../student {
@@ -89,7 +89,7 @@ test "a hidden tab draws nothing, so it sweeps nothing" {
 test "a tag on a tilted image is judged by the slice that was shown" {
   set_time_limit(2m)
   tab = open_tab("/")
-  twins = Ewe(demonstration).anatomy
+  twins = Ewe(demonstration_plan).anatomy
 
   // From between the twins, leaning back finds lamb A and leaning forward finds lamb B.
   slide_to(tab, -8.0, 108.0)
