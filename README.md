@@ -209,7 +209,7 @@ page tests need Chromium.
 | rules/ | The anatomy, the probe, the sweep, tags and marks, with most of the claims. Start at exam.stet. Finding a slice's cells runs as Wasm. |
 | pictures/ | Plain functions that make an image, which run as Wasm, and those that flatten the model and find room for pins and labels |
 | session.stet | The state of the lesson, of his start and of the ewe in the cradle |
-| vet.stet, coaching.stet | What Morag says |
+| morag/ | What Morag says while he scans a ewe, and what she says afterward |
 | slips.tests | Double clicks and taps, held keys and reloads |
 | windows.tests | The image and the probe, in windows of many sizes |
 | hill.tests | A hill flock on the page |

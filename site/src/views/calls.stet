@@ -1,13 +1,13 @@
 // The four calls that end a ewe's scan.
 import widgets/dialog
+import ../morag/after_scanning
 import ../rules/marks { Call }
 import ../session
-import ../vet
 
 action call_her(call: Call) {
   skip if running
 
-  if vet.doubt(call, session.tags.size, session.sweep.percent()) is some(doubt) {
+  if after_scanning.doubt(call, session.tags.size, session.sweep.percent()) is some(doubt) {
     asked_about = session.ewe_id
     session.cover_screen(:question)
     is_sure = await dialog.confirm(

@@ -1,12 +1,12 @@
 // The vet, and what she's saying.
-import ../coaching
+import ../morag/while_scanning
 import ../session
 
 pub view Coach() {
   live words = if session.is_demonstration {
-    coaching.walkthrough(session.exam)
+    while_scanning.walkthrough(session.exam)
   } else {
-    coaching.advice(session.exam)
+    while_scanning.advice(session.exam)
   }
 
   <section class="coach" aria-label="Morag, the vet" tabindex="-1" autofocus>

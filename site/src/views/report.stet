@@ -1,11 +1,11 @@
 // The written half of the debrief: what she really had, which tags were which lamb, and the marks.
+import ../morag/after_scanning
 import ../rules/anatomy { Lamb }
 import ../rules/exam { Debrief }
 import ../rules/look { view_of }
 import ../rules/marks { Call, Marks, full_marks, half_marks, haste_cost, right_call, slip_cost }
 import ../rules/tags { Finding, tags_on }
 import ../session
-import ../vet
 import ./pins { letter_of }
 
 table truth(call: Call) -> Str {
@@ -29,7 +29,7 @@ pub view Report(debrief: Debrief) {
         "You called {debrief.call.name}"
       </span>
     </header>
-    <blockquote>{vet.verdict(debrief, lambs, session.kind)}</blockquote>
+    <blockquote>{after_scanning.verdict(debrief, lambs, session.kind)}</blockquote>
     <ul class="findings">
       for lamb in 0..lambs { <LambRow lamb={lamb} findings={debrief.findings}/> }
       for i, finding in debrief.findings key i {

@@ -1,11 +1,11 @@
 // The end of a lesson.
 import fields
 import extra/data_table
+import ../morag/after_scanning
 import ../rules/flock { flock_size, members }
 import ../rules/lesson { Lesson }
 import ../rules/marks { full_marks, right_call }
 import ../session
-import ../vet
 import ./ewe_drawing { Face }
 
 pub data Line { ewe: Text, truth: Text, call: Text, marks: Int }
@@ -44,7 +44,7 @@ pub view Summary(lesson: Lesson) {
         </p>
       </div>
     </header>
-    <blockquote>{vet.farewell(lesson.total(), lesson.kind)}</blockquote>
+    <blockquote>{after_scanning.farewell(lesson.total(), lesson.kind)}</blockquote>
     <data_table.Table table={@table} label="Your calls" cards={false}>
       view cell(line, field) {
         <span class.danger={field == "call" and line.call != line.truth}>

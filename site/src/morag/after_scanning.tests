@@ -1,6 +1,6 @@
-import ./rules/marks { full_sweep, mark }
-import ./rules/sweep { Sweep }
-import ./rules/tags { Finding }
+import ../rules/marks { full_sweep, mark }
+import ../rules/sweep { Sweep }
+import ../rules/tags { Finding }
 
 expect doubt(:twins, 2, 100) is none
 expect doubt(:twins, 2, 30) == "You've swept 30% of the region. Full marks need all of it."

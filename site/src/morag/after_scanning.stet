@@ -1,9 +1,10 @@
-// What Morag, the vet, says about her student's calls.
-import ./rules/anatomy { LambCount }
-import ./rules/exam { Debrief }
-import ./rules/kind { Kind }
-import ./rules/marks { Call, full_marks, lambs_tagged }
-import ./rules/sweep { Percent }
+// What Morag, the vet, says once a ewe is scanned: at the call, in the debrief and at the lesson's
+// end.
+import ../rules/anatomy { LambCount }
+import ../rules/exam { Debrief }
+import ../rules/kind { Kind }
+import ../rules/marks { Call, full_marks, lambs_tagged }
+import ../rules/sweep { Percent }
 
 // Why she'd ask before taking this call, if she would. It depends only on what the student can see,
 // so it gives nothing away.

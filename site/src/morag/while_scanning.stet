@@ -1,8 +1,8 @@
 // What Morag, the vet, says while a ewe is being scanned.
-import ./pictures/sector { locate }
-import ./rules/exam { Exam }
-import ./rules/probe { Probe }
-import ./rules/tags { Finding, judge, tags_on }
+import ../pictures/sector { locate }
+import ../rules/exam { Exam }
+import ../rules/probe { Probe }
+import ../rules/tags { Finding, judge, tags_on }
 
 // At this depth two straight passes cover the region, even if they're not quite in the best place.
 const sweeping_depth = 160

@@ -1,8 +1,10 @@
-import ./rules/ewe { Ewe }
-import ./rules/exam { cells_swept, empty_ewe, follow, glide, hill_exam, left_pocket, tilting_route }
-import ./rules/flock
-import ./rules/gas { Pocket }
-import ./rules/probe { Across, Probe, Spot }
+import ../rules/ewe { Ewe }
+import ../rules/exam {
+  cells_swept, empty_ewe, follow, glide, hill_exam, left_pocket, tilting_route,
+}
+import ../rules/flock
+import ../rules/gas { Pocket }
+import ../rules/probe { Across, Probe, Spot }
 
 fn is_told_of_gas(exam: Exam) -> Bool { advice(exam).contains("under it from one side") }
 
