@@ -66,7 +66,7 @@ const halfway_in = "halfway between the midline and the dashed line"
 // Goes up her left side and down her right, this far from the midline.
 fn make_passes(edit exam: Exam, out: Int) {
   for (x, y) in [(-out, 0), (-out, 205), (out, 205), (out, 0)] {
-    glide(edit exam, Probe { ..exam.probe, x: 0, y: 0 }.nudged(x: x, y: y))
+    glide(edit exam, Probe { ..exam.probe, x, y })
   }
 }
 

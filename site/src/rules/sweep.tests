@@ -11,9 +11,7 @@ fn cell(column: Int, row: Int, layer: Int) -> Cell {
 pub fn swept_along(lines: [Int], depth: Int, up_to: Int = 210) -> Sweep {
   var sweep = Sweep()
   for x in lines {
-    for y in 0..=up_to by 4 {
-      sweep.add(Probe {}.nudged(x: x, y: y, depth: depth - 120), [])
-    }
+    for y in 0..=up_to by 4 { sweep.add(Probe { x, y, depth }, []) }
   }
 
   sweep

@@ -15,7 +15,7 @@ pub view Controls() {
       max={most_depth}
       step="10"
       setting={goal.depth}
-      on.set={session.aim(session.goal.nudged(depth: value - session.goal.depth))}
+      on.set={session.aim(Probe { ..session.goal, depth: value })}
     />
     <Slider
       label="Tilt"
@@ -23,7 +23,7 @@ pub view Controls() {
       min={-session.kind.most_tilt}
       max={session.kind.most_tilt}
       setting={goal.tilt}
-      on.set={session.aim(session.goal.nudged(tilt: value - session.goal.tilt))}
+      on.set={session.aim(Probe { ..session.goal, tilt: value })}
     />
     <Slider
       label="Turn"
@@ -31,7 +31,7 @@ pub view Controls() {
       min={-most_turn}
       max={most_turn}
       setting={goal.turn}
-      on.set={session.aim(session.goal.nudged(turn: value - session.goal.turn))}
+      on.set={session.aim(Probe { ..session.goal, turn: value })}
     />
   </div>
   <button
@@ -58,7 +58,8 @@ pub view Controls() {
   </div>
 }
 
-// A slider that has the focus keeps the arrow keys, which would otherwise slide the probe.
+// `on.set` is only ever given a number from `min` to `max`. A slider that has the focus keeps the
+// arrow keys, which would otherwise slide the probe.
 view Slider(label: Str, reading: Str, setting: Int, on.set: Int, ...input) {
   <label>
     <span>{label} <b aria-hidden="true">{reading}</b></span>

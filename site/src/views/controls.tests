@@ -1,5 +1,7 @@
 import test_tabs { css, open_tab, wait }
-import ../student { number_in, point_at_belly, press_mouse, probe_place, readings }
+import ../rules/flock { first_flock }
+import ../rules/kind { Kind }
+import ../student { number_in, open_flock, point_at_belly, press_mouse, probe_place, readings }
 
 with test_tabs
 
@@ -35,4 +37,21 @@ test "freezing stops a probe that's on its way" {
   wait(1s)
   expect tab.is_visible("LIVE") and probe_place(tab) == frozen_at
   expect frozen_at != "translate(0 200) rotate(0)"
+}
+
+test "each slider goes to both of its ends, and leaves the other two alone" {
+  set_time_limit(2m)
+  (kind, tilt) = each((Kind.clipped, 30), (Kind.hill, 70))
+  tab = open_flock(kind, first_flock)
+  for (slider, key, expected) in [
+    ("Depth", "end", "24 cm 0° 0°"),
+    ("Tilt", "end", "24 cm {tilt}° 0°"),
+    ("Turn", "end", "24 cm {tilt}° 90°"),
+    ("Depth", "home", "8 cm {tilt}° 90°"),
+    ("Tilt", "home", "8 cm {-tilt}° 90°"),
+    ("Turn", "home", "8 cm {-tilt}° -90°"),
+  ] {
+    tab.press_in(slider, key)
+    expect readings(tab).join(" ") == expected
+  }
 }

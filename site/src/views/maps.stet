@@ -1,7 +1,7 @@
 // Two maps of where the probe is and what it has swept, one from above and one from the side.
 import vectors { vec2 }
 import ../pictures/layout { Frame }
-import ../rules/probe { Probe }
+import ../rules/probe { Probe, reach_across, reach_along }
 import ../rules/region { bounds, cell_size, columns, layers, rows }
 import ../rules/space { Point }
 import ../session
@@ -25,10 +25,11 @@ pub view BellyMap() {
     @held_by = none
   }
 
+  // The pointer can go anywhere, and the probe follows it as far as it can reach.
   fn slide_to(event: PointerEvent) {
-    x = (left + event.x * width / event.width).round().to_int_clamped(-999, 999)
-    y = (-top - event.y * height / event.height).round().to_int_clamped(-999, 999)
-    session.aim(Probe { ..session.goal, x: 0, y: 0 }.nudged(x: x, y: y))
+    x = (left + event.x * width / event.width).round().to_int_clamped(-reach_across, reach_across)
+    y = (-top - event.y * height / event.height).round().to_int_clamped(0, reach_along)
+    session.aim(Probe { ..session.goal, x, y })
   }
 
   fn take_hold(event: PointerEvent) {
