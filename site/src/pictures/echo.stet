@@ -1,7 +1,7 @@
 // Works out how bright each spot of a slice looks. This is where the grain and the shadows come
 // from.
 import ../rules/anatomy { Matter }
-import ../rules/probe { Probe, Ray, angle_of, beams, steps }
+import ../rules/probe { Probe, Ray, angle_at, beams, range_at, steps }
 import ../rules/slice { Slice }
 import ../rules/space { Point }
 
@@ -11,6 +11,7 @@ data Echoes { level: List<F64>, in_phase: List<F64>, quadrature: List<F64> }
 
 // Echoes are worked out this many spots beyond each edge of the fan, as if the tissue went on, and
 // are cut off after the blur. That's as far as the blur reaches, so an edge looks like the inside.
+// The margin has no `Beam`s or `Step`s, so places in this file are found by their distances.
 const margin = 2
 const beam_length = steps + 2 * margin
 
@@ -20,7 +21,7 @@ pub fn brightness(slice: Slice, probe: Probe, is_beat: Bool = false) -> List<F64
   fan = probe.fan()
   var echoes = Echoes { level: [], in_phase: [], quadrature: [] }
   for beam in -margin..beams + margin {
-    echoes.add_beam(slice[beam.clamp(0, beams - 1)], fan.ray(angle_of(beam)), is_beat)
+    echoes.add_beam(slice[beam.clamp(0, beams - 1)], fan.ray(angle_at(F64(beam) + 0.5)), is_beat)
   }
 
   level = blurred(echoes.level)
@@ -48,7 +49,7 @@ fn Echoes.add_beam(edit self, matters: [Matter], ray: Ray, is_beat: Bool) {
 
     // Where one tissue meets another, the boundary itself reflects.
     level = (echo + 0.6 * (echo - last_echo).abs()) * power + hiss
-    grain = grain_at(ray.at(step))
+    grain = grain_at(ray.at_range(range_at(F64(step) + 0.5)))
     @level.push(level)
     @in_phase.push(level * (F64(grain & 0xffff) / 32768.0 - 1.0))
     @quadrature.push(level * (F64(grain >> 16) / 32768.0 - 1.0))

@@ -99,11 +99,16 @@ pub fn Probe.fan(self) -> Fan {
   }
 }
 
-// A beam or a step may be beyond the fan's edges, here and in `Ray.at`.
-pub fn angle_of(beam: Int) -> F64 { ((F64(beam) + 0.5) / F64(beams) * 2.0 - 1.0) * half_angle }
+pub fn angle_of(beam: Beam) -> F64 { angle_at(F64(beam) + 0.5) }
 
 // How far along its beam a step is, as a share of the depth.
-pub fn range_of(step: Int) -> F64 { (F64(step) + 0.5) / F64(steps) }
+pub fn range_of(step: Step) -> F64 { range_at(F64(step) + 0.5) }
+
+// These two take a distance, in beams from the fan's left edge or in steps from the skin. It
+// needn't be a spot's, or even inside the fan.
+pub fn angle_at(across: F64) -> F64 { (across / F64(beams) * 2.0 - 1.0) * half_angle }
+
+pub fn range_at(down: F64) -> F64 { down / F64(steps) }
 
 // A straight line from the probe to the fan's far edge.
 pub data Ray { from: Point, span: Point }
@@ -112,7 +117,9 @@ pub fn Fan.ray(self, angle: F64) -> Ray {
   Ray { from: @apex, span: (@right * angle.sin() + @down * angle.cos()) * @depth }
 }
 
-pub fn Ray.at(self, step: Int) -> Point { @from + @span * range_of(step) }
+pub fn Ray.at(self, step: Step) -> Point { @at_range(range_of(step)) }
+
+pub fn Ray.at_range(self, range: F64) -> Point { @from + @span * range }
 
 // The place in the ewe that a spot of the image shows.
 pub fn Probe.point_at(self, spot: Spot) -> Point { @fan().ray(angle_of(spot.beam)).at(spot.step) }
