@@ -47,15 +47,6 @@ test "three big lambs always find room" (seed: u32) {
   expect Ewe(Plan { seed, level: :easy, lamb_count: 3 }).fetuses.size == 3
 }
 
-test "a lamb's best view passes through its middle and along its length" (plan: Plan) {
-  for fetus in Ewe(plan).fetuses {
-    fan = fetus.best_view().fan()
-    through = fan.right.cross(fan.down)
-    expect (fetus.center - fan.apex).dot(through).abs() < 1.0 and fetus.center.z < fan.depth - 40.0
-    expect fetus.axes.ahead.dot(through).abs() < 0.01
-  }
-}
-
 // Points all over the outside of a shape.
 fn surface(shape: Shape, seed: u32) -> List<Point> {
   var rng = random.new(seed), found = List<Point>()

@@ -1,6 +1,5 @@
 // The body of an unborn lamb, built from eggs, rods and rings.
 import ./anatomy { Lamb, Matter, Part }
-import ./probe { Probe, least_depth, most_depth, most_turn, reach_across, reach_along }
 import ./shape { Form, Shape }
 import ./space { Axes, Point, point }
 import ./tissue { Tissue }
@@ -10,6 +9,9 @@ import ./tissue { Tissue }
 pub data Fetus { center: Point, axes: Axes, length: F64 }
 
 fn Fetus.at(self, offset: Point) -> Point { @center + @axes.apply(offset * @length) }
+
+// The head reaches farther from the center than the rump does, so this is a little ahead of it.
+pub fn Fetus.middle_of_body(self) -> Point { @at(point(0.0, 0.1, 0.0)) }
 
 fn Fetus.solid(self, offset: Point, radii: Point, form: Form = :egg) -> Shape {
   Shape(@at(offset), radii * @length, axes: @axes, form: form)
@@ -106,15 +108,3 @@ pub fn Fetus.room(self) -> List<Shape> {
 
 // The pool of fluid that the lamb floats in.
 pub fn Fetus.sac(self) -> Shape { @solid(point(0.0, 0.14, -0.09), point(0.36, 0.72, 0.43)) }
-
-// Where to hold the probe to see the lamb from head to tail.
-pub fn Fetus.best_view(self) -> Probe {
-  middle = @at(point(0.0, 0.1, 0.0))
-  heading = (@axes.ahead.y.atan2(@axes.ahead.x).to_degrees() + 90.0).floor_mod(180.0) - 90.0
-  Probe {
-    x: middle.x.round().to_int_clamped(-reach_across, reach_across),
-    y: middle.y.round().to_int_clamped(0, reach_along),
-    turn: heading.round().to_int_clamped(-most_turn, most_turn),
-    depth: (((middle.z + 55.0) / 10.0).ceil() * 10.0).to_int_clamped(least_depth, most_depth),
-  }
-}

@@ -49,7 +49,16 @@ test "Look shows plenty of any hill lamb's trunk" (plan: Plan, pockets: [Pocket;
 
 test "Look goes straight over a clipped ewe's lamb" (plan: Plan) {
   ewe = Ewe(Plan { ..plan, kind: :clipped, pockets: [] })
-  expect ewe.fetuses.all(fetus => view_of(fetus, ewe) == fetus.best_view())
+  expect ewe.fetuses.all(fetus => view_of(fetus, ewe) == view_from_above(fetus))
+}
+
+test "the view from above passes through a lamb's middle and along its length" (plan: Plan) {
+  for fetus in Ewe(plan).fetuses {
+    fan = view_from_above(fetus).fan()
+    through = fan.right.cross(fan.down)
+    expect (fetus.center - fan.apex).dot(through).abs() < 1.0 and fetus.center.z < fan.depth - 40.0
+    expect fetus.axes.ahead.dot(through).abs() < 0.01
+  }
 }
 
 // Where the beam to a spot is 25 mm down. Only a pocket that's centered within `reach` of there can
