@@ -1,6 +1,7 @@
 // Flattens solids onto the page, for the debrief's model.
 import ../rules/shape { Shape }
 import ../rules/space { Point, point }
+import ./drawing { svg_points }
 
 // The camera circles the ewe, looking at the middle of the region. With no yaw it's behind her
 // udder, and with a pitch of 90 degrees it's straight above her.
@@ -39,9 +40,7 @@ fn Lens.rotate(self, offset: Point) -> Point {
 }
 
 // Projects points, and lists them as an SVG polygon or path does.
-pub fn Lens.trace(self, points: [Point]) -> Text {
-  points.map(at => @project(at)).map(at => "{at.x.to_fixed(1)},{at.y.to_fixed(1)}").join(" ")
-}
+pub fn Lens.trace(self, points: [Point]) -> Text { svg_points(points.map(at => @project(at).xy())) }
 
 pub data Ellipse { center: Point, long: F64, short: F64, degrees: F64 }
 

@@ -4,7 +4,8 @@ import ../rules/probe { Probe }
 import ../rules/region { bounds }
 import ../rules/space { Bounds, Point, point }
 import ./camera { Lens }
-import ./layout { Frame, Place, box_around, head_radius, label_places, label_reach, pin_heads }
+import ./drawing { Frame, Place }
+import ./layout { box_around, head_radius, label_places, label_reach, pin_heads }
 
 // All of the model's drawing but its foot, where the caption is.
 pub const frame = Frame { left: -245.0, top: -140.0, width: 490.0, height: 235.0 }

@@ -1,17 +1,7 @@
 // Finds room on a drawing for things that have to be read.
 import math { tau }
 import vectors { vec2 }
-
-pub type Place = vectors.Vec2<F64>
-
-// The part of a drawing that can be seen.
-pub data Frame { left: F64, top: F64, width: F64, height: F64 }
-
-// Whether a thing that reaches this far to each side of its middle is all inside.
-fn Frame.holds(self, middle: Place, reach: Place) -> Bool {
-  @left + reach.x <= middle.x <= @left + @width - reach.x
-    and @top + reach.y <= middle.y <= @top + @height - reach.y
-}
+import ./drawing { Frame, Place }
 
 // Searches in widening rings, starting straight up.
 fn nearest(wish: Place, is_clear: fn(Place) -> Bool) -> Place {

@@ -5,16 +5,17 @@ import ../rules/probe { Spot }
 import ../rules/shape { Shape }
 import ../rules/tags { judge }
 import ../rules/tissue { Tissue }
-import ./sector { Pixel, pixel_of, spot_at, width }
+import ./drawing { Place }
+import ./sector { pixel_of, spot_at, width }
 
 // Where the pixels that pass a test of their red, green and blue are, on average.
-fn middle_of(picture: Picture, is_wanted: fn([u8]) -> Bool) -> Pixel {
-  var found = List<Pixel>()
+fn middle_of(picture: Picture, is_wanted: fn([u8]) -> Bool) -> Place {
+  var found = List<Place>()
   for i, color in picture.pixels.chunks(4).list() {
     if color[3] > 0 and is_wanted(color) { found.push(Dot { x: i % width, y: i / width }.middle()) }
   }
 
-  Pixel { x: found.sum(it => it.x) / F64(found.size), y: found.sum(it => it.y) / F64(found.size) }
+  Place { x: found.sum(it => it.x) / F64(found.size), y: found.sum(it => it.y) / F64(found.size) }
 }
 
 // A lamb that's only a ball, some 40 pixels wide, at a spot of this probe's image.

@@ -1,32 +1,31 @@
 // Lays a slice out on the scanner's screen as a fan, and finds the spot that a pixel shows.
 import ../rules/probe { Beam, Fan, Spot, Step, angle_of, beams, half_angle, range_of, steps }
 import ../rules/space { Point }
+import ./drawing { Place }
 
 pub const width = 640
 pub const height = 420
 pub const radius = 396.0
 
-pub data Pixel { x: F64, y: F64 }
-
-pub const apex = Pixel { x: 320.0, y: 12.0 }
+pub const apex = Place { x: 320.0, y: 12.0 }
 
 // The pixel that's at this angle from straight down, and this share of the way to the far edge.
-pub fn polar(angle: F64, range: F64) -> Pixel {
-  Pixel { x: apex.x + angle.sin() * range * radius, y: apex.y + angle.cos() * range * radius }
+pub fn polar(angle: F64, range: F64) -> Place {
+  Place { x: apex.x + angle.sin() * range * radius, y: apex.y + angle.cos() * range * radius }
 }
 
-pub fn pixel_of(spot: Spot) -> Pixel { polar(angle_of(spot.beam), range_of(spot.step)) }
+pub fn pixel_of(spot: Spot) -> Place { polar(angle_of(spot.beam), range_of(spot.step)) }
 
 // Where a pixel is in the fan, in beams and in steps, with their fractions.
-fn place_of(pixel: Pixel) -> (F64, F64) {
+fn beam_and_step_at(pixel: Place) -> (F64, F64) {
   (right, down) = (pixel.x - apex.x, pixel.y - apex.y)
   beam = (right.atan2(down) / half_angle + 1.0) / 2.0 * F64(beams)
   (beam, (right * right + down * down).sqrt() / radius * F64(steps))
 }
 
 // Returns none for a pixel that's outside the fan.
-pub fn spot_at(pixel: Pixel) -> Spot? {
-  (beam, step) = place_of(pixel)
+pub fn spot_at(pixel: Place) -> Spot? {
+  (beam, step) = beam_and_step_at(pixel)
   Spot {
     beam: try Beam.of(try beam.floor().to_int()),
     step: try Step.of(try step.floor().to_int()),
@@ -34,11 +33,11 @@ pub fn spot_at(pixel: Pixel) -> Spot? {
 }
 
 // Where a point in the ewe is on the screen, if the slice passes within 3 mm of it.
-pub fn locate(at: Point, fan: Fan) -> Pixel? {
+pub fn locate(at: Point, fan: Fan) -> Place? {
   offset = at - fan.apex
   if (at - fan.nearest(at)).length() > 3.0 { return none }
   scale = radius / fan.depth
-  pixel = Pixel {
+  pixel = Place {
     x: apex.x + offset.dot(fan.right) * scale,
     y: apex.y + offset.dot(fan.down) * scale,
   }
@@ -54,16 +53,16 @@ pub const gray = Tint { red: 0.96, green: 1.0, blue: 1.0 }
 // One of the screen's whole pixels.
 pub data Dot { x: Int, y: Int } where 0 <= x < width and 0 <= y < height
 
-pub fn Dot.middle(self) -> Pixel { Pixel { x: F64(@x) + 0.5, y: F64(@y) + 0.5 } }
+pub fn Dot.middle(self) -> Place { Place { x: F64(@x) + 0.5, y: F64(@y) + 0.5 } }
 
 // Where a dot is in the fan, whose right half mirrors its left.
-spec fn Dot.place(self) -> (F64, F64) {
-  (beam, step) = place_of(Dot { x: min(@x, width - 1 - @x), y: @y }.middle())
+spec fn Dot.beam_and_step(self) -> (F64, F64) {
+  (beam, step) = beam_and_step_at(Dot { x: min(@x, width - 1 - @x), y: @y }.middle())
   (if @x < width / 2 { beam } else { F64(beams) - beam }, step)
 }
 
 pub spec fn Dot.spot(self) -> Spot {
-  (beam, step) = @place()
+  (beam, step) = @beam_and_step()
   Spot { beam: beam.to_int_clamped(0, beams - 1), step: step.to_int_clamped(0, steps - 1) }
 }
 
@@ -72,7 +71,7 @@ pub spec fn Dot.spot(self) -> Spot {
 pub spec fn Dot.is_painted(self, pixels: [u8], brightness: [F64], tint: Tint) -> Bool {
   require pixels.size == width * height * 4
 
-  (beam, step) = @place()
+  (beam, step) = @beam_and_step()
   level = blend(brightness, beam, step)
   at = (@y * width + @x) * 4
   pixels[at + 3] == 0
@@ -95,12 +94,12 @@ pub fn paint(brightness: [F64], tint_at: fn(Spot) -> Tint) -> List<u8> {
     for x in reverse 0..width / 2 {
       invariant every dot: Dot { dot.is_painted(pixels, brightness, tint_at(dot.spot())) }
 
-      (beam, step) = place_of(Dot { x, y }.middle())
+      (beam, step) = beam_and_step_at(Dot { x, y }.middle())
       if beam < 0.0 or step >= F64(steps) { break }
-      for (column, place) in [(x, beam), (width - 1 - x, F64(beams) - beam)] {
-        level = blend(brightness, place, step)
+      for (column, across) in [(x, beam), (width - 1 - x, F64(beams) - beam)] {
+        level = blend(brightness, across, step)
         tint = tint_at(Spot {
-          beam: place.to_int_clamped(0, beams - 1),
+          beam: across.to_int_clamped(0, beams - 1),
           step: step.to_int_clamped(0, steps - 1),
         })
 

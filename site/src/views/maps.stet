@@ -1,6 +1,6 @@
 // Two maps of where the probe is and what it has swept, one from above and one from the side.
 import vectors { vec2 }
-import ../pictures/layout { Frame }
+import ../pictures/drawing { Frame, Place, svg_points }
 import ../rules/probe { Probe, reach_across, reach_along }
 import ../rules/region { bounds, cell_size, columns, layers, rows }
 import ../rules/space { Point }
@@ -69,7 +69,7 @@ pub view BellyMap() {
           <circle class="gas" cx={pocket.center.x} cy={pocket.center.y} r={pocket.radii.x}/>
         }
       }
-      <polygon class="fan" points={outline(session.probe, at => (at.x, at.y))}/>
+      <polygon class="fan" points={outline(session.probe, at => at.xy())}/>
       if session.is_demonstration and session.probe.y == 0 and session.debrief is none {
         <path class="nudge" d="M -14 38 L 0 52 L 14 38 M -14 56 L 0 70 L 14 56"/>
       }
@@ -124,7 +124,7 @@ pub view SideMap() {
       }
     }
     <Region x={bounds.low.y} y={bounds.low.z} across={rows} down={layers}/>
-    <polygon class="fan" points={outline(session.probe, at => (at.y, at.z))}/>
+    <polygon class="fan" points={outline(session.probe, at => vec2(at.y, at.z))}/>
     <g class="handle" transform="translate({session.probe.y} 0) rotate({lean(session.probe)})">
       <rect x="-10" y="-36" width="20" height="38" rx="8"/>
     </g>
@@ -138,9 +138,8 @@ fn lean(probe: Probe) -> F64 {
   -down.y.atan2(down.z).to_degrees()
 }
 
-fn outline(probe: Probe, flatten: fn(Point) -> (F64, F64)) -> Text {
-  corners = probe.fan().outline().map(at => flatten(at))
-  corners.map(((x, y)) => "{x.to_fixed(1)},{y.to_fixed(1)}").join(" ")
+fn outline(probe: Probe, flatten: fn(Point) -> Place) -> Text {
+  svg_points(probe.fan().outline().map(at => flatten(at)))
 }
 
 view Region(x: F64, y: F64, across: Int, down: Int) {

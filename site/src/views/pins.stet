@@ -1,5 +1,6 @@
 // The numbered pins that mark tags, wherever they're drawn.
-import ../pictures/layout { Frame, Place, pin_heads }
+import ../pictures/drawing { Frame, Place }
+import ../pictures/layout { pin_heads }
 import ../rules/anatomy { Lamb }
 import ../rules/space { Point }
 import ../rules/tags { Tag }

@@ -1,7 +1,6 @@
 // The scanner's screen: the image, and what's drawn over it.
-import vectors { vec2 }
-import ../pictures/layout { Frame }
-import ../pictures/sector { Pixel, locate, polar, spot_at }
+import ../pictures/drawing { Frame, Place }
+import ../pictures/sector { locate, polar, spot_at }
 import ../rules/probe { Depth, Spot, half_angle }
 import ../session
 import ./double_press
@@ -11,11 +10,11 @@ import ./pins { Pins, letter_of, pins_for }
 const frame = Frame { left: 0.0, top: 0.0, width: F64(sector.width), height: F64(sector.height) }
 
 // Where the pointer or the arrow keys last were on the image.
-var pointer: Pixel? = none
+var pointer: Place? = none
 live crosshair = @pointer else polar(0.0, 0.5)
 
 pub fn move_crosshair(right: F64, down: F64) {
-  @pointer = Pixel {
+  @pointer = Place {
     x: (@crosshair.x + right).clamp(0.0, F64(sector.width)),
     y: (@crosshair.y + down).clamp(0.0, F64(sector.height)),
   }
@@ -28,9 +27,9 @@ pub fn press() {
 }
 
 // A click's own position is rounded to whole pixels, so this is given the pointer's other events.
-fn pixel_under(event: PointerEvent) -> Pixel {
+fn pixel_under(event: PointerEvent) -> Place {
   scale = F64(sector.width) / event.width
-  Pixel { x: event.x * scale, y: event.y * scale }
+  Place { x: event.x * scale, y: event.y * scale }
 }
 
 fn name_at(spot: Spot) -> Text {
@@ -41,8 +40,7 @@ fn name_at(spot: Spot) -> Text {
 
 pub view Screen() {
   var presses = double_press.OnImage()
-  live pins =
-    pins_for(session.tags, at => locate(at, session.probe.fan()).map(it => vec2(it.x, it.y)))
+  live pins = pins_for(session.tags, at => locate(at, session.probe.fan()))
 
   // The second half of a double click or tap would make a tag that wasn't asked for.
   fn click(event: PointerEvent) {

@@ -1,7 +1,6 @@
 // The strip of tags under the scanner, each on the image that it was made on.
 import icons { Icon }
-import vectors { vec2 }
-import ../pictures/layout { Frame }
+import ../pictures/drawing { Frame }
 import ../pictures/sector { pixel_of }
 import ../rules/exam { most_tags }
 import ../rules/tags { Tag }
@@ -46,7 +45,7 @@ view Still(position: Int, tag: Tag) {
   <button class="plain still" aria-label="Show tag {position + 1}" on.click={session.revisit(tag)}>
     <Image anatomy={session.anatomy} probe={tag.probe} is_colored={session.is_revealed}/>
     <svg viewBox="0 0 {sector.width} {sector.height}" aria-hidden="true">
-      <Pins pins={[Pin { position, at: vec2(at.x, at.y) }]} frame={frame} scale={4.5}/>
+      <Pins pins={[Pin { position, at }]} frame={frame} scale={4.5}/>
     </svg>
   </button>
 }
