@@ -1,13 +1,20 @@
 // Flattens solids onto the page, for the debrief's model.
 import ../rules/shape { Shape }
 import ../rules/space { Point, point }
-import ./drawing { svg_points }
+import ./drawing { Frame, svg_points }
 
 // The camera circles the ewe, looking at the middle of the region. With no yaw it's behind her
 // udder, and with a pitch of 90 degrees it's straight above her.
 pub data Camera { yaw: F64 = -28.0, pitch: F64 = 26.0 }
 
 const focus = point(0.0, 105.0, 72.0)
+
+// All that the camera takes in. The model's caption lies over the foot of it.
+pub const whole_frame = Frame { left: -245.0, top: -140.0, width: 490.0, height: 290.0 }
+const caption_height = 55.0
+
+// The part above the caption, where there's room for pins and labels.
+pub const clear_frame = Frame { ..whole_frame, height: whole_frame.height - caption_height }
 
 pub fn Camera.turned(self, yaw: F64, pitch: F64 = 0.0) -> Camera {
   Camera { yaw: @yaw + yaw, pitch: (@pitch + pitch).clamp(0.0, 90.0) }

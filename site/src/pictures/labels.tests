@@ -1,5 +1,6 @@
 import ../rules/probe { Spot, beams, steps }
 import ../rules/region { Cell, cell_count }
+import ../rules/space { Bounds }
 import ./camera { Camera }
 
 // Whether a place is within the letters of "udder", which is the longer word.
@@ -28,7 +29,7 @@ test "however the model is turned and the probe held, its labels are in sight an
   }
 
   [udder, head] = end_labels(lens, probe, tags) else panic("there should be two")
-  covered = flattened(drawn, lens) + pin_heads(flattened(tags, lens), pin_scale, frame)
+  covered = flattened(drawn, lens) + pin_heads(flattened(tags, lens), pin_scale, clear_frame)
   for label in [udder, head] {
     expect label.middle.x.abs() < 226.0 and -132.0 < label.middle.y < 87.0
     expect not covered.any(at => is_under(label, at))

@@ -1,11 +1,13 @@
 // Lays a slice out on the scanner's screen as a fan, and finds the spot that a pixel shows.
 import ../rules/probe { Beam, Fan, Spot, Step, angle_of, beams, half_angle, range_of, steps }
 import ../rules/space { Point }
-import ./drawing { Place }
+import ./drawing { Frame, Place }
 
 pub const width = 640
 pub const height = 420
 pub const radius = 396.0
+
+pub const frame = Frame { left: 0.0, top: 0.0, width: F64(width), height: F64(height) }
 
 pub const apex = Place { x: 320.0, y: 12.0 }
 

@@ -16,6 +16,12 @@ pub type Tilt = Int where -most_tilt <= it <= most_tilt
 pub type Turn = Int where -most_turn <= it <= most_turn
 pub type Depth = Int where least_depth <= it <= most_depth
 
+// The corners of a strip that goes right across the probe's reach.
+pub fn strip_of_skin(from: Along, to: Along) -> List<Point> {
+  (side, near, far) = (F64(reach_across), F64(from), F64(to))
+  [point(-side, near, 0.0), point(side, near, 0.0), point(side, far, 0.0), point(-side, far, 0.0)]
+}
+
 // Lengths are in millimetres and angles in degrees. Unturned, the fan lies across the ewe, and a
 // positive tilt leans it toward her head.
 pub data Probe { x: Across = 0, y: Along = 0, tilt: Tilt = 0, turn: Turn = 0, depth: Depth = 120 }

@@ -10,10 +10,7 @@ import ./pins { Pins, pins_for }
 
 // The belly map's edges, in millimetres. Its y is the ewe's turned over, to put her head at the
 // top.
-const left = -190.0
-const top = -390.0
-const width = 380.0
-const height = 505.0
+const belly = Frame { left: -190.0, top: -390.0, width: 380.0, height: 505.0 }
 
 pub view BellyMap() {
   var held_by: Int? = none
@@ -27,8 +24,10 @@ pub view BellyMap() {
 
   // The pointer can go anywhere, and the probe follows it as far as it can reach.
   fn slide_to(event: PointerEvent) {
-    x = (left + event.x * width / event.width).round().to_int_clamped(-reach_across, reach_across)
-    y = (-top - event.y * height / event.height).round().to_int_clamped(0, reach_along)
+    across = belly.left + event.x * belly.width / event.width
+    along = -belly.top - event.y * belly.height / event.height
+    x = across.round().to_int_clamped(-reach_across, reach_across)
+    y = along.round().to_int_clamped(0, reach_along)
     session.aim(Probe { ..session.goal, x, y })
   }
 
@@ -40,7 +39,7 @@ pub view BellyMap() {
 
   <svg
     class="belly"
-    viewBox="{left} {top} {width} {height}"
+    viewBox={belly.view_box()}
     role="application"
     aria-label="The ewe's belly"
     tabindex="0"
@@ -75,10 +74,7 @@ pub view BellyMap() {
       }
       <Handle probe={session.probe}/>
     </g>
-    <Pins
-      pins={pins_for(session.tags, at => vec2(at.x, -at.y))}
-      frame={Frame { left, top, width, height }}
-    />
+    <Pins pins={pins_for(session.tags, at => vec2(at.x, -at.y))} frame={belly}/>
   </svg>
 }
 
@@ -91,16 +87,12 @@ view Handle(probe: Probe) {
   </g>
 }
 
+// The side map's edges. Its x is how far along she is, and its y is how far below her skin.
 const side = Frame { left: -115.0, top: -42.0, width: 440.0, height: 288.0 }
 
 pub view SideMap() {
-  <svg
-    class="side"
-    viewBox="{side.left} {side.top} {side.width} {side.height}"
-    role="img"
-    aria-label="The sweep, from the side"
-  >
-    <rect class="flank" x="-115" y="0" width="440" height="246"/>
+  <svg class="side" viewBox={side.view_box()} role="img" aria-label="The sweep, from the side">
+    <rect class="flank" x={side.left} y="0" width={side.width} height={side.top + side.height}/>
     <path class="udder" d="M -85 1 C -85 -34 -18 -34 -18 1"/>
     if session.kind == :hill {
       <path

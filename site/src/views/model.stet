@@ -1,12 +1,11 @@
 // The drawn half of the debrief: the lambs, the tags and the swept volume, in a model that turns.
 import icons { Icon }
 import extra/gestures
-import ../pictures/camera { Camera, Ellipse, Lens }
-import ../pictures/labels { end_labels, frame, pin_scale }
+import ../pictures/camera { Camera, Ellipse, Lens, clear_frame, whole_frame }
+import ../pictures/labels { end_labels, pin_scale }
 import ../pictures/volume { Facing, surface }
 import ../rules/fetus { Fetus }
-import ../rules/probe { Along, reach_along }
-import ../rules/space { Point, point }
+import ../rules/probe { reach_along, strip_of_skin }
 import ../rules/tags { Finding }
 import ../session
 import ./pins { Pins, letter_of, pins_for }
@@ -26,7 +25,7 @@ pub view Model(findings: List<Finding>) {
 
   <figure class="model dark">
     <svg
-      viewBox="-245 -140 490 290"
+      viewBox={whole_frame.view_box()}
       role="img"
       aria-label="A model of her lambs, your tags and the volume that you swept"
       on.pointerdown={@pointers.press(event)}
@@ -134,23 +133,12 @@ view Pockets(lens: Lens) {
   }
 }
 
-// The corners of a strip that goes right across her belly.
-fn strip(from: Along, to: Along) -> List<Point> {
-  (near, far) = (F64(from), F64(to))
-  [
-    point(-105.0, near, 0.0),
-    point(105.0, near, 0.0),
-    point(105.0, far, 0.0),
-    point(-105.0, far, 0.0),
-  ]
-}
-
 view Skin(lens: Lens) {
   probe = lens.project(session.probe.fan().apex)
 
-  <polygon class="skin" points={lens.trace(strip(0, session.kind.bare_to))}/>
+  <polygon class="skin" points={lens.trace(strip_of_skin(0, session.kind.bare_to))}/>
   if session.kind == :hill {
-    <polygon class="wool" points={lens.trace(strip(session.kind.bare_to, reach_along))}/>
+    <polygon class="wool" points={lens.trace(strip_of_skin(session.kind.bare_to, reach_along))}/>
   }
   for label in end_labels(lens, session.probe, session.tags.map(tag => tag.point())) {
     <line class="leader" x1={label.edge.x} y1={label.edge.y} x2={label.end.x} y2={label.end.y}/>
@@ -167,5 +155,9 @@ view Tags(findings: List<Finding>, lens: Lens) {
     :repeat(_, original) = finding else continue
     <polyline class="link" points={lens.trace([points[original], points[i]])}/>
   }
-  <Pins pins={pins_for(session.tags, at => lens.project(at).xy())} frame={frame} scale={pin_scale}/>
+  <Pins
+    pins={pins_for(session.tags, at => lens.project(at).xy())}
+    frame={clear_frame}
+    scale={pin_scale}
+  />
 }

@@ -1,13 +1,11 @@
 // The scanner's screen: the image, and what's drawn over it.
-import ../pictures/drawing { Frame, Place }
+import ../pictures/drawing { Place }
 import ../pictures/sector { locate, polar, spot_at }
 import ../rules/probe { Depth, Spot, half_angle }
 import ../session
 import ./double_press
 import ./image { Image }
 import ./pins { Pins, letter_of, pins_for }
-
-const frame = Frame { left: 0.0, top: 0.0, width: F64(sector.width), height: F64(sector.height) }
 
 // Where the pointer or the arrow keys last were on the image.
 var pointer: Place? = none
@@ -56,7 +54,7 @@ pub view Screen() {
       is_colored={session.is_revealed}
     />
     <svg
-      viewBox="0 0 {sector.width} {sector.height}"
+      viewBox={sector.frame.view_box()}
       role="button"
       tabindex="0"
       aria-label="The ultrasound image"
@@ -85,7 +83,7 @@ pub view Screen() {
           d="M -14 0 H -4 M 4 0 H 14 M 0 -14 V -4 M 0 4 V 14"
         />
       }
-      <Pins pins={@pins} frame={frame}/>
+      <Pins pins={@pins} frame={sector.frame}/>
     </svg>
   </div>
 }

@@ -1,6 +1,5 @@
 // The strip of tags under the scanner, each on the image that it was made on.
 import icons { Icon }
-import ../pictures/drawing { Frame }
 import ../pictures/sector { pixel_of }
 import ../rules/exam { most_tags }
 import ../rules/tags { Tag }
@@ -37,14 +36,14 @@ pub view Stills() {
 }
 
 // A still has only its own pin, which may stand out above it.
-const frame = Frame { left: -200.0, top: -200.0, width: 1040.0, height: 820.0 }
+const frame = sector.frame.grown_by(200.0)
 
 view Still(position: Int, tag: Tag) {
   at = pixel_of(tag.spot)
 
   <button class="plain still" aria-label="Show tag {position + 1}" on.click={session.revisit(tag)}>
     <Image anatomy={session.anatomy} probe={tag.probe} is_colored={session.is_revealed}/>
-    <svg viewBox="0 0 {sector.width} {sector.height}" aria-hidden="true">
+    <svg viewBox={sector.frame.view_box()} aria-hidden="true">
       <Pins pins={[Pin { position, at }]} frame={frame} scale={4.5}/>
     </svg>
   </button>
